@@ -1,0 +1,63 @@
+// Splits the difference between two sets of figures into its causes.
+import ./figures { Figures, Price, Share, Usd, Volume }
+
+// What each cause added to the owner's pay.
+pub data Causes {
+  volume: Usd = 0,
+  price: Usd = 0,
+  share: Usd = 0,
+  deductions: Usd = 0,  // taxes too
+  arithmetic: Usd = 0,  // from stated values that aren't volume × price × share
+}
+
+// A volume, a price and a share have 14 decimal places between them, and money has 2.
+const product_units_per_cent = 1_000_000_000_000
+
+// Returns volume × price × share, to the nearest cent.
+pub fn worth(volume: Volume, price: Price, share: Share) -> Usd {
+  claim 2 * (result.units * 1_000_000_000_000 - volume.units * price.units * share.units).abs()
+    <= 1_000_000_000_000
+
+  product = i128(volume.units) * price.units * share.units
+  cents = product.div_round(product_units_per_cent, :half_up) else never
+  Usd.units(Int(cents))
+}
+
+// Changes the volume, then the price and then the share, and gives each the difference it makes.
+pub fn explain(before: Figures, after: Figures) -> Causes {
+  // The causes add up to the adjustment.
+  claim result.volume + result.price + result.share + result.deductions + result.arithmetic
+    == after.net() - before.net()
+
+  // Nothing is blamed that didn't change.
+  claim if before.volume == after.volume { result.volume == 0 }
+  claim if before.price == after.price { result.price == 0 }
+  claim if before.share == after.share { result.share == 0 }
+  claim if before.withheld() == after.withheld() { result.deductions == 0 }
+
+  // Good news is never shown as a loss.
+  claim if after.volume >= before.volume and before.price >= 0 { result.volume >= 0 }
+  claim if after.price >= before.price and after.volume >= 0 { result.price >= 0 }
+  claim if after.share >= before.share and after.volume >= 0 and after.price >= 0 {
+    result.share >= 0
+  }
+
+  // The payor's arithmetic is no dumping ground for what the other causes miss.
+  claim if multiplies_out(before) and multiplies_out(after) { result.arithmetic == 0 }
+
+  at_start = worth(before.volume, before.price, before.share)
+  with_volume = worth(after.volume, before.price, before.share)
+  with_price = worth(after.volume, after.price, before.share)
+  with_share = worth(after.volume, after.price, after.share)
+  Causes {
+    volume: with_volume - at_start,
+    price: with_price - with_volume,
+    share: with_share - with_price,
+    deductions: before.withheld() - after.withheld(),
+    arithmetic: (after.value - with_share) - (before.value - at_start),
+  }
+}
+
+spec fn multiplies_out(stated: Figures) -> Bool {
+  stated.value == worth(stated.volume, stated.price, stated.share)
+}
