@@ -33,7 +33,7 @@ pub fn explain(before: Figures, after: Figures) -> Causes {
   claim if before.volume == after.volume { result.volume == 0 }
   claim if before.price == after.price { result.price == 0 }
   claim if before.share == after.share { result.share == 0 }
-  claim if before.withheld() == after.withheld() { result.deductions == 0 }
+  claim if before.charges.total == after.charges.total { result.deductions == 0 }
 
   // Good news is never shown as a loss.
   claim if after.volume >= before.volume and before.price >= 0 { result.volume >= 0 }
@@ -53,7 +53,7 @@ pub fn explain(before: Figures, after: Figures) -> Causes {
     volume: with_volume - at_start,
     price: with_price - with_volume,
     share: with_share - with_price,
-    deductions: before.withheld() - after.withheld(),
+    deductions: before.charges.total - after.charges.total,
     arithmetic: (after.value - with_share) - (before.value - at_start),
   }
 }

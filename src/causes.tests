@@ -1,7 +1,9 @@
-import ./figures { Amount, Charge, Label }
+import ./figures { Amount, Charges, Label }
 
-fn severance(amount: Amount) -> List<Charge> {
-  [Charge { label: Label { kind: :tax, name: "SEVERANCE" }, amount }]
+fn severance(amount: Amount) -> Charges {
+  var charges = Charges.new()
+  charges.add(Label { kind: :tax, name: "SEVERANCE" }, amount)
+  charges
 }
 
 fn first() -> Figures {

@@ -14,21 +14,62 @@ pub type Share = Fraction where 0 <= it <= 1
 
 pub type ChargeKind = tax | deduction
 pub data Label { kind: ChargeKind, name: Text }
-
-// Money that was withheld from the owner.
 pub data Charge { label: Label, amount: Amount }
+
+pub fn Label.order(self) -> (Int, Str) { (Int(@kind), @name) }
+
+// The money that was withheld from the owner. The items are sorted, with one for each label and
+// none of zero, so `==` doesn't depend on how a statement happened to list them.
+pub type Charges { pub readonly items: List<Charge> = [], pub readonly total: Amount = 0 }
+  claim @total == @items.sum(charge => charge.amount)
+
+pub type ChargesTooLarge {}
+
+pub fn Charges.new() -> Charges { Charges {} }
+
+fn Charges.place_of(self, label: Label) -> Size {
+  @items.partition_point(charge => charge.label.order() < label.order())
+}
+
+pub fn Charges.amount_of(self, label: Label) -> Amount {
+  if @items.get(@place_of(label)) is some(charge) and charge.label == label {
+    charge.amount
+  } else {
+    0
+  }
+}
+
+pub fn Charges.add(edit self, label: Label, amount: Amount) {
+  claim if succeeds { @total == old @total + amount }
+
+  total = Amount.of(@total + amount) else fail ChargesTooLarge {}
+  at = @place_of(label)
+  if at < @items.size and @items[at].label == label {
+    merged = Amount.of(@items[at].amount + amount) else fail ChargesTooLarge {}
+    if merged == 0 { _ = @items.remove(at) } else { @items[at].amount = merged }
+  } else if amount != 0 {
+    @items.insert(at, Charge { label, amount })
+  }
+
+  @total = total
+}
+
+fn Charges.mirrored(self) -> Charges {
+  Charges {
+    items: @items.map(charge => Charge { label: charge.label, amount: -charge.amount }),
+    total: -@total,
+  }
+}
 
 pub data Figures {
   volume: Volume,  // of the whole well
   price: Price,
   share: Share,
   value: Amount,  // the owner's part before charges, as the payor states it
-  charges: List<Charge> = [],
+  charges: Charges = Charges.new(),
 }
 
-pub fn Figures.withheld(self) -> Usd { @charges.sum(charge => charge.amount) }
-
-pub fn Figures.net(self) -> Usd { @value - @withheld() }
+pub fn Figures.net(self) -> Usd { @value - @charges.total }
 
 // Returns the figures that undo these ones.
 pub fn Figures.mirrored(self) -> Figures {
@@ -41,7 +82,7 @@ pub fn Figures.mirrored(self) -> Figures {
     price: @price,
     share: @share,
     value: -@value,
-    charges: @charges.map(charge => Charge { label: charge.label, amount: -charge.amount }),
+    charges: @charges.mirrored(),
   }
 }
 
