@@ -1,0 +1,34 @@
+// Short ways to write entries in tests.
+import time
+import ./causes
+import ./checks { Entry, Subject }
+import ./figures { Figures, Price, Share, Volume }
+
+pub fn paid(volume: Volume, price: Price = 70, share: Share = 0.01) -> Figures {
+  Figures { volume, price, share, value: causes.worth(volume, price, share) }
+}
+
+// Check N is dated the Nth of March.
+pub fn booking(check: Int, figures: Figures) -> Entry {
+  Entry {
+    subject: Subject {
+      owner: "ANN",
+      month: time.YearMonth { year: 2026, month: 1 },
+      well: "W1",
+      product: "OIL",
+      interest: "RI",
+      payor: "ACME",
+    },
+    well_name: "",
+    date: time.Date.of(2026, 3, check) else panic("March has that day"),
+    check: "{check}",
+    item: 1,
+    kind: :booking,
+    figures,
+  }
+}
+
+// Takes the figures of the booking that's reversed.
+pub fn reversal(check: Int, figures: Figures) -> Entry {
+  Entry { ..booking(check, figures.mirrored()), kind: :reversal }
+}
