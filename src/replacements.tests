@@ -1,0 +1,63 @@
+import ./checks { Entry }
+import ./pairing
+import ./samples { booking, paid, reversal }
+
+// Returns the positions of each reversal and its replacement.
+fn pairs(entries: [Entry]) -> List<(Int, Int)> {
+  find(pairing.pair(entries)).map(found => (Int(found.reversal), Int(found.booking))).sorted()
+}
+
+test "the replacement may follow its reversal, lead it or come on a later check" {
+  first = booking(1, paid(10))
+  expect pairs([first, reversal(2, paid(10)), booking(2, paid(11))]) == [(1, 2)]
+  expect pairs([first, booking(2, paid(11)), reversal(2, paid(10))]) == [(2, 1)]
+  expect pairs([first, reversal(2, paid(10)), booking(5, paid(11))]) == [(1, 2)]
+}
+
+test "a booking on an earlier check is no replacement" {
+  expect pairs([booking(1, paid(10)), booking(2, paid(11)), reversal(3, paid(10))]).is_empty()
+}
+
+test "two tracts keep their own replacements, in any order" {
+  small = paid(10, share: 0.01)
+  large = paid(10, share: 0.02)
+  check = each(2, 3)
+  expect pairs([
+    booking(1, small),
+    booking(1, large),
+    reversal(2, small),
+    reversal(2, large),
+    booking(check, paid(12, 71, 0.02)),
+    booking(check, paid(12, 71, 0.01)),
+  ]) == [(2, 5), (3, 4)]
+}
+
+test "two corrections on one check form a chain" {
+  expect pairs([
+    booking(1, paid(10)),
+    reversal(2, paid(10)),
+    booking(2, paid(11)),
+    reversal(2, paid(11)),
+    booking(2, paid(10)),
+  ]) == [(1, 2), (3, 4)]
+}
+
+test "a withdrawn duplicate doesn't take a later correction's replacement" {
+  expect pairs([
+    booking(1, paid(10)),
+    booking(2, paid(10)),
+    reversal(3, paid(10)),
+    reversal(4, paid(10)),
+    booking(4, paid(11)),
+  ]) == [(3, 4)]
+}
+
+test "an unmatched reversal can have a replacement, but loses a tie" {
+  expect pairs([reversal(1, paid(10)), booking(1, paid(11))]) == [(0, 1)]
+  expect pairs([
+    booking(1, paid(10)),
+    reversal(2, paid(9)),
+    reversal(2, paid(10)),
+    booking(2, paid(11)),
+  ]) == [(2, 3)]
+}
