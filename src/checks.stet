@@ -28,3 +28,25 @@ pub data Entry {
 }
 
 pub fn Entry.net(self) -> Usd { @figures.net() }
+
+pub data CheckId { payor: Text, owner: Text, number: Text }
+
+pub type Check {
+  pub readonly id: CheckId,
+  pub readonly date: time.Date,
+  pub readonly amount: Usd,
+  pub readonly entries: List<Entry>,
+}
+  claim @amount == @entries.sum(entry => entry.net())
+
+pub data Unbalanced { amount: Usd, total: Usd }
+
+// Takes the amount that's written on the check, and fails unless the entries add up to it.
+pub fn Check.new(id: CheckId, date: time.Date, amount: Usd, take entries: List<Entry>) -> Check {
+  claim succeeds == (amount == (old entries).sum(entry => entry.net()))
+  claim if succeeds { result.amount == amount and result.entries == old entries }
+
+  total = entries.sum(entry => entry.net())
+  if total != amount { fail Unbalanced { amount, total } }
+  Check { id, date, amount, entries }
+}
