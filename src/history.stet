@@ -26,17 +26,18 @@ pub type History {
   pub readonly steps: List<Step>,  // one for each line
   pub readonly standing: Usd,
 }
-  // The standing is what the uncanceled bookings and the unmatched reversals come to.
-  claim @standing == @lines.sum(line => line.standing())
-
-  // The first payment and the adjustments add up to it.
-  claim @standing == @steps.sum(step => step.amount())
 
 // Takes the subject's entries, oldest first.
 pub fn History.new(subject: Subject, entries: [Entry]) -> History {
   claim result.subject == subject and result.lines.map(line => line.entry) == entries
   claim pairing.is_paired_rightly(result.lines) and pairing.misses_no_pair(result.lines)
   claim result.standing == entries.sum(entry => entry.net())
+
+  // The standing is what the uncanceled bookings and the unmatched reversals come to.
+  claim result.standing == result.lines.sum(line => line.standing())
+
+  // The first payment and the adjustments add up to it.
+  claim result.standing == result.steps.sum(step => step.amount())
 
   lines = pairing.pair(entries)
   steps = steps_of(entries, replacements.find(lines))

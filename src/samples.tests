@@ -1,7 +1,7 @@
 // Short ways to write entries in tests.
 import time
 import ./causes
-import ./checks { Entry, Subject }
+import ./checks { Check, CheckId, Entry, Subject }
 import ./figures { Figures, Price, Share, Volume }
 
 pub fn paid(volume: Volume, price: Price = 70, share: Share = 0.01) -> Figures {
@@ -31,4 +31,11 @@ pub fn booking(check: Int, figures: Figures) -> Entry {
 // Takes the figures of the booking that's reversed.
 pub fn reversal(check: Int, figures: Figures) -> Entry {
   Entry { ..booking(check, figures.mirrored()), kind: :reversal }
+}
+
+// Makes a check of these entries, with the first one's number and date.
+pub fn check_of(entries: [Entry]) -> Check {
+  first = entries[0]
+  id = CheckId { payor: first.subject.payor, owner: first.subject.owner, number: first.check }
+  Check.new(id, first.date, entries.sum(entry => entry.net()), entries)
 }

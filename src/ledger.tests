@@ -1,0 +1,43 @@
+import ./checks { Subject }
+import ./samples { booking, check_of, paid, reversal }
+
+fn in_february(take entry: Entry) -> Entry {
+  entry.subject.month.month = 2
+  entry
+}
+
+test "a check's entries go to their own production months" {
+  ledger = Ledger.new("ANN", [
+    check_of([in_february(booking(2, paid(20))), reversal(2, paid(10)), booking(2, paid(11))]),
+    check_of([booking(1, paid(10))]),
+  ])
+  expect ledger.checks.map(check => check.amount) == [7, 14.70]
+  expect ledger.months.map(month => "{month.month} {month.total}")
+    == ["2026-01 7.70", "2026-02 14.00"]
+  expect ledger.months[0].histories[0].lines[0].partner == 1
+}
+
+test "a reversal doesn't cancel a booking for anything else" {
+  first = booking(1, paid(10))
+  subject = each(
+    Subject { ..first.subject, well: "W2" },
+    Subject { ..first.subject, product: "PROP" },
+    Subject { ..first.subject, interest: "WI" },
+    Subject { ..first.subject, payor: "ZENITH" },
+    in_february(first).subject,
+  )
+  ledger =
+    Ledger.new("ANN", [check_of([first]), check_of([Entry { ..reversal(2, paid(10)), subject }])])
+  histories = ledger.months.flat_map(month => month.histories)
+  expect histories.map(history => history.standing) == [7, -7]
+  expect histories[1].lines[0].is_unmatched()
+}
+
+test "checks go by date, and on one day by number" {
+  ledger = Ledger.new("ANN", [
+    check_of([Entry { ..booking(2, paid(1)), check: "5" }]),
+    check_of([Entry { ..booking(1, paid(1)), check: "1000" }]),
+    check_of([Entry { ..booking(1, paid(1)), check: "999" }]),
+  ])
+  expect ledger.checks.map(check => check.id.number) == ["999", "1000", "5"]
+}
