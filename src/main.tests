@@ -1,0 +1,68 @@
+// These tests run the real main on a simulated machine.
+import server/scenarios { CommandResult, run_command, write_file }
+
+const march: [u8] = embed "../sample/2026-03.txt"
+const april: [u8] = embed "../sample/2026-04.txt"
+const may: [u8] = embed "../sample/2026-05.txt"
+const expected: [u8] = embed "../sample/report.out"
+
+fn with_samples(scene: fn()) {
+  scenarios.run(main, autostart: false, () => {
+    write_file("march", march)
+    write_file("april", april)
+    write_file("may", may)
+    scene()
+  })
+}
+
+fn refusal(exit_code: u8, message: Str) -> CommandResult {
+  CommandResult { exit_code, stderr: "untangle: {message}\n" }
+}
+
+test "the sample files give the sample report, in any order" with scenarios {
+  files = each("march april may", "may march april")
+  with_samples(() => {
+    expect run_command(files) == CommandResult { stdout: expected.utf8_lossy() }
+  })
+}
+
+test "one file may hold many checks, with Windows line ends" with scenarios {
+  with_samples(() => {
+    write_file("all", concat([may, march, april]).replace("\n", "\r\n"))
+    expect run_command("all") == CommandResult { stdout: expected.utf8_lossy() }
+  })
+}
+
+test "a check that's fed in twice counts once" with scenarios {
+  with_samples(() => {
+    expect run_command("march april may april") == CommandResult {
+      stdout: expected.utf8_lossy(),
+      stderr: "untangle: april: check 1002 from ACME to 70412 was already read, and is counted once\n",
+    }
+  })
+}
+
+test "two versions of one check are refused" with scenarios {
+  with_samples(() => {
+    write_file("other", march.replace("2026-03-25", "2026-03-26"))
+    expect run_command("march other")
+      == refusal(1, "other: check 1001 from ACME to 70412 was already read, with different details")
+  })
+}
+
+test "owners are kept apart" with scenarios {
+  with_samples(() => {
+    write_file("other", april.replace("70412", "10001"))
+    expect run_command("march other").stdout
+      == run_command("other").stdout + "\n\n" + run_command("march").stdout
+  })
+}
+
+test "a bad file gives an error and no report" with scenarios {
+  with_samples(() => {
+    write_file("cut", april[..april.size - 10])
+    expect run_command("march cut") == refusal(1, "cut:1: check 1002 has no E line to end it")
+    expect run_command("march june") == refusal(2, "june: no such file or folder")
+    expect run_command("").exit_code == 2
+  })
+}
