@@ -1,0 +1,94 @@
+// Writes the account of one history. The amounts at the left add up to its standing, and the
+// indented ones to the amount above them.
+import ./history { Adjustment, History }
+import ./pairing { Line }
+import ./wording { number, place, signed, workings }
+
+pub fn of_history(history: History) -> Text {
+  var out = "{title(history)}\n"
+  for at, step in history.steps {
+    match step {
+      :first_payment(figures) => {
+        out.add(row(number(step.amount()), "First paid on {place(history.lines[at].entry)}."))
+        out.add(row("", workings(figures)))
+      }
+      :adjustment(adjustment) => out.add(of_adjustment(history.lines, at, adjustment))
+      :replacement => {}  // It's told with its reversal.
+    }
+  }
+
+  out + standing(history)
+}
+
+// Wells get renamed, so this uses the latest name.
+pub fn title(history: History) -> Text {
+  subject = history.subject
+  named = history.lines.last_where(line => not line.entry.well_name.is_empty())
+  name = if named is some(line) { " ({line.entry.well_name})" } else { "" }
+  "Well {subject.well}{name}, {subject.product}, {subject.interest} interest, from {subject.payor}"
+}
+
+fn of_adjustment(lines: [Line], at: Size, adjustment: Adjustment) -> Text {
+  entry = lines[at].entry
+  var out = row(signed(adjustment.amount()), "Adjusted on {place(entry)}.")
+  match entry.kind {
+    :booking => {
+      out.add(row("", "An added booking, which replaces nothing."))
+      out.add(row("", workings(entry.figures)))
+    }
+    :reversal => {
+      out.add(row("", what_was_reversed(lines, at)))
+      out.add(row("", what_was_rebooked(lines, adjustment)))
+    }
+  }
+
+  // It may be a repeat or a mistake, so saying that the volume fell would be making up a cause.
+  if lines[at].is_unmatched() and adjustment.replacement is none {
+    return out + inner_row(signed(adjustment.amount()), "The unmatched reversal itself.")
+  }
+
+  reasons = wording.reasons(adjustment.before, adjustment.after)
+  if reasons.is_empty() { out.add(row("", "None of the figures changed.")) }
+  for reason in reasons {
+    out.add(inner_row(signed(reason.amount), reason.text))
+    for detail in reason.details { out.add(inner_row("", "  {detail}")) }
+  }
+
+  out
+}
+
+fn what_was_reversed(lines: [Line], at: Size) -> Text {
+  amount = number(-lines[at].entry.net())
+  booking = lines[at].partner else return "UNMATCHED: reverses {amount}, but cancels no booking."
+  "Reverses the {amount} booked on {place(lines[booking].entry)}."
+}
+
+fn what_was_rebooked(lines: [Line], adjustment: Adjustment) -> Text {
+  entry = lines[adjustment.replacement else return "Not rebooked."].entry
+  "Rebooked as {number(entry.net())} on {place(entry)}."
+}
+
+fn standing(history: History) -> Text {
+  total = number(history.standing)
+  if history.steps.all(step => step is :first_payment(_)) {
+    return row(total, "Current standing, never adjusted.")
+  }
+
+  parts = history.lines.filter(line => line.partner is none)
+  if parts.is_empty() {
+    return row(total, "Current standing: every booking has been reversed.")
+  }
+
+  var out = row(total, "Current standing, made up of:")
+  for line in parts {
+    what = if line.is_unmatched() { "UNMATCHED reversal" } else { "Booking" }
+    out.add(inner_row(number(line.entry.net()), "{what} on {place(line.entry)}."))
+    out.add(inner_row("", workings(line.entry.figures)))
+  }
+
+  out
+}
+
+pub fn row(amount: Str, text: Str) -> Text { "{amount.pad_start(13)}  {text}\n" }
+
+fn inner_row(amount: Str, text: Str) -> Text { "{amount.pad_start(25)}  {text}\n" }

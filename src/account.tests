@@ -1,0 +1,48 @@
+import ./checks { Entry }
+import ./samples { booking, paid, reversal }
+
+fn account_of(entries: [Entry]) -> List<Text> {
+  of_history(History.new(entries[0].subject, entries)).lines().map(line => Text(line.trim()))
+}
+
+test "a booking that's taken back for good" {
+  expect account_of([booking(1, paid(10)), reversal(2, paid(10))]) == [
+    "Well W1, OIL, RI interest, from ACME",
+    "7.00  First paid on check 1 (2026-03-01) item 1.",
+    "Volume 10.00, price 70.0000, share 0.01000000: 7.00 less 0.00 withheld.",
+    "-7.00  Adjusted on check 2 (2026-03-02) item 1.",
+    "Reverses the 7.00 booked on check 1 (2026-03-01) item 1.",
+    "Not rebooked.",
+    "-7.00  Volume fell from 10.00 to 0.00.",
+    "0.00  Current standing: every booking has been reversed.",
+  ]
+}
+
+test "a booking that's added later" {
+  expect account_of([booking(1, paid(10)), booking(2, paid(5))])[3..8] == [
+    "+3.50  Adjusted on check 2 (2026-03-02) item 1.",
+    "An added booking, which replaces nothing.",
+    "Volume 5.00, price 70.0000, share 0.01000000: 3.50 less 0.00 withheld.",
+    "+3.50  Volume rose from 0.00 to 5.00.",
+    "10.50  Current standing, made up of:",
+  ]
+}
+
+test "no cause is made up for an unmatched reversal that isn't rebooked" {
+  expect account_of([reversal(1, paid(10))])[2..6] == [
+    "UNMATCHED: reverses 7.00, but cancels no booking.",
+    "Not rebooked.",
+    "-7.00  The unmatched reversal itself.",
+    "-7.00  Current standing, made up of:",
+  ]
+}
+
+test "a rebooking that changes nothing says so" {
+  expect account_of([booking(1, paid(10)), reversal(2, paid(10)), booking(2, paid(10))])
+    .has("None of the figures changed.")
+}
+
+test "a well goes by its latest name" {
+  entries = ["Old", "New", ""].map(well_name => Entry { ..booking(1, paid(1)), well_name })
+  expect account_of(entries)[0] == "Well W1 (New), OIL, RI interest, from ACME"
+}
