@@ -58,6 +58,19 @@ test "owners are kept apart" with scenarios {
   })
 }
 
+test "a reversal that's a cent off is listed as unmatched" with scenarios {
+  with_samples(() => {
+    expect run_command("march").stdout.contains("There are no unmatched reversals.")
+
+    write_file("other", april.replace("-9.30", "-9.31").replace("-12.00", "-11.99"))
+    expect run_command("march other").stdout.contains("""
+            -102.70  Production month 2026-01, on check 1002 (2026-04-25) item 6.
+                     Well 42-301-00002 (Jones 2), GAS, RI interest, from ACME.
+                     No earlier booking for that month has the same figures.
+      """)
+  })
+}
+
 test "a bad file gives an error and no report" with scenarios {
   with_samples(() => {
     write_file("cut", april[..april.size - 10])

@@ -1,15 +1,44 @@
 // Writes an owner's ledger for people to read.
 import unicode
-import ./account
+import ./account { row }
+import ./history { History }
 import ./ledger { Ledger, Month }
-import ./wording { number }
+import ./unmatched { Unmatched }
+import ./wording { number, place }
 
 pub fn of_ledger(ledger: Ledger) -> Text {
   var out = heading("Royalties of owner {ledger.owner}", "=")
+  out.add(unmatched_reversals(ledger))
   for month in ledger.months { out.add(of_month(month)) }
   out.add(totals_by_month(ledger))
   out.add(totals_by_check(ledger))
   out
+}
+
+// These come first, since they're what somebody has to take up with the payor.
+fn unmatched_reversals(ledger: Ledger) -> Text {
+  var items = List<Text>()
+  for month in ledger.months {
+    for history in month.histories {
+      for found in unmatched.find(history.lines) { items.push(of_unmatched(history, found)) }
+    }
+  }
+
+  if items.is_empty() { return "\nThere are no unmatched reversals.\n" }
+  section(items.size.with_noun("unmatched reversal", "unmatched reversals")) + items.join("")
+}
+
+fn of_unmatched(history: History, found: Unmatched) -> Text {
+  entry = history.lines[found.at].entry
+  why = match found.why {
+    :repeats(first) => "Its booking was already reversed on {place(history.lines[first].entry)}."
+    :differs => "No earlier booking for that month has the same figures."
+    :no_booking => "The files have no earlier booking for that month."
+  }
+
+  row(number(entry.net()), "Production month {entry.subject.month}, on {place(entry)}.")
+    + row("", "{account.title(history)}.")
+    + row("", why)
 }
 
 fn of_month(month: Month) -> Text {
