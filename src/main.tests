@@ -1,5 +1,6 @@
 // These tests run the real main on a simulated machine.
 import server/scenarios { CommandResult, run_command, write_file }
+import ./model { Draft }
 
 const march: [u8] = embed "../sample/2026-03.txt"
 const april: [u8] = embed "../sample/2026-04.txt"
@@ -77,5 +78,15 @@ test "a bad file gives an error and no report" with scenarios {
     expect run_command("march cut") == refusal(1, "cut:1: check 1002 has no E line to end it")
     expect run_command("march june") == refusal(2, "june: no such file or folder")
     expect run_command("").exit_code == 2
+  })
+}
+
+test "whatever the checks hold, the printed report passes an audit" (drafts: List<Draft>)
+    with scenarios {
+  with_samples(() => {
+    write_file("in", model.detail_file(drafts))
+    run = run_command("in")
+    expect run.exit_code == 0 and run.stderr == ""
+    model.audit(run.stdout, drafts)
   })
 }

@@ -61,3 +61,36 @@ test "an unmatched reversal can have a replacement, but loses a tie" {
     booking(2, paid(11)),
   ]) == [(2, 3)]
 }
+
+type Few = Int where 1 <= it <= 2
+
+test "replacements are possible, and none is overlooked" (drafts: List<(Bool, Bool, Few, Few)>) {
+  var entries = List<Entry>(), checks = List<Int>(), check = 1
+  for (starts_check, is_reversal, volume, price) in drafts {
+    if starts_check { check += 1 }
+    figures = paid(if volume == 1 { 10 } else { 11 }, if price == 1 { 70 } else { 71 })
+    entry = if is_reversal { reversal(1, figures) } else { booking(1, figures) }
+    entries.push(Entry { ..entry, check: "{check}" })
+    checks.push(check)
+  }
+
+  lines = pairing.pair(entries)
+  found = find(lines)
+  used = Set.of(found.flat_map(pair => [Int(pair.reversal), Int(pair.booking)]))
+  expect used.size == 2 * found.size
+  for pair in found {
+    expect entries[pair.reversal].kind == :reversal and entries[pair.booking].kind == :booking
+    expect checks[pair.booking] >= checks[pair.reversal]
+
+    // It's newer than what it replaces, and wasn't itself canceled before that was.
+    if lines[pair.reversal].partner is some(canceled) { expect canceled < pair.booking }
+    if lines[pair.booking].partner is some(canceler) { expect canceler > pair.reversal }
+  }
+
+  // No reversal goes without while a booking after it is spare.
+  for at, entry in entries {
+    if entry.kind == :reversal and not used.has(at) {
+      for later in at..entries.size { expect entries[later].kind == :reversal or used.has(later) }
+    }
+  }
+}
