@@ -1,0 +1,48 @@
+#!/bin/sh
+# Runs the built program, $PROGRAM, on large files, to catch work that grows faster than its input.
+set -eu
+
+# Writes checks for the given number of wells and months. Each check pays for a new month, and
+# corrects the volume of the one before. With a third argument, every line is for one well and month.
+generate() {
+  awk -v wells="$1" -v months="$2" -v is_crowded="${3:-}" '
+    function entry(kind, well, month, volume) {
+      if (is_crowded) { volume += (volume < 0 ? -1 : 1) * 10 * well; well = 0; month = 0 }
+      body[count++] = sprintf("W %s %-14d %d-%02d OIL  RI   %12.2f   100.0000 0.01000000 %13.2f %13.2f\nT %-20s %13.2f",
+        kind, well, 2000 + int(month / 12), month % 12 + 1, volume, volume, volume / 2, "SEVERANCE", volume / 2)
+      amount += volume / 2
+    }
+    BEGIN {
+      for (month = 0; month < months; month++) {
+        count = 0; amount = 0
+        for (well = 0; well < wells; well++) {
+          entry("B", well, month, 100)
+          if (month > 0) { entry("R", well, month - 1, -100); entry("B", well, month - 1, 102) }
+        }
+        printf "C ACME       ANN        %-10d %d-%02d-25 %13.2f\n", month, 2001 + int(month / 12), month % 12 + 1, amount
+        for (at = 0; at < count; at++) print body[at]
+        printf "E %7d\n", count
+      }
+    }'
+}
+
+expect_count() {
+  count=$(grep -c -- "$2" out || true)
+  [ "$count" = "$1" ] || { echo "expected $1 lines with '$2', but got $count"; exit 1; }
+}
+
+generate 500 120 > wide
+timeout 60 "$PROGRAM" wide > out
+expect_count 59500 '+2.00  Volume rose from 100.00 to 102.00'
+expect_count 2 '^Total  *3,059,500.00$'
+expect_count 1 'There are no unmatched reversals'
+
+generate 10000 6 crowded > crowded
+timeout 60 "$PROGRAM" crowded > out
+expect_count 50000 'Rebooked as'
+expect_count 1 'There are no unmatched reversals'
+
+# A report that can't be written is an error.
+code=0
+"$PROGRAM" wide > /dev/full 2> err || code=$?
+[ "$code" = 3 ] || { echo "expected exit code 3 for a full disk, but got $code"; exit 1; }
