@@ -69,13 +69,22 @@ pub data Figures {
   charges: Charges = Charges.new(),
 }
 
-pub fn Figures.net(self) -> Usd { @value - @charges.total }
+pub fn Figures.net(self) -> Usd {
+  claim result.units + @charges.items.sum(charge => charge.amount.units) == @value.units
+
+  @value - @charges.total
+}
 
 // Returns the figures that undo these ones.
 pub fn Figures.mirrored(self) -> Figures {
   claim result.price == @price and result.share == @share
   claim result.volume == -@volume and result.value == -@value
   claim result.net() == -@net()
+  claim result.charges.items.size == @charges.items.size
+  claim every at, charge in @charges.items {
+    result.charges.items[at].label == charge.label
+      and result.charges.items[at].amount == -charge.amount
+  }
 
   Figures {
     volume: -@volume,
