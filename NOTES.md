@@ -9,6 +9,8 @@
   So it's named on a line of its own, which counts toward the adjustment like the other causes.
 - **Should a reversal that's a cent off its booking still cancel it?** We say no. It stays unmatched,
   so that somebody looks at it.
+- **Do payors reuse check numbers?** We assume not for one owner. A second check with the same payor,
+  owner and number is refused unless it's identical, since it may be a corrected copy.
 
 ## Rules that must always hold
 1. A booking is never reversed twice.
@@ -20,3 +22,30 @@
 5. A month's first payment and its adjustments add up to where it stands now.
 6. The totals by production month equal the totals by check.
 7. No check is counted twice or in part: a damaged file gives an error, and never a report.
+
+## Other rules
+- An identical copy of a check counts once, with a notice on standard error.
+- Checks go by date, and on one day by payor and number. "Earlier" means on an earlier check, or higher
+  up on the same one.
+- Of several identical bookings, a reversal cancels the oldest.
+- Codes and names are compared as written, so `01001` isn't `1001`, and a new operator's reversal of
+  the old operator's booking is unmatched.
+- Taxes and deductions are compared by kind and name. Their order, lines of 0.00 and splitting one over
+  several lines don't matter.
+- A replacement is on its reversal's check, above or below it, or else on a later one. A check's own
+  reversals get its bookings before older reversals do.
+- Among candidates, a replacement is the booking with the most of the same volume, price and share, and
+  then the one with the same share, volume or price, in that order. Ties go to the oldest, except that
+  on one check a matched reversal comes before an unmatched one.
+- A volume change is valued at the old price and share, a price change at the new volume and old share,
+  and a share change at the new volume and price. Half a cent rounds away from zero.
+- Taxes count as deductions, even where a tax only moved because the value did.
+- What stated values leave unexplained is called rounding up to two cents, and the payor's arithmetic
+  above that.
+- A booking that's reversed and not rebooked, or added after the month's first check, is explained as
+  volume going to or from zero, with its deductions.
+- An unmatched reversal with a replacement is explained from its own figures. Without one, it's its own
+  cause. Either way it counts, so a month whose first payment isn't in the files stands at only what
+  the files paid for it.
+- A check may be for nothing or for less than nothing, and prices may be below zero.
+- A file with no checks is refused, since its transfer probably failed.
