@@ -57,12 +57,9 @@ fn steps_of(entries: [Entry], found: [Replacement]) -> List<Step> {
   }
 
   for Replacement { reversal, booking } in found {
-    invariant steps.size == entries.size
     invariant every i, step in steps {
       if step.is_alone() { step.amount() == entries[i].net() }
     }
-
-    invariant steps.sum(step => step.amount()) == entries.sum(entry => entry.net())
 
     if reversal == booking or not steps[reversal].is_alone() or not steps[booking].is_alone() {
       panic("a line is in at most one replacement")

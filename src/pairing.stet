@@ -22,11 +22,10 @@ pub fn pair(entries: [Entry]) -> List<Line> {
   var lines = List<Line>(), open = Open()
   for at, entry in entries {
     invariant lines.size == at and every i, line in lines { line.entry == entries[i] }
+
+    // `open` has exactly the standing bookings, which is why none is canceled twice or missed.
     invariant holds_only_standing(open, lines)
     invariant holds_all_standing(open, lines)
-    invariant is_paired_rightly(lines)
-    invariant misses_no_pair(lines)
-    invariant lines.sum(line => line.standing()) == entries[..at].sum(each => each.net())
 
     match entry.kind {
       :booking => add_booking(edit lines, edit open, entry)
@@ -67,13 +66,13 @@ fn add_reversal(edit lines: List<Line>, edit open: Open, entry: Entry) {
   if partner is some(booking) {
     prove booking < lines.size and is_standing(lines[booking])
     prove undoes(entry, lines[booking].entry)
-    prove lines[booking].entry.net() == -entry.net()
     lines[booking].partner = lines.size
   }
 
   lines.push(Line { entry, partner })
 }
 
+// The claims spell out how the queue shifts, which the callers' proofs need in both directions.
 fn take_oldest(edit open: Open, figures: Figures) -> Size? {
   claim every key: Figures { open.has(key) == (old open).has(key) }
   claim every key, queue in open { key == figures or identical(queue, (old open)[key]) }

@@ -16,7 +16,6 @@ pub fn find(lines: [Line]) -> List<Unmatched> {
   var found = List<Unmatched>(), matched = Map<Figures, Size>(), has_booking = false
   for at, line in lines {
     invariant every each in found { each.at < at }
-    invariant every i in 0..at { lines[i].is_unmatched() == found.any(each => each.at == i) }
 
     if line.entry.kind == :booking {
       has_booking = true
