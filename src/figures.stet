@@ -18,20 +18,68 @@ pub data Charge { label: Label, amount: Amount }
 
 pub fn Label.order(self) -> (Int, Str) { (Int(@kind), @name) }
 
-// The money that was withheld from the owner. The items are sorted, with one for each label and
-// none of zero, so `==` doesn't depend on how a statement happened to list them.
+// The money that was withheld from the owner. Each set of amounts has only one form, so `==`
+// doesn't depend on how a statement happened to list them.
 pub type Charges { pub readonly items: List<Charge> = [], pub readonly total: Amount = 0 }
   claim @total == @items.sum(charge => charge.amount)
+  claim is_in_order(@items)
+  claim every charge in @items { charge.amount != 0 }
+
+// The order is strict, so no label comes twice.
+spec fn is_in_order(items: [Charge]) -> Bool {
+  every later in 0..items.size {
+    every earlier in 0..later { items[earlier].label.order() < items[later].label.order() }
+  }
+}
+
+// What was withheld under this label, in cents.
+pub spec fn withheld(items: [Charge], label: Label) -> Int {
+  items.sum(charge => if charge.label == label { charge.amount.units } else { 0 })
+}
+
+// So a reversal that withholds the same under every label as its booking is never told apart from
+// it.
+pub proof fn same_amounts_are_equal(a: Charges, b: Charges) {
+  require every label: Label { withheld(a.items, label) == withheld(b.items, label) }
+  claim a == b
+
+  prove every charge in a.items { b.items.has(charge) } by {
+    withheld_is_its_item(a.items, charge.label)
+    withheld_is_its_item(b.items, charge.label)
+  }
+
+  prove every charge in b.items { a.items.has(charge) } by {
+    withheld_is_its_item(a.items, charge.label)
+    withheld_is_its_item(b.items, charge.label)
+  }
+
+  same_members_sorted(a.items, b.items, (x, y) => x.label.order() < y.label.order())
+}
+
+proof fn withheld_is_its_item(items: [Charge], label: Label) {
+  require is_in_order(items)
+  claim every charge in items {
+    if charge.label == label { withheld(items, label) == charge.amount.units }
+  }
+
+  claim withheld(items, label) == 0 or any charge in items { charge.label == label }
+}
 
 pub type ChargesTooLarge {}
 
-pub fn Charges.new() -> Charges { Charges {} }
+pub fn Charges.new() -> Charges {
+  claim result.items.is_empty()
+
+  Charges {}
+}
 
 fn Charges.place_of(self, label: Label) -> Size {
   @items.partition_point(charge => charge.label.order() < label.order())
 }
 
 pub fn Charges.amount_of(self, label: Label) -> Amount {
+  claim result.units == withheld(@items, label)
+
   if @items.get(@place_of(label)) is some(charge) and charge.label == label {
     charge.amount
   } else {
@@ -41,6 +89,19 @@ pub fn Charges.amount_of(self, label: Label) -> Amount {
 
 pub fn Charges.add(edit self, label: Label, amount: Amount) {
   claim if succeeds { @total == old @total + amount }
+  claim if succeeds {
+    withheld(@items, label) == withheld(old @items, label) + amount.units
+  }
+
+  claim every other: Label {
+    other == label or withheld(@items, other) == withheld(old @items, other)
+  }
+
+  // It's only refused if the total, or the label's own amount, would come to a billion.
+  spec billion = 100_000_000_000  // in cents
+  claim fails
+    == ((old @total.units + amount.units).abs() >= billion
+      or (withheld(old @items, label) + amount.units).abs() >= billion)
 
   total = Amount.of(@total + amount) else fail ChargesTooLarge {}
   at = @place_of(label)
