@@ -15,8 +15,12 @@ const product_units_per_cent = 1_000_000_000_000
 
 // Returns volume × price × share, to the nearest cent.
 pub fn worth(volume: Volume, price: Price, share: Share) -> Usd {
-  claim 2 * (result.units * 1_000_000_000_000 - volume.units * price.units * share.units).abs()
-    <= 1_000_000_000_000
+  spec exact = volume.units * price.units * share.units
+  spec rounded = result.units * 1_000_000_000_000
+  claim 2 * (rounded - exact).abs() <= 1_000_000_000_000
+
+  // Half a cent rounds away from zero.
+  claim if 2 * (rounded - exact).abs() == 1_000_000_000_000 { rounded.abs() > exact.abs() }
 
   product = i128(volume.units) * price.units * share.units
   cents = product.div_round(product_units_per_cent, :half_up) else never
@@ -28,6 +32,32 @@ pub fn explain(before: Figures, after: Figures) -> Causes {
   // The causes add up to the adjustment.
   claim result.volume + result.price + result.share + result.deductions + result.arithmetic
     == after.net() - before.net()
+
+  // Each cause gets exactly the difference that it makes in its turn.
+  claim result.volume
+    == worth(after.volume, before.price, before.share)
+      - worth(before.volume, before.price, before.share)
+  claim result.price
+    == worth(after.volume, after.price, before.share)
+      - worth(after.volume, before.price, before.share)
+  claim result.share
+    == worth(after.volume, after.price, after.share)
+      - worth(after.volume, after.price, before.share)
+  claim result.deductions == before.charges.total - after.charges.total
+
+  // An owner who multiplies out a change by hand, with no rounding, is never over a cent away.
+  claim is_within_a_cent(
+    result.volume,
+    (after.volume.units - before.volume.units) * before.price.units * before.share.units,
+  )
+  claim is_within_a_cent(
+    result.price,
+    after.volume.units * (after.price.units - before.price.units) * before.share.units,
+  )
+  claim is_within_a_cent(
+    result.share,
+    after.volume.units * after.price.units * (after.share.units - before.share.units),
+  )
 
   // Nothing is blamed that didn't change.
   claim if before.volume == after.volume { result.volume == 0 }
@@ -56,6 +86,11 @@ pub fn explain(before: Figures, after: Figures) -> Causes {
     deductions: before.charges.total - after.charges.total,
     arithmetic: (after.value - with_share) - (before.value - at_start),
   }
+}
+
+// Takes a product with 14 decimal places.
+spec fn is_within_a_cent(amount: Usd, exact: Int) -> Bool {
+  (amount.units * 1_000_000_000_000 - exact).abs() <= 1_000_000_000_000
 }
 
 spec fn multiplies_out(stated: Figures) -> Bool {
