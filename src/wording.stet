@@ -1,9 +1,18 @@
 // Puts an adjustment's causes into plain words.
 import ./causes
 import ./checks { Entry }
-import ./figures { Charges, Figures, Usd }
+import ./figures { Amount, Charges, Figures, Price, Share, Usd, Volume }
 
-pub data Reason { amount: Usd, text: Text, details: List<Text> = [] }
+// What changed, from what to what.
+pub type Cause =
+  | volume(Volume, Volume)
+  | price(Price, Price)
+  | share(Share, Share)
+  | charges(Amount, Amount)  // their totals
+  | rounding
+  | arithmetic
+
+pub data Reason { cause: Cause, amount: Usd, details: List<Text> = [] }
 
 // Each of two values may be a cent off where a payor rounds the well's value before taking a share.
 const max_rounding: Usd = 0.02
@@ -12,43 +21,77 @@ const max_rounding: Usd = 0.02
 pub fn reasons(before: Figures, after: Figures) -> List<Reason> {
   claim result.sum(reason => reason.amount) == after.net() - before.net()
 
+  // Each reason has its own figures and its own amount, and none is given for what didn't change.
+  spec split = causes.explain(before, after)
+  claim every reason in result {
+    match reason.cause {
+      :volume(from, to) => from == before.volume
+        and to == after.volume
+        and from != to
+        and reason.amount == split.volume
+      :price(from, to) =>
+        from == before.price and to == after.price and from != to and reason.amount == split.price
+      :share(from, to) =>
+        from == before.share and to == after.share and from != to and reason.amount == split.share
+      :charges(from, to) => from == before.charges.total
+        and to == after.charges.total
+        and before.charges != after.charges
+        and reason.amount == from - to
+      :rounding => reason.amount == split.arithmetic and 1 <= reason.amount.units.abs() <= 2
+      :arithmetic => reason.amount == split.arithmetic and reason.amount.units.abs() > 2
+    }
+  }
+
+  // Whatever changed is named once.
+  claim before.volume == after.volume or result.count(reason => reason.cause is :volume(_, _)) == 1
+  claim before.price == after.price or result.count(reason => reason.cause is :price(_, _)) == 1
+  claim before.share == after.share or result.count(reason => reason.cause is :share(_, _)) == 1
+  claim before.charges == after.charges
+    or result.count(reason => reason.cause is :charges(_, _)) == 1
+
   effects = causes.explain(before, after)
   var reasons = List<Reason>()
   if before.volume != after.volume {
-    reasons.push(Reason {
-      amount: effects.volume,
-      text: moved("Volume", before.volume, after.volume),
-    })
+    reasons.push(Reason { cause: :volume(before.volume, after.volume), amount: effects.volume })
   }
 
   if before.price != after.price {
-    reasons.push(Reason { amount: effects.price, text: moved("Price", before.price, after.price) })
+    reasons.push(Reason { cause: :price(before.price, after.price), amount: effects.price })
   }
 
   if before.share != after.share {
-    reasons.push(Reason { amount: effects.share, text: moved("Share", before.share, after.share) })
+    reasons.push(Reason { cause: :share(before.share, after.share), amount: effects.share })
   }
 
   if before.charges != after.charges {
     reasons.push(Reason {
+      cause: :charges(before.charges.total, after.charges.total),
       amount: effects.deductions,
-      text: moved("Taxes and deductions", before.charges.total, after.charges.total),
       details: changed_charges(before.charges, after.charges),
     })
   }
 
   if effects.arithmetic != 0 {
-    reasons.push(Reason { amount: effects.arithmetic, text: arithmetic_text(effects.arithmetic) })
+    cause: Cause = if effects.arithmetic.abs() <= max_rounding { :rounding } else { :arithmetic }
+    reasons.push(Reason { cause, amount: effects.arithmetic })
   }
 
   reasons
 }
 
-fn arithmetic_text(amount: Usd) -> Str {
-  if amount.abs() <= max_rounding {
-    "Rounding."
-  } else {
-    "The payor's arithmetic: a stated value isn't volume x price x share."
+pub fn Cause.words(self) -> Text {
+  claim result.starts_with("Volume ") == (self is :volume(_, _))
+  claim result.starts_with("Price ") == (self is :price(_, _))
+  claim result.starts_with("Share ") == (self is :share(_, _))
+  claim result.starts_with("Taxes and deductions ") == (self is :charges(_, _))
+
+  match self {
+    :volume(from, to) => moved("Volume", from, to)
+    :price(from, to) => moved("Price", from, to)
+    :share(from, to) => moved("Share", from, to)
+    :charges(from, to) => moved("Taxes and deductions", from, to)
+    :rounding => "Rounding."
+    :arithmetic => "The payor's arithmetic: a stated value isn't volume x price x share."
   }
 }
 

@@ -1,9 +1,9 @@
-import ./figures { Amount, ChargeKind, Label }
+import ./figures { ChargeKind, Label }
 import ./samples { paid }
 
 fn lines(before: Figures, after: Figures) -> List<Text> {
   reasons(before, after)
-    .flat_map(reason => ["{signed(reason.amount)} {reason.text}"] + reason.details)
+    .flat_map(reason => ["{signed(reason.amount)} {reason.cause.words()}"] + reason.details)
 }
 
 fn charged(charges: [(ChargeKind, Str, Amount)]) -> Figures {
