@@ -51,7 +51,7 @@ fn of_adjustment(lines: [Line], at: Size, adjustment: Adjustment) -> Text {
   if reasons.is_empty() { out.add(row("", "None of the figures changed.")) }
   for reason in reasons {
     out.add(inner_row(signed(reason.amount), reason.cause.words()))
-    for detail in reason.details { out.add(inner_row("", "  {detail}")) }
+    for change in reason.details { out.add(inner_row("", "  {wording.of_change(change)}")) }
   }
 
   out

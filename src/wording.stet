@@ -1,7 +1,8 @@
 // Puts an adjustment's causes into plain words.
 import ./causes
+import ./changes { Change }
 import ./checks { Entry }
-import ./figures { Amount, Charges, Figures, Price, Share, Usd, Volume }
+import ./figures { Amount, Figures, Price, Share, Usd, Volume }
 
 // What changed, from what to what.
 pub type Cause =
@@ -12,7 +13,7 @@ pub type Cause =
   | rounding
   | arithmetic
 
-pub data Reason { cause: Cause, amount: Usd, details: List<Text> = [] }
+pub data Reason { cause: Cause, amount: Usd, details: List<Change> = [] }
 
 // Each of two values may be a cent off where a payor rounds the well's value before taking a share.
 const max_rounding: Usd = 0.02
@@ -49,6 +50,16 @@ pub fn reasons(before: Figures, after: Figures) -> List<Reason> {
   claim before.charges == after.charges
     or result.count(reason => reason.cause is :charges(_, _)) == 1
 
+  // The taxes and deductions that are listed under a reason add up to it.
+  claim every reason in result {
+    if reason.cause is :charges(_, _) {
+      reason.details == changes.between(before.charges, after.charges)
+        and reason.details.sum(change => change.from.units - change.to.units) == reason.amount.units
+    } else {
+      reason.details.is_empty()
+    }
+  }
+
   effects = causes.explain(before, after)
   var reasons = List<Reason>()
   if before.volume != after.volume {
@@ -67,7 +78,7 @@ pub fn reasons(before: Figures, after: Figures) -> List<Reason> {
     reasons.push(Reason {
       cause: :charges(before.charges.total, after.charges.total),
       amount: effects.deductions,
-      details: changed_charges(before.charges, after.charges),
+      details: changes.between(before.charges, after.charges),
     })
   }
 
@@ -95,18 +106,8 @@ pub fn Cause.words(self) -> Text {
   }
 }
 
-fn changed_charges(before: Charges, after: Charges) -> List<Text> {
-  var labels = (before.items + after.items).map(charge => charge.label)
-  labels.sort_by(label => label.order())
-  labels.dedup()
-  labels.retain(label => before.amount_of(label) != after.amount_of(label))
-  labels.map(
-    label => moved(
-      "{label.name} {label.kind.name}",
-      before.amount_of(label),
-      after.amount_of(label),
-    )
-  )
+pub fn of_change(change: Change) -> Text {
+  moved("{change.label.name} {change.label.kind.name}", change.from, change.to)
 }
 
 fn moved<D: Decimal>(what: Str, from: D, to: D) -> Text {

@@ -2,8 +2,9 @@ import ./figures { ChargeKind, Label }
 import ./samples { paid }
 
 fn lines(before: Figures, after: Figures) -> List<Text> {
-  reasons(before, after)
-    .flat_map(reason => ["{signed(reason.amount)} {reason.cause.words()}"] + reason.details)
+  reasons(before, after).flat_map(
+    reason => ["{signed(reason.amount)} {reason.cause.words()}"] + reason.details.map(of_change)
+  )
 }
 
 fn charged(charges: [(ChargeKind, Str, Amount)]) -> Figures {
