@@ -1,5 +1,6 @@
 // Finds the booking that takes the place of a reversed one. A statement doesn't say which that is,
 // so this goes by when a booking was made and how much it's like the reversed figures.
+import ./checks { Kind }
 import ./figures { Price, Share, Volume }
 import ./pairing { Line }
 
@@ -37,6 +38,10 @@ fn traits(line: Line, likeness: Likeness) -> Traits {
 type Waiting { queues: Map<Traits, Deque<Size>> = Map(), reversals: Set<Size> = Set() }
 
 fn Waiting.add(edit self, lines: [Line], reversal: Size) {
+  claim every at: Size {
+    @reversals.has(at) == (at == reversal or (old @reversals).has(at))
+  }
+
   @reversals.add(reversal)
   for likeness in Likeness.all {
     @queues.get_or_insert(traits(lines[reversal], likeness), Deque<Size>()).push_back(reversal)
@@ -44,6 +49,11 @@ fn Waiting.add(edit self, lines: [Line], reversal: Size) {
 }
 
 fn Waiting.take_first(edit self, wanted: Traits) -> Size? {
+  claim if result is some(taken) { (old @reversals).has(taken) }
+  claim every at: Size {
+    @reversals.has(at) == (result != at and (old @reversals).has(at))
+  }
+
   edit queue = @queues.get(wanted) else return none
   loop {
     reversal = try queue.pop_front()
@@ -61,58 +71,199 @@ fn Waiting.offer(
   take bookings: List<Size>,
   edit found: List<Replacement>,
 ) -> List<Size> {
-  for likeness in Likeness.all {
-    if @reversals.is_empty() { break }
-    var spare = List<Size>()
-    for booking in bookings {
-      if @take_first(traits(lines[booking], likeness)) is some(reversal) {
-        found.push(Replacement { reversal, booking })
-      } else {
-        spare.push(booking)
-      }
-    }
+  claim is_offered(old @reversals, old bookings, old found, @reversals, result, found)
 
-    bookings = spare
+  for likeness in Likeness.all {
+    invariant is_offered(old @reversals, old bookings, old found, @reversals, bookings, found)
+
+    if @reversals.is_empty() { break }
+    bookings = @offer_alike(lines, likeness, bookings, edit found)
   }
 
   bookings
 }
 
-// A round is a check's lines, except that a new one starts at a reversal of one of the round's own
-// bookings. So within a round any booking may replace any reversal, whichever is listed first.
-fn rounds(lines: [Line]) -> List<List<Size>> {
-  var rounds = List<List<Size>>(), start = 0
-  for at, line in lines {
-    cancels_own = line.partner is some(partner) and start <= partner < at
-    if at == 0 or cancels_own or line.entry.check != lines[start].entry.check {
-      start = at
-      rounds.push([])
-    }
+fn Waiting.offer_alike(
+  edit self,
+  lines: [Line],
+  likeness: Likeness,
+  bookings: [Size],
+  edit found: List<Replacement>,
+) -> List<Size> {
+  claim is_offered(old @reversals, bookings, old found, @reversals, result, found)
 
-    rounds[rounds.size - 1].push(at)
+  var spare = List<Size>()
+  for at, booking in bookings {
+    invariant is_offered(old @reversals, bookings[..at], old found, @reversals, spare, found)
+
+    if @take_first(traits(lines[booking], likeness)) is some(reversal) {
+      found.push(Replacement { reversal, booking })
+    } else {
+      spare.push(booking)
+    }
   }
 
-  rounds
+  spare
 }
 
-// A round's bookings go to its own reversals first, and then to those of earlier rounds.
-pub fn find(lines: [Line]) -> List<Replacement> {
-  var found = List<Replacement>(), earlier = Waiting {}
-  for round in rounds(lines) {
-    bookings = round.filter(at => lines[at].entry.kind == :booking)
-    var reversals = round.filter(at => lines[at].entry.kind == :reversal)
+// An offer only moves waiting reversals and offered bookings into new replacements.
+spec fn is_offered(
+  waited: Set<Size>,
+  offered: [Size],
+  had: [Replacement],
+  waiting: Set<Size>,
+  spare: [Size],
+  found: [Replacement],
+) -> Bool {
+  (every pair in found {
+    had.has(pair) or (waited.has(pair.reversal) and offered.has(pair.booking))
+  })
+    and (every at in spare { offered.has(at) })
+    and (every at: Size { waited.has(at) or not waiting.has(at) })
+    and (every at: Size {
+      times_replaced(found, at) + one_if(waiting.has(at))
+        == times_replaced(had, at) + one_if(waited.has(at))
+    })
+    and (every at: Size {
+      times_replacing(found, at) + spare.count_of(at)
+        == times_replacing(had, at) + offered.count_of(at)
+    })
+}
 
-    // A repeated reversal mustn't take the replacement from one that canceled something.
-    reversals.sort_by(at => lines[at].is_unmatched())
+spec fn one_if(fact: Bool) -> Int {
+  if fact { 1 } else { 0 }
+}
 
-    var own = Waiting {}
-    for reversal in reversals { own.add(lines, reversal) }
-    spare = own.offer(lines, bookings, edit found)
-    _ = earlier.offer(lines, spare, edit found)
-    for reversal in reversals {
-      if own.reversals.has(reversal) { earlier.add(lines, reversal) }
+pub spec fn times_replaced(found: [Replacement], at: Int) -> Int {
+  found.count(pair => pair.reversal == at)
+}
+
+pub spec fn times_replacing(found: [Replacement], at: Int) -> Int {
+  found.count(pair => pair.booking == at)
+}
+
+// A round is a check's lines, except that a new one starts at a reversal of one of the round's own
+// bookings. So within a round any booking may replace any reversal, whichever is listed first.
+fn end_of_round(lines: [Line], start: Size) -> Size {
+  require start < lines.size
+  claim start < result <= lines.size and is_round(lines, start, result)
+
+  for at in start + 1..lines.size {
+    invariant is_round(lines, start, at)
+
+    cancels_own = lines[at].partner is some(partner) and start <= partner < at
+    if cancels_own or lines[at].entry.check != lines[start].entry.check { return at }
+  }
+
+  lines.size
+}
+
+spec fn is_round(lines: [Line], start: Size, end: Size) -> Bool {
+  start < end <= lines.size and every at in start..end {
+    lines[at].entry.check == lines[start].entry.check
+      and if lines[at].partner is some(partner) { not (start <= partner < at) }
+  }
+}
+
+fn positions(lines: [Line], start: Size, end: Size, kind: Kind) -> List<Size> {
+  require start <= end <= lines.size
+  claim every at in result { start <= at < end and lines[at].entry.kind == kind }
+  claim every at: Size {
+    result.count_of(at) == one_if(start <= at < end and lines[at].entry.kind == kind)
+  }
+
+  var positions = List<Size>()
+  for at in start..end {
+    invariant every each in positions { start <= each < at and lines[each].entry.kind == kind }
+    invariant every each: Size {
+      positions.count_of(each) == one_if(start <= each < at and lines[each].entry.kind == kind)
     }
+
+    if lines[at].entry.kind == kind { positions.push(at) }
+  }
+
+  positions
+}
+
+pub fn find(lines: [Line]) -> List<Replacement> {
+  proved require pairing.is_paired_rightly(lines)
+  claim every pair in result { can_replace(lines, pair.reversal, pair.booking) }
+
+  // No line is in two replacements.
+  claim every at: Size {
+    times_replaced(result, at) <= 1 and times_replacing(result, at) <= 1
+  }
+
+  var found = List<Replacement>(), earlier = Waiting {}, start: Size = 0
+  while start < lines.size {
+    invariant is_settled(lines, start, earlier.reversals, found)
+
+    end = end_of_round(lines, start)
+    settle_round(lines, start, end, edit earlier, edit found)
+    start = end
   }
 
   found
+}
+
+// A round's bookings go to its own reversals first, and then to those of earlier rounds.
+fn settle_round(
+  lines: [Line],
+  start: Size,
+  end: Size,
+  edit earlier: Waiting,
+  edit found: List<Replacement>,
+) {
+  proved require pairing.is_paired_rightly(lines), is_round(lines, start, end)
+  proved require is_settled(lines, start, earlier.reversals, found)
+  claim is_settled(lines, end, earlier.reversals, found)
+
+  bookings = positions(lines, start, end, :booking)
+  var reversals = positions(lines, start, end, :reversal)
+
+  // A repeated reversal mustn't take the replacement from one that canceled something.
+  reversals.sort_by(at => lines[at].is_unmatched())
+
+  var own = Waiting {}
+  own.add_all(lines, reversals)
+  spare = own.offer(lines, bookings, edit found)
+  _ = earlier.offer(lines, spare, edit found)
+  earlier.add_all(lines, reversals.filter(at => own.reversals.has(at)))
+}
+
+fn Waiting.add_all(edit self, lines: [Line], reversals: [Size]) {
+  claim every at: Size {
+    @reversals.has(at) == (reversals.has(at) or (old @reversals).has(at))
+  }
+
+  for done, reversal in reversals {
+    invariant every at: Size {
+      @reversals.has(at) == (reversals[..done].has(at) or (old @reversals).has(at))
+    }
+
+    @add(lines, reversal)
+  }
+}
+
+// Of the lines before `end`, each reversal either waits or has one replacement.
+spec fn is_settled(lines: [Line], end: Size, waiting: Set<Size>, found: [Replacement]) -> Bool {
+  end <= lines.size
+    and (every pair in found { can_replace(lines, pair.reversal, pair.booking) })
+    and (every at: Size {
+      times_replaced(found, at) + one_if(waiting.has(at))
+        == one_if(at < end and lines[at].entry.kind == :reversal)
+    })
+    and (every at: Size { times_replacing(found, at) <= one_if(at < end) })
+}
+
+// A replacement is a booking on its reversal's check or a later one. It's newer than the booking
+// that it replaces, and wasn't itself canceled before that was.
+pub spec fn can_replace(lines: [Line], reversal: Size, booking: Size) -> Bool {
+  reversal < lines.size
+    and booking < lines.size
+    and lines[reversal].entry.kind == :reversal
+    and lines[booking].entry.kind == :booking
+    and (reversal < booking or lines[booking].entry.check == lines[reversal].entry.check)
+    and (if lines[reversal].partner is some(replaced) { replaced < booking })
+    and (if lines[booking].partner is some(canceler) { reversal < canceler })
 }
