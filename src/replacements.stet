@@ -36,6 +36,14 @@ fn traits(line: Line, likeness: Likeness) -> Traits {
 // Reversals that wait for a replacement. Each is in one queue for each Likeness, and is skipped in
 // the others once it has been taken from one.
 type Waiting { queues: Map<Traits, Deque<Size>> = Map(), reversals: Set<Size> = Set() }
+  claim every reversal in @reversals { is_queued(@queues, any_traits, reversal) }
+
+// What every line has in common, so its queue is the last resort.
+const any_traits = Traits { volume: none, price: none, share: none }
+
+spec fn is_queued(queues: Map<Traits, Deque<Size>>, traits: Traits, reversal: Size) -> Bool {
+  queues.get(traits) is some(queue) and queue.items().has(reversal)
+}
 
 fn Waiting.add(edit self, lines: [Line], reversal: Size) {
   claim every at: Size {
@@ -43,7 +51,10 @@ fn Waiting.add(edit self, lines: [Line], reversal: Size) {
   }
 
   @reversals.add(reversal)
-  for likeness in Likeness.all {
+  for done, likeness in Likeness.all {
+    invariant every each in old @reversals { is_queued(@queues, any_traits, each) }
+    invariant done < Likeness.all.size or is_queued(@queues, any_traits, reversal)
+
     @queues.get_or_insert(traits(lines[reversal], likeness), Deque<Size>()).push_back(reversal)
   }
 }
@@ -54,8 +65,14 @@ fn Waiting.take_first(edit self, wanted: Traits) -> Size? {
     @reversals.has(at) == (result != at and (old @reversals).has(at))
   }
 
+  claim if result is none and wanted == any_traits { @reversals.is_empty() }
+
   edit queue = @queues.get(wanted) else return none
   loop {
+    invariant if wanted == any_traits {
+      every each in @reversals { queue.items().has(each) }
+    }
+
     reversal = try queue.pop_front()
     if @reversals.has(reversal) {
       _ = @reversals.swap_remove(reversal)
@@ -72,8 +89,10 @@ fn Waiting.offer(
   edit found: List<Replacement>,
 ) -> List<Size> {
   claim is_offered(old @reversals, old bookings, old found, @reversals, result, found)
+  claim result.is_empty() or @reversals.is_empty()
 
-  for likeness in Likeness.all {
+  for done, likeness in Likeness.all {
+    invariant done < Likeness.all.size or bookings.is_empty() or @reversals.is_empty()
     invariant is_offered(old @reversals, old bookings, old found, @reversals, bookings, found)
 
     if @reversals.is_empty() { break }
@@ -91,9 +110,11 @@ fn Waiting.offer_alike(
   edit found: List<Replacement>,
 ) -> List<Size> {
   claim is_offered(old @reversals, bookings, old found, @reversals, result, found)
+  claim if likeness == :same_nothing { result.is_empty() or @reversals.is_empty() }
 
   var spare = List<Size>()
   for at, booking in bookings {
+    invariant if likeness == :same_nothing { spare.is_empty() or @reversals.is_empty() }
     invariant is_offered(old @reversals, bookings[..at], old found, @reversals, spare, found)
 
     if @take_first(traits(lines[booking], likeness)) is some(reversal) {
@@ -194,6 +215,15 @@ pub fn find(lines: [Line]) -> List<Replacement> {
     times_replaced(result, at) <= 1 and times_replacing(result, at) <= 1
   }
 
+  // No reversal goes without while a booking after it is spare.
+  claim every later in 0..lines.size {
+    every at in 0..later {
+      if lines[at].entry.kind == :reversal and lines[later].entry.kind == :booking {
+        times_replaced(result, at) == 1 or times_replacing(result, later) == 1
+      }
+    }
+  }
+
   var found = List<Replacement>(), earlier = Waiting {}, start: Size = 0
   while start < lines.size {
     invariant is_settled(lines, start, earlier.reversals, found)
@@ -227,7 +257,17 @@ fn settle_round(
   var own = Waiting {}
   own.add_all(lines, reversals)
   spare = own.offer(lines, bookings, edit found)
-  _ = earlier.offer(lines, spare, edit found)
+  unused = earlier.offer(lines, spare, edit found)
+
+  // If any reversal still waits, the round has no booking left.
+  prove unused.is_empty() or (own.reversals.is_empty() and earlier.reversals.is_empty())
+  prove every at in start..end {
+    if unused.is_empty() and lines[at].entry.kind == :booking { times_replacing(found, at) == 1 }
+  }
+
+  prove every at in 0..start { times_replacing(found, at) == times_replacing(old found, at) }
+  prove every at in earlier.reversals { (old earlier.reversals).has(at) }
+
   earlier.add_all(lines, reversals.filter(at => own.reversals.has(at)))
 }
 
@@ -254,6 +294,11 @@ spec fn is_settled(lines: [Line], end: Size, waiting: Set<Size>, found: [Replace
         == one_if(at < end and lines[at].entry.kind == :reversal)
     })
     and (every at: Size { times_replacing(found, at) <= one_if(at < end) })
+    and (every at in waiting {
+      every later in at..end {
+        if lines[later].entry.kind == :booking { times_replacing(found, later) == 1 }
+      }
+    })
 }
 
 // A replacement is a booking on its reversal's check or a later one. It's newer than the booking
