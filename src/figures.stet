@@ -158,7 +158,8 @@ pub fn Figures.mirrored(self) -> Figures {
 
 // Returns the figures for being paid nothing, at the same price and share.
 pub fn Figures.emptied(self) -> Figures {
-  claim result.net() == 0
+  claim result.net() == 0 and result.volume == 0 and result.charges.items.is_empty()
+  claim result.price == @price and result.share == @share
 
   Figures { volume: 0, price: @price, share: @share, value: 0 }
 }

@@ -2,7 +2,7 @@
 import ./checks { Entry, Subject }
 import ./figures { Figures, Usd }
 import ./pairing { Line }
-import ./replacements { Replacement }
+import ./replacements { Replacement, can_replace, times_replaced, times_replacing }
 
 // A reversal with its replacement, a reversal alone, or a booking that was added later.
 pub data Adjustment { before: Figures, after: Figures, replacement: Size? = none }
@@ -26,63 +26,87 @@ pub type History {
   pub readonly steps: List<Step>,  // one for each line
   pub readonly standing: Usd,
 }
+  claim pairing.is_paired_rightly(@lines) and pairing.misses_no_pair(@lines)
+  claim is_told_rightly(@lines, @steps)
+  claim uses_replacements_once(@steps)
+  claim misses_no_replacement(@lines, @steps)
+
+  // The standing is what the uncanceled bookings and the unmatched reversals come to.
+  claim @standing == @lines.sum(line => line.standing())
+
+  // The first payment and the adjustments add up to it.
+  claim @standing == @steps.sum(step => step.amount())
 
 // Takes the subject's entries, oldest first.
 pub fn History.new(subject: Subject, entries: [Entry]) -> History {
   claim result.subject == subject and result.lines.map(line => line.entry) == entries
-  claim pairing.is_paired_rightly(result.lines) and pairing.misses_no_pair(result.lines)
   claim result.standing == entries.sum(entry => entry.net())
 
-  // The standing is what the uncanceled bookings and the unmatched reversals come to.
-  claim result.standing == result.lines.sum(line => line.standing())
-
-  // The first payment and the adjustments add up to it.
-  claim result.standing == result.steps.sum(step => step.amount())
-
   lines = pairing.pair(entries)
-  steps = steps_of(entries, replacements.find(lines))
+  steps = steps_of(lines)
   History { subject, standing: lines.sum(line => line.standing()), lines, steps }
 }
 
-fn steps_of(entries: [Entry], found: [Replacement]) -> List<Step> {
-  claim result.size == entries.size
-  claim result.sum(step => step.amount()) == entries.sum(entry => entry.net())
+fn steps_of(lines: [Line]) -> List<Step> {
+  proved require pairing.is_paired_rightly(lines)
+  claim is_told_rightly(lines, result)
+  claim uses_replacements_once(result)
+  claim misses_no_replacement(lines, result)
+  claim result.sum(step => step.amount()) == lines.sum(line => line.entry.net())
 
-  var steps = List<Step>()
-  for at, entry in entries {
-    invariant steps.size == at and every i, step in steps { step.amount() == entries[i].net() }
-    invariant steps.sum(step => step.amount()) == entries[..at].sum(each => each.net())
-
-    steps.push(step_alone(entry, is_on_first_check: entry.check == entries[0].check))
-  }
-
-  for Replacement { reversal, booking } in found {
-    invariant every i, step in steps {
-      if step.is_alone() { step.amount() == entries[i].net() }
+  var steps = steps_alone(lines)
+  found = replacements.find(lines)
+  for done, pair in found {
+    invariant is_told_rightly(lines, steps) and uses_replacements_once(steps)
+    invariant steps.sum(step => step.amount()) == lines.sum(line => line.entry.net())
+    invariant every at, step in steps {
+      (step.replaced_by() is none) == (times_replaced(found[..done], at) == 0)
+        and (step is :replacement) == (times_replacing(found[..done], at) > 0)
     }
 
-    if reversal == booking or not steps[reversal].is_alone() or not steps[booking].is_alone() {
-      panic("a line is in at most one replacement")
-    }
-
-    steps[reversal] = :adjustment(Adjustment {
-      before: entries[reversal].figures.mirrored(),
-      after: entries[booking].figures,
-      replacement: booking,
-    })
-
-    steps[booking] = :replacement
+    proof is_new_pair(found, done)
+    join(edit steps, lines, pair.reversal, pair.booking)
   }
 
   steps
 }
 
-fn Step.is_alone(self) -> Bool {
-  match self {
-    :first_payment(_) => true
-    :adjustment(adjustment) => adjustment.replacement is none
-    :replacement => false
-  }
+proof fn is_new_pair(found: [Replacement], at: Size) {
+  require at < found.size
+  claim times_replaced(found[..at], found[at].reversal) < times_replaced(found, found[at].reversal)
+  claim times_replacing(found[..at], found[at].booking) < times_replacing(found, found[at].booking)
+
+  prove found == found[..at] + [found[at]] + found[at + 1..]
+}
+
+fn steps_alone(lines: [Line]) -> List<Step> {
+  claim is_told_rightly(lines, result)
+  claim every step in result { step.replaced_by() is none and step is not :replacement }
+  claim result.sum(step => step.amount()) == lines.sum(line => line.entry.net())
+
+  lines.map(
+    line => step_alone(line.entry, is_on_first_check: line.entry.check == lines[0].entry.check)
+  )
+}
+
+// Makes one adjustment of a reversal and its replacement.
+fn join(edit steps: List<Step>, lines: [Line], reversal: Size, booking: Size) {
+  proved require is_told_rightly(lines, steps), uses_replacements_once(steps)
+  proved require can_replace(lines, reversal, booking)
+  proved require steps[reversal].replaced_by() is none, steps[booking] is not :replacement
+  claim is_told_rightly(lines, steps)
+  claim uses_replacements_once(steps)
+  claim steps.sum(step => step.amount()) == (old steps).sum(step => step.amount())
+  claim steps[reversal].replaced_by() == booking and steps[booking] is :replacement
+  claim every at, step in steps { at == reversal or at == booking or step == (old steps)[at] }
+
+  steps[reversal] = :adjustment(Adjustment {
+    before: lines[reversal].entry.figures.mirrored(),
+    after: lines[booking].entry.figures,
+    replacement: booking,
+  })
+
+  steps[booking] = :replacement
 }
 
 // Returns the step for an entry that isn't part of a replacement.
@@ -95,4 +119,61 @@ fn step_alone(entry: Entry, is_on_first_check: Bool) -> Step {
     :booking if is_on_first_check => :first_payment(figures)
     :booking => :adjustment(Adjustment { before: figures.emptied(), after: figures })
   }
+}
+
+spec fn Step.replaced_by(self) -> Size? {
+  if self is :adjustment(adjustment) { adjustment.replacement } else { none }
+}
+
+spec fn is_told_rightly(lines: [Line], steps: [Step]) -> Bool {
+  steps.size == lines.size and every at, step in steps { tells_line(step, lines, at) }
+}
+
+// A step has the figures of its own line, and of that line's replacement.
+spec fn tells_line(step: Step, lines: [Line], at: Size) -> Bool {
+  entry = lines[at].entry
+  is_on_first_check = entry.check == lines[0].entry.check
+  match step {
+    :first_payment(figures) =>
+      entry.kind == :booking and is_on_first_check and figures == entry.figures
+    :replacement => entry.kind == :booking
+    :adjustment(added) if entry.kind == :booking => not is_on_first_check
+      and added.replacement is none
+      and added.before == entry.figures.emptied()
+      and added.after == entry.figures
+    :adjustment(reversed) => reversed.before == entry.figures.mirrored()
+      and if reversed.replacement is some(booking) {
+        can_replace(lines, at, booking) and reversed.after == lines[booking].entry.figures
+      } else {
+        reversed.after == entry.figures.emptied()
+      }
+  }
+}
+
+// A booking is told as a replacement just when an adjustment names it, and no two name the same
+// one.
+spec fn uses_replacements_once(steps: [Step]) -> Bool {
+  every booking, step in steps {
+    steps.count(each => each.replaced_by() == booking) == if step is :replacement { 1 } else { 0 }
+  }
+}
+
+// No reversal is told as not rebooked while a booking after it replaces nothing.
+spec fn misses_no_replacement(lines: [Line], steps: [Step]) -> Bool {
+  steps.size == lines.size and every later in 0..lines.size {
+    every at in 0..later {
+      if lines[at].entry.kind == :reversal and lines[later].entry.kind == :booking {
+        steps[at].replaced_by() is not none or steps[later] is :replacement
+      }
+    }
+  }
+}
+
+// So an adjustment starts from the very figures of the booking that it says it reverses.
+pub proof fn adjusts_what_was_booked(history: History, at: Size) {
+  require at < history.lines.size and history.lines[at].entry.kind == :reversal
+  claim history.steps[at] is :adjustment(adjustment)
+    and if history.lines[at].partner is some(booking) {
+      adjustment.before == history.lines[booking].entry.figures
+    }
 }
