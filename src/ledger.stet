@@ -1,6 +1,6 @@
 // Sorts an owner's checks into production months.
 import time
-import ./checks { Check, Entry }
+import ./checks { Check, Entry, Subject }
 import ./figures { Usd }
 import ./history { History }
 
@@ -9,6 +9,11 @@ pub type Month {
   pub readonly histories: List<History>,
   pub readonly total: Usd,
 }
+  claim @total == @histories.sum(history => history.standing)
+  claim every history in @histories { history.subject.month == @month }
+
+  // The order is strict, so no well is listed twice.
+  claim @histories.strictly_sorted((a, b) => a.subject < b.subject)
 
 pub type Ledger {
   pub readonly owner: Text,
@@ -17,6 +22,33 @@ pub type Ledger {
 }
   // The totals by production month equal the totals by check.
   claim @months.sum(month => month.total) == @checks.sum(check => check.amount)
+
+  // No month is listed twice.
+  claim @months.strictly_sorted((a, b) => a.month < b.month)
+
+  // Every line reaches a history, even where a month or a well comes to 0.00.
+  claim every entry in all_entries(@checks) {
+    any month in @months { has_history(month, entry.subject) }
+  }
+
+  // A history has all of its subject's lines and no others, in the order of the checks. So the
+  // rules of pairing, which History claims of its lines, hold of all the owner's checks.
+  claim every month in @months {
+    not month.histories.is_empty()
+      and every history in month.histories { has_own_lines(history, all_entries(@checks)) }
+  }
+
+spec fn all_entries(checks: [Check]) -> [Entry] { checks.flat_map(check => check.entries) }
+
+spec fn has_history(month: Month, subject: Subject) -> Bool {
+  any history in month.histories { history.subject == subject }
+}
+
+spec fn has_own_lines(history: History, entries: [Entry]) -> Bool {
+  not history.lines.is_empty()
+    and history.lines.map(line => line.entry)
+      == entries.filter(entry => entry.subject == history.subject)
+}
 
 // Takes the owner's checks in any order.
 pub fn Ledger.new(owner: Str, take checks: List<Check>) -> Ledger {
@@ -34,33 +66,77 @@ pub fn Ledger.new(owner: Str, take checks: List<Check>) -> Ledger {
   checks.sort_by(
     check => (check.date, check.id.payor[..], check.id.number.size, check.id.number[..])
   )
-  entries = entries_of(checks)
-  groups = entries.group_by(entry => entry.subject.month)
-  proof sum_by_groups(entries, entry => entry.subject.month, groups, entry => entry.net().units)
-  var months = groups.entry_list().map(group => Month.new(group.key, group.value))
-  months.sort_by(month => month.month)
+  months = months_of(entries_of(checks))
   Ledger { owner, checks, months }
 }
 
+fn months_of(entries: [Entry]) -> List<Month> {
+  claim result.sum(month => month.total) == entries.sum(entry => entry.net())
+  claim result.strictly_sorted((a, b) => a.month < b.month)
+  claim every entry in entries {
+    any month in result { has_history(month, entry.subject) }
+  }
+
+  claim every month in result {
+    month.total
+      == entries.filter(entry => entry.subject.month == month.month).sum(entry => entry.net())
+  }
+
+  claim every month in result {
+    not month.histories.is_empty()
+      and every history in month.histories { has_own_lines(history, entries) }
+  }
+
+  groups = entries.group_by(entry => entry.subject.month)
+  proof sum_by_groups(entries, entry => entry.subject.month, groups, entry => entry.net().units)
+  var months = List<Month>()
+  for produced, group in groups {
+    invariant every month in months {
+      not month.histories.is_empty()
+        and every history in month.histories { has_own_lines(history, entries) }
+    }
+
+    month = Month.new(produced, group)
+    prove has_history(month, group[0].subject)
+    prove every history in month.histories { has_own_lines(history, entries) } by {
+      month_has_whole_subject(entries, history.subject)
+    }
+
+    months.push(month)
+  }
+
+  months.sort_by(month => month.month)
+  months
+}
+
+proof fn month_has_whole_subject(entries: [Entry], subject: Subject) {
+  claim entries
+      .filter(entry => entry.subject.month == subject.month)
+      .filter(entry => entry.subject == subject)
+    == entries.filter(entry => entry.subject == subject)
+}
+
 fn entries_of(checks: [Check]) -> List<Entry> {
+  claim result == all_entries(checks)
   claim result.sum(entry => entry.net()) == checks.sum(check => check.amount)
 
   checks.flat_map(check => check.entries)
 }
 
 fn Month.new(month: time.YearMonth, entries: [Entry]) -> Month {
+  proved require every entry in entries { entry.subject.month == month }
   claim result.month == month and result.total == entries.sum(entry => entry.net())
-  claim result.total == result.histories.sum(history => history.standing)
+  claim every entry in entries { has_history(result, entry.subject) }
 
   // A reversal never meets a booking for another well, product, interest or payor.
-  claim every history in result.histories {
-    history.lines.map(line => line.entry)
-      == entries.filter(entry => entry.subject == history.subject)
-  }
+  claim every history in result.histories { has_own_lines(history, entries) }
 
   groups = entries.group_by(entry => entry.subject)
   proof sum_by_groups(entries, entry => entry.subject, groups, entry => entry.net().units)
-  var histories = groups.entry_list().map(group => History.new(group.key, group.value))
+
+  // With a `map` in place of this loop, History's own claims are no longer proved.
+  var histories = List<History>()
+  for subject, group in groups { histories.push(History.new(subject, group)) }
   histories.sort_by(history => history.subject)
   Month { month, total: histories.sum(history => history.standing), histories }
 }

@@ -1,4 +1,3 @@
-import ./checks { Subject }
 import ./samples { booking, check_of, paid, reversal }
 
 fn in_february(take entry: Entry) -> Entry {
@@ -31,6 +30,12 @@ test "a reversal doesn't cancel a booking for anything else" {
   histories = ledger.months.flat_map(month => month.histories)
   expect histories.map(history => history.standing) == [7, -7]
   expect histories[1].lines[0].is_unmatched()
+}
+
+test "a month that comes to nothing is still listed, with its unmatched reversal" {
+  ledger = Ledger.new("ANN", [check_of([reversal(1, paid(10)), booking(1, paid(10))])])
+  [month] = ledger.months else panic("there's one month")
+  expect month.total == 0 and month.histories[0].lines[0].is_unmatched()
 }
 
 test "checks go by date, and on one day by number" {
