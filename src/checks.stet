@@ -38,11 +38,21 @@ pub type Check {
   pub readonly entries: List<Entry>,
 }
   claim @amount == @entries.sum(entry => entry.net())
+  claim every entry in @entries { is_on_check(entry, @id, @date) }
+
+pub spec fn is_on_check(entry: Entry, id: CheckId, date: time.Date) -> Bool {
+  entry.subject.owner == id.owner
+    and entry.subject.payor == id.payor
+    and entry.check == id.number
+    and entry.date == date
+}
 
 pub data Unbalanced { amount: Usd, total: Usd }
 
 // Takes the amount that's written on the check, and fails unless the entries add up to it.
 pub fn Check.new(id: CheckId, date: time.Date, amount: Usd, take entries: List<Entry>) -> Check {
+  proved require every entry in entries { is_on_check(entry, id, date) }
+  claim if succeeds { result.id == id and result.date == date }
   claim succeeds == (amount == (old entries).sum(entry => entry.net()))
   claim if succeeds { result.amount == amount and result.entries == old entries }
 

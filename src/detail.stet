@@ -1,6 +1,6 @@
 // Reads a detail file, whose layout is in README.md.
 import time
-import ./checks { Check, CheckId, Entry, Kind, Subject }
+import ./checks { Check, CheckId, Entry, Kind, Subject, is_on_check }
 import ./columns { BadField, Columns }
 import ./figures { Amount, ChargeKind, Figures, Fraction, Hundredths, Label, Price, Share }
 import ./figures { TenThousandths, Usd, Volume }
@@ -25,6 +25,13 @@ pub type Reader {
   check: OpenCheck? = none,
   entry: OpenEntry? = none,
 }
+  claim if @check is some(check) {
+    every entry in check.entries { is_on_check(entry, check.id, check.date) }
+  }
+
+  claim if @entry is some(open) {
+    @check is some(check) and is_on_check(open.entry, check.id, check.date)
+  }
 
 pub fn Reader.new() -> Reader { Reader {} }
 
