@@ -1,6 +1,6 @@
 // Sorts an owner's checks into production months.
 import time
-import ./checks { Check, Entry, Subject }
+import ./checks { Check, Entry, Subject, is_on_check }
 import ./figures { Usd }
 import ./history { History }
 
@@ -20,6 +20,10 @@ pub type Ledger {
   pub readonly checks: List<Check>,  // oldest first
   pub readonly months: List<Month>,  // oldest first
 }
+  claim every check in @checks { check.id.owner == @owner }
+  claim @checks.all_distinct(check => check.id)
+  claim is_oldest_first(@checks)
+
   // The totals by production month equal the totals by check.
   claim @months.sum(month => month.total) == @checks.sum(check => check.amount)
 
@@ -38,6 +42,20 @@ pub type Ledger {
       and every history in month.histories { has_own_lines(history, all_entries(@checks)) }
   }
 
+spec fn is_oldest_first(checks: [Check]) -> Bool {
+  every later in 0..checks.size {
+    every earlier in 0..later { is_earlier(checks[earlier], checks[later]) }
+  }
+}
+
+// By date, and on one day by payor and then by number, where a shorter number comes first.
+spec fn is_earlier(a: Check, b: Check) -> Bool {
+  if a.date != b.date { return a.date < b.date }
+  if a.id.payor != b.id.payor { return a.id.payor < b.id.payor }
+  if a.id.number.size != b.id.number.size { return a.id.number.size < b.id.number.size }
+  a.id.number < b.id.number
+}
+
 spec fn all_entries(checks: [Check]) -> [Entry] { checks.flat_map(check => check.entries) }
 
 spec fn has_history(month: Month, subject: Subject) -> Bool {
@@ -52,7 +70,9 @@ spec fn has_own_lines(history: History, entries: [Entry]) -> Bool {
 
 // Takes the owner's checks in any order.
 pub fn Ledger.new(owner: Str, take checks: List<Check>) -> Ledger {
-  claim is_permutation(result.checks, old checks)
+  proved require every check in checks { check.id.owner == owner }
+  proved require checks.all_distinct(check => check.id)
+  claim result.owner == owner and is_permutation(result.checks, old checks)
 
   // No money ends up under another production month.
   claim every month in result.months {
@@ -139,4 +159,49 @@ fn Month.new(month: time.YearMonth, entries: [Entry]) -> Month {
   for subject, group in groups { histories.push(History.new(subject, group)) }
   histories.sort_by(history => history.subject)
   Month { month, total: histories.sum(history => history.standing), histories }
+}
+
+// Nothing is ever canceled by an older reversal, or replaced by a booking that's older than its
+// reversal, going by the dates on the checks.
+pub proof fn corrections_follow_dates(ledger: Ledger, month: Month, history: History) {
+  require ledger.months.has(month) and month.histories.has(history)
+  claim every line in history.lines {
+    if line.entry.kind == :reversal and line.partner is some(booking) {
+      history.lines[booking].entry.date <= line.entry.date
+    }
+  }
+
+  claim every at, step in history.steps {
+    if step is :adjustment(adjustment) and adjustment.replacement is some(booking) {
+      history.lines[at].entry.date <= history.lines[booking].entry.date
+    }
+  }
+
+  spec entries = all_entries(ledger.checks)
+  spec own = history.lines.map(line => line.entry)
+  entries_follow_dates(ledger.checks)
+  prove has_own_lines(history, entries)
+  prove goes_by_date(own)
+  prove every entry in own { entries.has(entry) and entry.subject == history.subject }
+  prove every a in own {
+    every b in own {
+      if a.check == b.check { a.date == b.date }
+    }
+  }
+}
+
+spec fn goes_by_date(entries: [Entry]) -> Bool {
+  every later in 0..entries.size {
+    every earlier in 0..later { entries[earlier].date <= entries[later].date }
+  }
+}
+
+proof fn entries_follow_dates(checks: [Check]) {
+  require is_oldest_first(checks)
+  claim goes_by_date(all_entries(checks))
+  claim every entry in all_entries(checks) {
+    any check in checks { is_on_check(entry, check.id, check.date) }
+  }
+
+  if checks.size > 0 { entries_follow_dates(checks[..checks.size - 1]) }
 }
