@@ -24,6 +24,8 @@ const exit_unreadable: u8 = 2
 const exit_output_lost: u8 = 3
 
 fn read_checks(file: cli.File) -> List<Check> {
+  claim if succeeds { Reader.add_line never failed and Reader.finish returned _ }
+
   var reader = Reader.new()
   io.reader(file.path()).each_line(line => reader.add_line(line))
   reader.finish()
@@ -53,9 +55,14 @@ fn complain(exit_code: u8, message: Str) -> u8 {
 }
 
 fn main() -> u8 {
+  // Nothing is printed until every file has been read, so a bad one never leaves half a report.
+  claim before io.write_stdout(_) { read_checks never failed and Intake.add never failed }
+  claim before read_checks(_) { io.write_stdout never called }
+  claim never uses Stdout except [io.write_stdout, cli.read, cli.report]  // cli prints --help.
+  claim if read_checks failed _ or Intake.add failed _ { result != 0 }
+
   options = cli.read<Options>("untangle") catch e { return cli.report(e) }
 
-  // Every file is read before anything is printed, so a bad one never leaves half a report.
   var intake = Intake.new()
   for file in options.files {
     add_file(edit intake, file) catch e {
