@@ -17,6 +17,7 @@ pub fn pair(entries: [Entry]) -> List<Line> {
   claim result.map(line => line.entry) == entries
   claim is_paired_rightly(result)
   claim misses_no_pair(result)
+  claim cancels_in_turn(result)
   claim result.sum(line => line.standing()) == entries.sum(entry => entry.net())
 
   var lines = List<Line>(), open = Open()
@@ -53,13 +54,14 @@ fn add_booking(edit lines: List<Line>, edit open: Open, entry: Entry) {
 fn add_reversal(edit lines: List<Line>, edit open: Open, entry: Entry) {
   proved require entry.kind == :reversal
   proved require holds_only_standing(open, lines), holds_all_standing(open, lines)
-  proved require is_paired_rightly(lines), misses_no_pair(lines)
+  proved require is_paired_rightly(lines), misses_no_pair(lines), cancels_in_turn(lines)
   claim lines.size == old lines.size + 1 and lines[old lines.size].entry == entry
   claim every at, line in old lines { lines[at].entry == line.entry }
   claim holds_only_standing(open, lines)
   claim holds_all_standing(open, lines)
   claim is_paired_rightly(lines)
   claim misses_no_pair(lines)
+  claim cancels_in_turn(lines)
   claim lines.sum(line => line.standing()) == (old lines).sum(line => line.standing()) + entry.net()
 
   partner = take_oldest(edit open, entry.figures)
@@ -140,6 +142,19 @@ pub spec fn misses_no_pair(lines: [Line]) -> Bool {
     every earlier in 0..later {
       if lines[later].partner is none and lines[earlier].partner is none {
         not undoes(lines[later].entry, lines[earlier].entry)
+      }
+    }
+  }
+}
+
+// A reversal passes over a booking that it would undo only if that one is canceled already, or it
+// cancels an older one. So it never leaves its booking for a later reversal to take.
+pub spec fn cancels_in_turn(lines: [Line]) -> Bool {
+  every later in 0..lines.size {
+    every earlier in 0..later {
+      if undoes(lines[later].entry, lines[earlier].entry) {
+        (lines[earlier].partner is some(canceler) and canceler <= later)
+          or (lines[later].partner is some(canceled) and canceled < earlier)
       }
     }
   }
