@@ -10,12 +10,21 @@ pub type Why =
 pub data Unmatched { at: Size, why: Why }
 
 pub fn find(lines: [Line]) -> List<Unmatched> {
-  // Every unmatched reversal is listed, and nothing else is.
+  proved require pairing.is_paired_rightly(lines), pairing.cancels_in_turn(lines)
+
+  // Every unmatched reversal is listed once, and nothing else is.
   claim every at, line in lines { line.is_unmatched() == result.any(found => found.at == at) }
+  claim result.strictly_sorted((a, b) => a.at < b.at)
+  claim every found in result { is_true(found.why, lines, found.at) }
 
   var found = List<Unmatched>(), matched = Map<Figures, Size>(), has_booking = false
   for at, line in lines {
-    invariant every each in found { each.at < at }
+    invariant every each in found { each.at < at and is_true(each.why, lines, each.at) }
+    invariant has_booking == any i in 0..at { lines[i].entry.kind == :booking }
+    invariant every figures, first in matched { first < at and has_canceled(lines[first], figures) }
+    invariant every i in 0..at {
+      if has_canceled(lines[i], lines[i].entry.figures) { matched.has(lines[i].entry.figures) }
+    }
 
     if line.entry.kind == :booking {
       has_booking = true
@@ -29,4 +38,18 @@ pub fn find(lines: [Line]) -> List<Unmatched> {
   }
 
   found
+}
+
+// What the report says for each reason.
+spec fn is_true(why: Why, lines: [Line], at: Size) -> Bool {
+  at < lines.size and match why {
+    :repeats(first) => first < at and has_canceled(lines[first], lines[at].entry.figures)
+    :differs => (any i in 0..at { lines[i].entry.kind == :booking })
+      and every i in 0..at { not pairing.undoes(lines[at].entry, lines[i].entry) }
+    :no_booking => every i in 0..at { lines[i].entry.kind != :booking }
+  }
+}
+
+spec fn has_canceled(line: Line, figures: Figures) -> Bool {
+  line.entry.kind == :reversal and line.entry.figures == figures and line.partner is not none
 }
