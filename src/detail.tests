@@ -1,3 +1,5 @@
+import ./statements { Item }
+
 const sample = """
   C ACME       ANN        1001       2026-03-25        824.75
   W B 42-301-00001   2026-01 OIL  RI        1000.00    70.0000 0.01250000        875.00        824.75 Smith 1H
@@ -99,4 +101,35 @@ test "losing any line is noticed" {
   lost = lines.remove(each(0, 1, 2, 3, 4, 6, 7, 8))
   expect not lost.is_empty()
   expect read(lines.join("\n")) fails Damage { .. }
+}
+
+fn expect_as_written(entry: Entry, item: Item) {
+  (subject, stated) = (entry.subject, entry.figures)
+  expect (entry.kind == :reversal) == item.is_reversal and entry.well_name == item.well_name
+  expect "{subject.month}" == item.month and subject.well == item.well
+  expect subject.product == item.product and subject.interest == item.interest
+  expect stated.volume.units == item.volume.units and stated.price.units == item.price.units
+  expect stated.share.units == item.share.units and stated.value.units == item.value.units
+  for kind in ChargeKind.all {
+    for name in statements.charge_names {
+      expect stated.charges.amount_of(Label { kind, name }).units
+        == item.withheld_as(kind == :tax, name).units
+    }
+  }
+}
+
+test "made-up checks read back as they were written" (seed: u64) {
+  written = statements.make_up(seed)
+  found = read(written.map(statement => statement.text()).join(""))
+  expect found.size == written.size
+  for at, check in found {
+    statement = written[at]
+    expect check.id
+      == CheckId { payor: statement.payor, owner: statement.owner, number: statement.number }
+    expect "{check.date}" == statement.date and check.entries.size == statement.items.size
+    for place, entry in check.entries {
+      expect entry.item == place + 1
+      expect_as_written(entry, statement.items[place])
+    }
+  }
 }
