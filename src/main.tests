@@ -1,6 +1,8 @@
 // These tests run the real main on a simulated machine.
 import server/scenarios { CommandResult, run_command, write_file }
+import ./clerk
 import ./model { Draft }
+import ./statements { Item, Statement }
 
 const march: [u8] = embed "../sample/2026-03.txt"
 const april: [u8] = embed "../sample/2026-04.txt"
@@ -88,5 +90,56 @@ test "whatever the checks hold, the printed report passes an audit" (drafts: Lis
     run = run_command("in")
     expect run.exit_code == 0 and run.stderr == ""
     model.audit(run.stdout, drafts)
+  })
+}
+
+test "amounts that are wider than their column are printed whole" with scenarios {
+  large = Item {
+    is_reversal: false,
+    month: "2026-01",
+    well: "W1",
+    product: "OIL",
+    interest: "WI",
+    well_name: "",
+    volume: 100_000,
+    price: 9_999.9999,
+    share: 1,
+    value: 999_999_990,
+    withheld: [],
+  }
+
+  first = Statement { payor: "ACME", owner: "ANN", number: "1", date: "2026-03-25", items: [large] }
+  checks = [first, Statement { ..first, number: "2", items: [large.turned()] }]
+  scenarios.run(main, autostart: false, () => {
+    write_file("in", checks[0].text() + checks[1].text())
+    expect_report(run_command("in").stdout, checks)
+  })
+}
+
+fn expect_report(printed: Str, checks: [Statement]) {
+  lines = clerk.without_spacing(printed)
+  wanted = clerk.report(checks)
+  for at in 0..max(lines.size, wanted.size) { expect lines.get(at) == wanted.get(at) }
+
+  // The clerk follows the same rules as the program, so also add up what was printed.
+  for paragraph in printed.split_text("\n\n") {
+    if paragraph.contains("Current standing") { _ = model.audit_history(paragraph.lines()) }
+  }
+}
+
+test "for several owners and payors, every line of the report is what a clerk works out" (seed: u64)
+    with scenarios {
+  checks = statements.make_up(seed)
+  scenarios.run(main, autostart: false, () => {
+    // The check in the middle is in both files.
+    middle = checks.size / 2
+    write_file("a", checks[..middle + 1].map(check => check.text()).join(""))
+    write_file("b", checks[middle..].map(check => check.text()).join(""))
+    run = run_command("a b")
+    copied = checks[middle]
+    expect run.exit_code == 0
+    expect run.stderr
+      == "untangle: b: check {copied.number} from {copied.payor} to {copied.owner} was already read, and is counted once\n"
+    expect_report(run.stdout, checks)
   })
 }

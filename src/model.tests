@@ -74,13 +74,18 @@ fn count_unmatched(drafts: [Draft]) -> Int {
 fn money(text: Str) -> Money? { Money.read(text.trim().replace(",", "")) }
 
 // Returns a history's standing, having checked that its amounts add up.
-fn audit_history(lines: [Str]) -> Money {
+pub fn audit_history(lines: [Str]) -> Money {
   var rows = List<(Money, List<Money>)>()
   for line in lines {
-    if money(line.first_bytes(13)) is some(amount) {
+    word = line.words().first() else continue
+    amount = money(word) else continue
+
+    // An amount of ten million or more may be wider than the left column.
+    if line.starts_with(word.pad_start(13)) {
       rows.push((amount, []))
-    } else if money(line.first_bytes(25)) is some(part) {
-      rows[rows.size - 1].1.push(part)
+    } else {
+      expect line.starts_with(word.pad_start(25))
+      rows[rows.size - 1].1.push(amount)
     }
   }
 

@@ -1,0 +1,299 @@
+// Works out the whole report the slow way, from the rules in NOTES.md. It mustn't call the
+// program's code, or a slip there would be made here too. It leaves the spacing to
+// sample/report.out.
+import ./statements { Item, Money, Statement, multiply }
+
+// A well line, with what's needed of its check.
+data Posting { payor: Text, check: Text, place: Text, item: Item }
+
+fn Posting.subject(self) -> (Text, Text, Text, Text, Text) {
+  (@item.month, @item.well, @item.product, @item.interest, @payor)
+}
+
+// One subject's postings. For each reversal, the booking that it cancels and its replacement.
+data Story { postings: List<Posting>, cancels: Map<Int, Int>, rebooked: Map<Int, Int> }
+
+fn Story.item(self, at: Int) -> Item { @postings[at].item }
+
+fn Story.is_unmatched(self, at: Int) -> Bool { @item(at).is_reversal and not @cancels.has(at) }
+
+fn Story.is_canceled(self, at: Int) -> Bool { @cancels.values().has(at) }
+
+fn Story.is_replacement(self, at: Int) -> Bool { @rebooked.values().has(at) }
+
+fn Story.positions(self) -> List<Int> { List.filled_by(@postings.size, at => Int(at)) }
+
+fn changed_charges(before: Item, after: Item) -> List<Text> {
+  var lines = List<Text>()
+  for is_tax in [true, false] {
+    for name in statements.charge_names {
+      (from, to) = (before.withheld_as(is_tax, name), after.withheld_as(is_tax, name))
+      kind = if is_tax { "tax" } else { "deduction" }
+      if from != to { lines.push("{name} {kind} {movement(from, to)}") }
+    }
+  }
+
+  lines
+}
+
+fn is_same(a: Item, b: Item) -> Bool {
+  (a.is_reversal, a.volume, a.price, a.share, a.value)
+      == (b.is_reversal, b.volume, b.price, b.share, b.value)
+    and changed_charges(a, b).is_empty()
+}
+
+// Lower is closer.
+fn distance(reversal: Item, booking: Item) -> (Int, List<Bool>) {
+  differences = [
+    reversal.share != booking.share,
+    -reversal.volume != booking.volume,
+    reversal.price != booking.price,
+  ]
+  (differences.count(differs => differs), copy differences[..])
+}
+
+// Tries every pair, and takes the closest until none is left. The first of a tie wins.
+fn Story.rebook(edit self, reversals: [Int], bookings: [Int]) {
+  loop {
+    var pairs = List<(Int, Int)>()
+    for booking in bookings.filter(at => not @is_replacement(at)) {
+      for reversal in reversals.filter(at => not @rebooked.has(at)) {
+        pairs.push((reversal, booking))
+      }
+    }
+
+    (reversal, booking) = pairs.min_by(pair => distance(@item(pair.0), @item(pair.1))) else return
+    @rebooked[reversal] = booking
+  }
+}
+
+fn Story.new(postings: [Posting]) -> Story {
+  var story = Story { postings, cancels: Map(), rebooked: Map() }, rounds = List<List<Int>>()
+  for at, posting in postings {
+    canceled = story.positions()[..at].first_where(
+      each => not story.is_canceled(each) and is_same(story.item(each).turned(), posting.item)
+    )
+    if posting.item.is_reversal and canceled is some(booking) { story.cancels[at] = booking }
+
+    is_same_round = rounds.last() is some(round)
+      and postings[at - 1].check == posting.check
+      and not round.any(each => story.cancels.get(at) == each)
+    if is_same_round { rounds[rounds.size - 1].push(at) } else { rounds.push([at]) }
+  }
+
+  var earlier = List<Int>()
+  for round in rounds {
+    bookings = round.filter(at => not story.item(at).is_reversal)
+    own = round.filter(at => story.cancels.has(at)) + round.filter(at => story.is_unmatched(at))
+    story.rebook(own, bookings)
+    story.rebook(earlier, bookings)
+    earlier.append(own)
+  }
+
+  story
+}
+
+fn shown<D: Decimal>(number: D) -> Text { number.text().with_commas() }
+
+fn with_sign(amount: Money) -> Text {
+  (if amount > 0 { "+" } else { "" }) + shown(amount)
+}
+
+fn movement<D: Decimal>(from: D, to: D) -> Text {
+  match (to.units - from.units).sign() {
+    1 => "rose from {shown(from)} to {shown(to)}."
+    -1 => "fell from {shown(from)} to {shown(to)}."
+    else => "stayed at {shown(from)}."
+  }
+}
+
+fn causes(before: Item, after: Item) -> List<Text> {
+  var lines = List<Text>(), so_far = multiply(before.volume, before.price, before.share)
+  var unexplained = after.value - before.value
+  for (name, moved, worth) in [
+    (
+      "Volume",
+      movement(before.volume, after.volume),
+      multiply(after.volume, before.price, before.share),
+    ),
+    (
+      "Price",
+      movement(before.price, after.price),
+      multiply(after.volume, after.price, before.share),
+    ),
+    (
+      "Share",
+      movement(before.share, after.share),
+      multiply(after.volume, after.price, after.share),
+    ),
+  ] {
+    if not moved.starts_with("stayed") { lines.push("{with_sign(worth - so_far)} {name} {moved}") }
+    unexplained -= worth - so_far
+    so_far = worth
+  }
+
+  charges = changed_charges(before, after)
+  if not charges.is_empty() {
+    (from, to) = (before.total_withheld(), after.total_withheld())
+    lines.append(["{with_sign(from - to)} Taxes and deductions {movement(from, to)}"] + charges)
+  }
+
+  if unexplained.abs() >= 0.03 {
+    lines.push(
+      "{with_sign(unexplained)} The payor's arithmetic: a stated value isn't volume x price x share."
+    )
+  } else if unexplained != 0 {
+    lines.push("{with_sign(unexplained)} Rounding.")
+  }
+
+  if lines.is_empty() { ["None of the figures changed."] } else { lines }
+}
+
+fn nothing_like(item: Item) -> Item { Item { ..item, volume: 0, value: 0, withheld: [] } }
+
+fn workings(item: Item) -> Text {
+  "Volume {shown(item.volume)}, price {shown(item.price)}, share {item.share}: "
+    + "{shown(item.value)} less {shown(item.total_withheld())} withheld."
+}
+
+fn Story.tell_booking(self, at: Int) -> List<Text> {
+  Posting { check, place, item, .. } = @postings[at]
+  if @is_replacement(at) { return [] }
+  if check == @postings[0].check {
+    return ["{shown(item.net())} First paid on {place}.", workings(item)]
+  }
+
+  [
+    "{with_sign(item.net())} Adjusted on {place}.",
+    "An added booking, which replaces nothing.",
+    workings(item),
+  ] + causes(nothing_like(item), item)
+}
+
+fn Story.tell_reversal(self, at: Int) -> List<Text> {
+  before = @item(at).turned()
+  after = if @rebooked.get(at) is some(booking) { @item(booking) } else { nothing_like(before) }
+  amount = with_sign(after.net() - before.net())
+  var lines: List<Text> = ["{amount} Adjusted on {@postings[at].place}."]
+  if @cancels.get(at) is some(booking) {
+    lines.push("Reverses the {shown(@item(booking).net())} booked on {@postings[booking].place}.")
+  } else {
+    lines.push("UNMATCHED: reverses {shown(before.net())}, but cancels no booking.")
+  }
+
+  if @rebooked.get(at) is some(booking) {
+    lines
+      + ["Rebooked as {shown(after.net())} on {@postings[booking].place}."]
+      + causes(before, after)
+  } else if @is_unmatched(at) {
+    lines + ["Not rebooked.", "{amount} The unmatched reversal itself."]
+  } else {
+    lines + ["Not rebooked."] + causes(before, after)
+  }
+}
+
+fn Story.tell_standing(self) -> List<Text> {
+  opening = "{shown(total(@postings))} Current standing"
+  if @postings.all(each => not each.item.is_reversal and each.check == @postings[0].check) {
+    return ["{opening}, never adjusted."]
+  }
+
+  var parts = List<Text>()
+  for at, Posting { place, item, .. } in @postings {
+    if @cancels.has(at) or @is_canceled(at) { continue }
+    what = if item.is_reversal { "UNMATCHED reversal" } else { "Booking" }
+    parts.append(["{shown(item.net())} {what} on {place}.", workings(item)])
+  }
+
+  if parts.is_empty() { return ["{opening}: every booking has been reversed."] }
+  ["{opening}, made up of:"] + parts
+}
+
+fn Story.title(self) -> Text {
+  (_, well, product, interest, payor) = @postings[0].subject()
+  var name = ""
+  for each in @postings {
+    if each.item.well_name != "" { name = " ({each.item.well_name})" }
+  }
+
+  "Well {well}{name}, {product}, {interest} interest, from {payor}"
+}
+
+fn Story.tell(self) -> List<Text> {
+  steps = @positions()
+    .flat_map(at => if @item(at).is_reversal { @tell_reversal(at) } else { @tell_booking(at) })
+  [@title()] + steps + @tell_standing()
+}
+
+fn Story.tell_unmatched(self, at: Int) -> List<Text> {
+  Posting { place, item, .. } = @postings[at]
+  earlier = @positions()[..at]
+  why = if earlier.last_where(each => @cancels.has(each) and is_same(@item(each), item))
+      is some(twin) {
+    "Its booking was already reversed on {@postings[twin].place}."
+  } else if earlier.all(each => @item(each).is_reversal) {
+    "The files have no earlier booking for that month."
+  } else {
+    "No earlier booking for that month has the same figures."
+  }
+
+  ["{shown(item.net())} Production month {item.month}, on {place}.", "{@title()}.", why]
+}
+
+fn total(postings: [Posting]) -> Money { postings.sum(posting => posting.item.net()) }
+
+fn tell_owner(checks: [Statement]) -> List<Text> {
+  var postings = List<Posting>(), by_check = List<Text>()
+  for check in checks {
+    by_check.push("{check.date} {check.payor} {check.number} {shown(check.amount())}")
+    for at, item in check.items {
+      place = "check {check.number} ({check.date}) item {at + 1}"
+      postings.push(Posting { payor: check.payor, check: check.number, place, item })
+    }
+  }
+
+  var unmatched = List<List<Text>>(), accounts = List<Text>(), by_month = List<Text>()
+  for month in Set.of(postings.map(each => each.item.month)).keys().sorted() {
+    in_month = postings.filter(each => each.item.month == month)
+    accounts.push("Production month {month} stands at {shown(total(in_month))}")
+    by_month.push("{month} {shown(total(in_month))}")
+    for subject in Set.of(in_month.map(each => each.subject())).keys().sorted() {
+      story = Story.new(in_month.filter(each => each.subject() == subject))
+      accounts.append(story.tell())
+      for at in story.positions() {
+        if story.is_unmatched(at) { unmatched.push(story.tell_unmatched(at)) }
+      }
+    }
+  }
+
+  heading = match unmatched.size {
+    0 => "There are no unmatched reversals."
+    1 => "1 unmatched reversal"
+    else => "{unmatched.size} unmatched reversals"
+  }
+
+  all = "Total {shown(total(postings))}"
+  ["Royalties of owner {checks[0].owner}", heading]
+    + unmatched.flat_map(lines => lines)
+    + accounts
+    + ["Totals by production month", "Month Standing"]
+    + by_month
+    + [all]
+    + ["Totals by check", "Date Payor Check Amount"]
+    + by_check
+    + [all]
+}
+
+// Returns the report's lines, as `without_spacing` leaves them.
+pub fn report(checks: [Statement]) -> List<Text> {
+  in_order = checks.sorted_by(check => (check.date, check.payor, check.number.pad_start(10)))
+  owners = Set.of(checks.map(check => check.owner)).keys().sorted()
+  owners.flat_map(owner => tell_owner(in_order.filter(check => check.owner == owner)))
+}
+
+// Drops blank lines and underlining, and leaves one blank between words.
+pub fn without_spacing(printed: Str) -> List<Text> {
+  printed.lines()
+    .filter(line => not line.bytes.all(byte => byte is '-' | '='))
+    .map(line => line.words().list().join(" "))
+}
