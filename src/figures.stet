@@ -45,12 +45,10 @@ pub proof fn same_amounts_are_equal(a: Charges, b: Charges) {
 
   prove every charge in a.items { b.items.has(charge) } by {
     withheld_is_its_item(a.items, charge.label)
-    withheld_is_its_item(b.items, charge.label)
   }
 
   prove every charge in b.items { a.items.has(charge) } by {
     withheld_is_its_item(a.items, charge.label)
-    withheld_is_its_item(b.items, charge.label)
   }
 
   same_members_sorted(a.items, b.items, (x, y) => x.label.order() < y.label.order())

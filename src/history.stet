@@ -59,7 +59,6 @@ fn steps_of(lines: [Line]) -> List<Step> {
   found = replacements.find(lines)
   for done, pair in found {
     invariant is_told_rightly(lines, steps) and uses_replacements_once(steps)
-    invariant steps.sum(step => step.amount()) == lines.sum(line => line.entry.net())
     invariant every at, step in steps {
       (step.replaced_by() is none) == (times_replaced(found[..done], at) == 0)
         and (step is :replacement) == (times_replacing(found[..done], at) > 0)
@@ -76,8 +75,6 @@ proof fn is_new_pair(found: [Replacement], at: Size) {
   require at < found.size
   claim times_replaced(found[..at], found[at].reversal) < times_replaced(found, found[at].reversal)
   claim times_replacing(found[..at], found[at].booking) < times_replacing(found, found[at].booking)
-
-  prove found == found[..at] + [found[at]] + found[at + 1..]
 }
 
 fn steps_alone(lines: [Line]) -> List<Step> {

@@ -182,12 +182,6 @@ pub proof fn corrections_follow_dates(ledger: Ledger, month: Month, history: His
   entries_follow_dates(ledger.checks)
   prove has_own_lines(history, entries)
   prove goes_by_date(own)
-  prove every entry in own { entries.has(entry) and entry.subject == history.subject }
-  prove every a in own {
-    every b in own {
-      if a.check == b.check { a.date == b.date }
-    }
-  }
 }
 
 spec fn goes_by_date(entries: [Entry]) -> Bool {

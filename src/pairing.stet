@@ -25,8 +25,7 @@ pub fn pair(entries: [Entry]) -> List<Line> {
     invariant lines.size == at and every i, line in lines { line.entry == entries[i] }
 
     // `open` has exactly the standing bookings, which is why none is canceled twice or missed.
-    invariant holds_only_standing(open, lines)
-    invariant holds_all_standing(open, lines)
+    invariant holds_only_standing(open, lines) and holds_all_standing(open, lines)
 
     match entry.kind {
       :booking => add_booking(edit lines, edit open, entry)

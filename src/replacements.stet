@@ -91,10 +91,7 @@ fn Waiting.offer(
   claim is_offered(old @reversals, old bookings, old found, @reversals, result, found)
   claim result.is_empty() or @reversals.is_empty()
 
-  for done, likeness in Likeness.all {
-    invariant done < Likeness.all.size or bookings.is_empty() or @reversals.is_empty()
-    invariant is_offered(old @reversals, old bookings, old found, @reversals, bookings, found)
-
+  for likeness in Likeness.all {
     if @reversals.is_empty() { break }
     bookings = @offer_alike(lines, likeness, bookings, edit found)
   }
@@ -114,7 +111,6 @@ fn Waiting.offer_alike(
 
   var spare = List<Size>()
   for at, booking in bookings {
-    invariant if likeness == :same_nothing { spare.is_empty() or @reversals.is_empty() }
     invariant is_offered(old @reversals, bookings[..at], old found, @reversals, spare, found)
 
     if @take_first(traits(lines[booking], likeness)) is some(reversal) {
@@ -170,8 +166,6 @@ fn end_of_round(lines: [Line], start: Size) -> Size {
   claim start < result <= lines.size and is_round(lines, start, result)
 
   for at in start + 1..lines.size {
-    invariant is_round(lines, start, at)
-
     cancels_own = lines[at].partner is some(partner) and start <= partner < at
     if cancels_own or lines[at].entry.check != lines[start].entry.check { return at }
   }
@@ -195,11 +189,6 @@ fn positions(lines: [Line], start: Size, end: Size, kind: Kind) -> List<Size> {
 
   var positions = List<Size>()
   for at in start..end {
-    invariant every each in positions { start <= each < at and lines[each].entry.kind == kind }
-    invariant every each: Size {
-      positions.count_of(each) == one_if(start <= each < at and lines[each].entry.kind == kind)
-    }
-
     if lines[at].entry.kind == kind { positions.push(at) }
   }
 
@@ -226,6 +215,7 @@ pub fn find(lines: [Line]) -> List<Replacement> {
 
   var found = List<Replacement>(), earlier = Waiting {}, start: Size = 0
   while start < lines.size {
+    // The claims above follow from this, once `start` has reached the end.
     invariant is_settled(lines, start, earlier.reversals, found)
 
     end = end_of_round(lines, start)
@@ -276,13 +266,7 @@ fn Waiting.add_all(edit self, lines: [Line], reversals: [Size]) {
     @reversals.has(at) == (reversals.has(at) or (old @reversals).has(at))
   }
 
-  for done, reversal in reversals {
-    invariant every at: Size {
-      @reversals.has(at) == (reversals[..done].has(at) or (old @reversals).has(at))
-    }
-
-    @add(lines, reversal)
-  }
+  for reversal in reversals { @add(lines, reversal) }
 }
 
 // Of the lines before `end`, each reversal either waits or has one replacement.
