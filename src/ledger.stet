@@ -110,7 +110,7 @@ fn months_of(entries: [Entry]) -> List<Month> {
   groups = entries.group_by(entry => entry.subject.month)
   proof sum_by_groups(entries, entry => entry.subject.month, groups, entry => entry.net().units)
   var months = List<Month>()
-  for produced, group in groups {
+  for produced, group in take groups {  // Taking them frees each group once it has been used.
     invariant every month in months {
       not month.histories.is_empty()
         and every history in month.histories { has_own_lines(history, entries) }
