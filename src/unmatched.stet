@@ -13,7 +13,10 @@ pub fn find(lines: [Line]) -> List<Unmatched> {
   proved require pairing.is_paired_rightly(lines), pairing.cancels_in_turn(lines)
 
   // Every unmatched reversal is listed once, and nothing else is.
-  claim every at, line in lines { line.is_unmatched() == result.any(found => found.at == at) }
+  claim every at, line in lines {
+    (line.entry.kind == :reversal and line.partner is none) == result.any(found => found.at == at)
+  }
+
   claim result.strictly_sorted((a, b) => a.at < b.at)
   claim every found in result { is_true(found.why, lines, found.at) }
 
