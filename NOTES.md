@@ -11,6 +11,9 @@
   so that somebody looks at it.
 - **Do payors reuse check numbers?** We assume not for one owner. A second check with the same payor,
   owner and number is refused unless it's identical, since it may be a corrected copy.
+- **Should a file end with a count of its checks?** Ours doesn't, so a file that's cut off between two
+  checks looks whole, and gives a report without the rest. That's short of rule 7, but mending it
+  would change the layout.
 
 ## Rules that must always hold
 1. A booking is never reversed twice.
@@ -25,8 +28,8 @@
 
 ## Other rules
 - An identical copy of a check counts once, with a notice on standard error.
-- Checks go by date, and on one day by payor and number. "Earlier" means on an earlier check, or higher
-  up on the same one.
+- Checks go by date, and on one day by payor and number, with shorter numbers first. "Earlier" means on
+  an earlier check, or higher up on the same one.
 - Of several identical bookings, a reversal cancels the oldest.
 - Codes and names are compared as written, so `01001` isn't `1001`, and a new operator's reversal of
   the old operator's booking is unmatched.
@@ -34,6 +37,8 @@
   several lines don't matter.
 - A replacement is on its reversal's check, above or below it, or else on a later one. A check's own
   reversals get its bookings before older reversals do.
+- Where a check reverses one of its own bookings, the lines from that reversal on count as a later
+  check when replacements are chosen. So two corrections on one check form a chain.
 - Among candidates, a replacement is the booking with the most of the same volume, price and share, and
   then the one with the same share, volume or price, in that order. Ties go to the oldest, except that
   on one check a matched reversal comes before an unmatched one.
@@ -47,5 +52,6 @@
 - An unmatched reversal with a replacement is explained from its own figures. Without one, it's its own
   cause. Either way it counts, so a month whose first payment isn't in the files stands at only what
   the files paid for it.
+- An unmatched reversal that repeats several earlier ones names the latest that canceled a booking.
 - A check may be for nothing or for less than nothing, and prices may be below zero.
 - A file with no checks is refused, since its transfer probably failed.

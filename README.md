@@ -68,20 +68,45 @@ Its price and share stay as they were.
 
 ## What's proved, and what isn't
 
-Proved, for all checks once they've been read:
-- A booking is reversed at most once, and only by a later reversal that mirrors it exactly, for the
-  same well, product, interest, payor and month. No reversal is left unmatched while such a booking
-  stands. Putting the checks in order, and splitting them by owner, is only tested.
-- Every unmatched reversal of a well and month is found for the list, and counts in its standing.
-- The reasons given for a change in figures add up to it, to the cent. A figure that didn't change gets
-  none of it, and nor does the payor's arithmetic if both stated values are right.
-- The first payment and the adjustments add up to the current standing.
-- A check's lines add up to its amount, each month's total is the sum of that month's lines, and the
-  totals by month equal the totals by check.
-- A check that comes again is kept once if it's the same, and refused if it isn't.
+The proofs start from the checks once they've been read, and stop before the report is put into text.
+They cover the runs that finish, and don't rule out a crash, as when memory runs out.
 
-Checked on every run: no line is part of two replacements.
+Proved:
+- **Checks.** A check's lines add up to its amount, and have its owner, payor, number and date. A check
+  that comes again is kept once if it's the same, and refused if it isn't. Once a file has been
+  refused, no report is printed and the exit code isn't 0.
+- **Sorting.** Each check goes to its own owner, once. An owner's checks go by date, payor and number.
+  Every line reaches the one account for its month, well, product, interest and payor, in that order of
+  checks, even if the account comes to 0.00. No owner, month or account comes twice.
+- **Reversals.** A booking is reversed at most once, and only by a later reversal in its own account
+  that mirrors it exactly. If any such booking is left, a reversal cancels the oldest. Taxes and
+  deductions are compared by the total for each kind and name, however they were listed.
+- **Unmatched reversals.** Each one in an account is found once for the list, with a reason that's
+  true, and counts in the standing.
+- **Replacements.** A replacement is a booking in the same account, on no earlier date than its
+  reversal, and newer than the booking that it replaces. It replaces only one. No reversal is left as
+  not rebooked while a booking after it replaces nothing.
+- **Adjustments.** An adjustment goes from the figures that were reversed to those of its own
+  replacement, or to nothing if there's none. An added booking goes from nothing to its own figures.
+  The first payment and the adjustments add up to the current standing.
+- **Causes.** The reasons for a change in figures add up to it, to the cent. Volume, price, share and
+  deductions each get exactly their own amount, by the order in NOTES.md, beside words that begin with
+  their own name. Each is named if it changed, and only then. The payor's arithmetic gets nothing if
+  both stated values are right. The taxes and deductions under a reason are just those that changed,
+  and add up to it.
+- **Totals.** Each month's total is the sum of that month's lines, and the totals by month equal the
+  totals by check.
 
-Only tested: reading the files, choosing the replacement, the exact split among the causes, why a
-reversal is unmatched, and printing all of the above. One test adds up the printed report again, for
-generated checks.
+Only tested:
+- Reading the fields, noticing that a file is damaged, and handing on every check that was read.
+- Which booking is the replacement, where more than one could be, and which of several reversals gets it.
+- Printing: that every owner, account and unmatched reversal is in the report, with the right figures,
+  dates and words.
+
+For those, one test makes up checks for several owners, payors, products, taxes and deductions, and
+compares every line of the report with a slow, separate version of the rules (src/clerk.tests). It also
+adds up the printed amounts again. The spacing is compared with sample/report.out, and the damaged
+files are examples written by hand.
+
+Some damage can't be noticed in this layout: a file that has lost whole checks, or a changed code, name,
+date, volume, price or share that's still well formed.
