@@ -76,8 +76,8 @@ Proved:
   that comes again is kept once if it's the same, and refused if it isn't. Once a file has been
   refused, no report is printed and the exit code isn't 0.
 - **Sorting.** Each check goes to its own owner, once. An owner's checks go by date, payor and number.
-  Every line reaches the one account for its month, well, product, interest and payor, in that order of
-  checks, even if the account comes to 0.00. No owner, month or account comes twice.
+  Every line reaches the one account for its month, well, product, interest and payor, oldest first,
+  even if the account comes to 0.00. No owner, month or account comes twice.
 - **Reversals.** A booking is reversed at most once, and only by a later reversal in its own account
   that mirrors it exactly. If any such booking is left, a reversal cancels the oldest. Taxes and
   deductions are compared by the total for each kind and name, however they were listed.
