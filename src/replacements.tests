@@ -32,6 +32,17 @@ test "two tracts keep their own replacements, in any order" {
   ]) == [(2, 5), (3, 4)]
 }
 
+test "a tract's late rebooking doesn't go to another tract that's reversed on the same check" {
+  expect pairs([
+    booking(1, paid(10, share: 0.01)),
+    booking(1, paid(10, share: 0.02)),
+    reversal(2, paid(10, share: 0.01)),
+    reversal(3, paid(10, share: 0.02)),
+    booking(3, paid(10, 68, 0.01)),
+    booking(4, paid(10, 68, 0.02)),
+  ]) == [(2, 4), (3, 5)]
+}
+
 test "two corrections on one check form a chain" {
   expect pairs([
     booking(1, paid(10)),
