@@ -1,6 +1,7 @@
 import ./checks { Entry }
 import ./pairing
 import ./samples { booking, paid, reversal }
+import ./stories
 
 // Returns the positions of each reversal and its replacement.
 fn pairs(entries: [Entry]) -> List<(Int, Int)> {
@@ -71,6 +72,11 @@ test "an unmatched reversal can have a replacement, but loses a tie" {
     reversal(2, paid(10)),
     booking(2, paid(11)),
   ]) == [(2, 3)]
+}
+
+test "each reversal gets the booking that really replaced it" (seed: u64) {
+  story = stories.make_up(seed)
+  expect pairs(story.entries) == story.pairs.sorted()
 }
 
 type Few = Int where 1 <= it <= 2
