@@ -35,13 +35,14 @@
   the old operator's booking is unmatched.
 - Taxes and deductions are compared by kind and name. Their order, lines of 0.00 and splitting one over
   several lines don't matter.
-- A replacement is on its reversal's check, above or below it, or else on a later one. A check's own
-  reversals get its bookings before older reversals do.
+- A replacement is on its reversal's check, above or below it, or else on a later one. Each check's
+  bookings are given out in turn, without looking at later checks.
 - Where a check reverses one of its own bookings, the lines from that reversal on count as a later
   check when replacements are chosen. So two corrections on one check form a chain.
-- Among candidates, a replacement is the booking with the most of the same volume, price and share, and
-  then the one with the same share, volume or price, in that order. Ties go to the oldest, except that
-  on one check a matched reversal comes before an unmatched one.
+- A booking goes to a reversal with its own share if one is waiting, and only otherwise to another.
+  Either way, the check's own reversals come before older ones.
+- After that, the same volume counts for most, and then the same price. Ties go to the oldest, except
+  that on one check a matched reversal comes before an unmatched one.
 - A volume change is valued at the old price and share, a price change at the new volume and old share,
   and a share change at the new volume and price. Half a cent rounds away from zero.
 - Taxes count as deductions, even where a tax only moved because the value did.

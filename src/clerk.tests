@@ -43,22 +43,18 @@ fn is_same(a: Item, b: Item) -> Bool {
 }
 
 // Lower is closer.
-fn distance(reversal: Item, booking: Item) -> (Int, List<Bool>) {
-  differences = [
-    reversal.share != booking.share,
-    -reversal.volume != booking.volume,
-    reversal.price != booking.price,
-  ]
-  (differences.count(differs => differs), copy differences[..])
+fn distance(reversal: Item, booking: Item) -> (Bool, Bool) {
+  (-reversal.volume != booking.volume, reversal.price != booking.price)
 }
 
 // Tries every pair, and takes the closest until none is left. The first of a tie wins.
-fn Story.rebook(edit self, reversals: [Int], bookings: [Int]) {
+fn Story.rebook(edit self, reversals: [Int], bookings: [Int], needs_same_share: Bool) {
   loop {
     var pairs = List<(Int, Int)>()
     for booking in bookings.filter(at => not @is_replacement(at)) {
       for reversal in reversals.filter(at => not @rebooked.has(at)) {
-        pairs.push((reversal, booking))
+        is_same_share = @item(reversal).share == @item(booking).share
+        if is_same_share or not needs_same_share { pairs.push((reversal, booking)) }
       }
     }
 
@@ -85,8 +81,11 @@ fn Story.new(postings: [Posting]) -> Story {
   for round in rounds {
     bookings = round.filter(at => not story.item(at).is_reversal)
     own = round.filter(at => story.cancels.has(at)) + round.filter(at => story.is_unmatched(at))
-    story.rebook(own, bookings)
-    story.rebook(earlier, bookings)
+    for needs_same_share in [true, false] {
+      story.rebook(own, bookings, needs_same_share)
+      story.rebook(earlier, bookings, needs_same_share)
+    }
+
     earlier.append(own)
   }
 

@@ -13,8 +13,8 @@ table Likeness | volume: Bool | price: Bool | share: Bool {
   same_all     | true         | true        | true
   other_price  | true         | false       | true
   other_volume | false        | true        | true
-  other_share  | true         | true        | false
   same_share   | false        | false       | true
+  other_share  | true         | true        | false
   same_volume  | true         | false       | false
   same_price   | false        | true        | false
   same_nothing | false        | false       | false
@@ -81,18 +81,22 @@ fn Waiting.take_first(edit self, wanted: Traits) -> Size? {
   }
 }
 
+// Which of the waiting reversals a booking may go to.
+type Reach = own_share | any_share
+
 // Gives bookings to the waiting reversals, closest likeness first, and returns the spare ones.
 fn Waiting.offer(
   edit self,
   lines: [Line],
+  reach: Reach,
   take bookings: List<Size>,
   edit found: List<Replacement>,
 ) -> List<Size> {
   claim is_offered(old @reversals, old bookings, old found, @reversals, result, found)
-  claim result.is_empty() or @reversals.is_empty()
+  claim if reach == :any_share { result.is_empty() or @reversals.is_empty() }
 
   for likeness in Likeness.all {
-    if @reversals.is_empty() { break }
+    if @reversals.is_empty() or (reach == :own_share and not likeness.share) { break }
     bookings = @offer_alike(lines, likeness, bookings, edit found)
   }
 
@@ -226,7 +230,8 @@ pub fn find(lines: [Line]) -> List<Replacement> {
   found
 }
 
-// A round's bookings go to its own reversals first, and then to those of earlier rounds.
+// A round's bookings go to its own reversals first, and then to those of earlier rounds. None goes
+// to another share while a reversal with its own is waiting.
 fn settle_round(
   lines: [Line],
   start: Size,
@@ -238,7 +243,7 @@ fn settle_round(
   proved require is_settled(lines, start, earlier.reversals, found)
   claim is_settled(lines, end, earlier.reversals, found)
 
-  bookings = positions(lines, start, end, :booking)
+  var unused = positions(lines, start, end, :booking)
   var reversals = positions(lines, start, end, :reversal)
 
   // A repeated reversal mustn't take the replacement from one that canceled something.
@@ -246,8 +251,10 @@ fn settle_round(
 
   var own = Waiting {}
   own.add_all(lines, reversals)
-  spare = own.offer(lines, bookings, edit found)
-  unused = earlier.offer(lines, spare, edit found)
+  for reach in Reach.all {
+    unused = own.offer(lines, reach, unused, edit found)
+    unused = earlier.offer(lines, reach, unused, edit found)
+  }
 
   // If any reversal still waits, the round has no booking left.
   prove unused.is_empty() or (own.reversals.is_empty() and earlier.reversals.is_empty())
