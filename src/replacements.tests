@@ -74,6 +74,27 @@ test "an unmatched reversal can have a replacement, but loses a tie" {
   ]) == [(2, 3)]
 }
 
+test "a repeated reversal doesn't take the replacement of the one that it repeats" {
+  expect pairs([
+    booking(1, paid(10)),
+    reversal(2, paid(10)),
+    reversal(3, paid(10)),
+    booking(3, paid(10, 68)),
+  ]) == [(1, 3)]
+}
+
+test "a repeated reversal doesn't take a later correction's replacement, though it's more alike" {
+  (reversed_on, rebooked_on) = each((3, 3), (4, 5))
+  expect pairs([
+    booking(1, paid(10)),
+    reversal(2, paid(10)),
+    booking(2, paid(11)),
+    reversal(3, paid(10)),
+    reversal(reversed_on, paid(11)),
+    booking(rebooked_on, paid(10, 69)),
+  ]) == [(1, 2), (4, 5)]
+}
+
 test "each reversal gets the booking that really replaced it" (seed: u64) {
   story = stories.make_up(seed)
   expect pairs(story.entries) == story.pairs.sorted()
