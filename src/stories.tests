@@ -11,9 +11,10 @@ pub data Story { entries: List<Entry> = [], pairs: List<(Int, Int)> = [] }
 // `reversed_at` is the position of a reversal that isn't rebooked yet.
 data Tract { figures: Figures, reversed_at: Int? = none }
 
-type Payor { rng: Rng, story: Story = Story {} }
+type Payor { rng: Rng, story: Story = Story {}, booked: List<Figures> = [] }
 
 fn Payor.post(edit self, entry: Entry) -> Int {
+  if entry.kind == :booking { @booked.push(entry.figures) }
   @story.entries.push(entry)
   @story.entries.size - 1
 }
@@ -26,20 +27,29 @@ fn Payor.figures(edit self, share: Share) -> Figures {
 }
 
 // A tract may be reversed, and is rebooked on the same check, on a later one or never.
-fn Payor.correct(edit self, edit tract: Tract, check: Int) {
+fn Payor.correct(edit self, edit tract: Tract, check: Int, share: Share) {
   if tract.reversed_at is none and @rng.below(2) == 0 {
     tract.reversed_at = @post(reversal(check, tract.figures))
   }
 
   if tract.reversed_at is some(reversed) and @rng.below(2) == 0 {
-    figures = @figures(tract.figures.share)
+    figures = @figures(share)
     rebooked = @post(booking(check, figures))
     @story.pairs.push((reversed, rebooked))
     tract = Tract { figures }
   }
 }
 
-// Each tract has its own share.
+// By mistake, the payor may take back a booking that has been reversed already. Nothing replaces
+// it.
+fn Payor.repeat_one(edit self, tracts: [Tract], check: Int) {
+  figures = @booked[@rng.below(@booked.size)]
+  if not tracts.any(tract => tract.reversed_at is none and tract.figures == figures) {
+    _ = @post(reversal(check, figures))
+  }
+}
+
+// Each tract has its own share. A lone tract's may change, since it can't be taken for another's.
 pub fn make_up(seed: u64) -> Story {
   var payor = Payor { rng: random.new(seed) }, tracts = List<Tract>()
   shares: List<Share> = [0.01, 0.02, 0.03]
@@ -51,7 +61,12 @@ pub fn make_up(seed: u64) -> Story {
 
   for check in 2..=2 + payor.rng.below(7) {
     payor.rng.shuffle(edit tracts)
-    for edit tract in tracts { payor.correct(edit tract, check) }
+    has_new_share = tracts.size == 1 and payor.rng.below(2) == 0
+    payor.repeat_one(tracts, check)
+    for edit tract in tracts {
+      share = if has_new_share { Share.units(check) } else { tract.figures.share }
+      payor.correct(edit tract, check, share)
+    }
   }
 
   payor.story
