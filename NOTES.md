@@ -40,7 +40,8 @@
 - Where a check reverses one of its own bookings, the lines from that reversal on count as a later
   check when replacements are chosen. So two corrections on one check form a chain.
 - A booking goes to a reversal with its own share if one is waiting, and only otherwise to another.
-  Either way, the check's own reversals come before older ones.
+  Either way, the check's own reversals come first, then older ones, and last any that repeat an
+  earlier reversal.
 - After that, the same volume counts for most, and then the same price. Ties go to the oldest, except
   that on one check a matched reversal comes before an unmatched one.
 - A volume change is valued at the old price and share, a price change at the new volume and old share,

@@ -17,6 +17,12 @@ fn Story.item(self, at: Int) -> Item { @postings[at].item }
 
 fn Story.is_unmatched(self, at: Int) -> Bool { @item(at).is_reversal and not @cancels.has(at) }
 
+// Returns the latest reversal that has already canceled what this unmatched one would.
+fn Story.twin_of(self, at: Int) -> Int? {
+  if not @is_unmatched(at) { return none }
+  @positions()[..at].last_where(each => @cancels.has(each) and is_same(@item(each), @item(at)))
+}
+
 fn Story.is_canceled(self, at: Int) -> Bool { @cancels.values().has(at) }
 
 fn Story.is_replacement(self, at: Int) -> Bool { @rebooked.values().has(at) }
@@ -77,13 +83,16 @@ fn Story.new(postings: [Posting]) -> Story {
     if is_same_round { rounds[rounds.size - 1].push(at) } else { rounds.push([at]) }
   }
 
-  var earlier = List<Int>()
+  var earlier = List<Int>(), repeats = List<Int>()
   for round in rounds {
     bookings = round.filter(at => not story.item(at).is_reversal)
-    own = round.filter(at => story.cancels.has(at)) + round.filter(at => story.is_unmatched(at))
+    own = round.filter(at => story.cancels.has(at))
+      + round.filter(at => story.is_unmatched(at) and story.twin_of(at) is none)
+    repeats.append(round.filter(at => story.twin_of(at) is not none))
     for needs_same_share in [true, false] {
       story.rebook(own, bookings, needs_same_share)
       story.rebook(earlier, bookings, needs_same_share)
+      story.rebook(repeats, bookings, needs_same_share)
     }
 
     earlier.append(own)
@@ -227,8 +236,7 @@ fn Story.tell(self) -> List<Text> {
 fn Story.tell_unmatched(self, at: Int) -> List<Text> {
   Posting { place, item, .. } = @postings[at]
   earlier = @positions()[..at]
-  why = if earlier.last_where(each => @cancels.has(each) and is_same(@item(each), item))
-      is some(twin) {
+  why = if @twin_of(at) is some(twin) {
     "Its booking was already reversed on {@postings[twin].place}."
   } else if earlier.all(each => @item(each).is_reversal) {
     "The files have no earlier booking for that month."

@@ -49,7 +49,7 @@ pub fn History.new(subject: Subject, entries: [Entry]) -> History {
 }
 
 fn steps_of(lines: [Line]) -> List<Step> {
-  proved require pairing.is_paired_rightly(lines)
+  proved require pairing.is_paired_rightly(lines), pairing.cancels_in_turn(lines)
   claim is_told_rightly(lines, result)
   claim uses_replacements_once(result)
   claim misses_no_replacement(lines, result)

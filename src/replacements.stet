@@ -3,6 +3,7 @@
 import ./checks { Kind }
 import ./figures { Price, Share, Volume }
 import ./pairing { Line }
+import ./unmatched
 
 // Positions in a subject's lines.
 pub data Replacement { reversal: Size, booking: Size }
@@ -200,7 +201,7 @@ fn positions(lines: [Line], start: Size, end: Size, kind: Kind) -> List<Size> {
 }
 
 pub fn find(lines: [Line]) -> List<Replacement> {
-  proved require pairing.is_paired_rightly(lines)
+  proved require pairing.is_paired_rightly(lines), pairing.cancels_in_turn(lines)
   claim every pair in result { can_replace(lines, pair.reversal, pair.booking) }
 
   // No line is in two replacements.
@@ -217,53 +218,51 @@ pub fn find(lines: [Line]) -> List<Replacement> {
     }
   }
 
-  var found = List<Replacement>(), earlier = Waiting {}, start: Size = 0
+  repeated =
+    Set.of(unmatched.find(lines).filter(each => each.why is :repeats(_)).map(each => each.at))
+  var found = List<Replacement>(), earlier = Waiting {}, repeats = Waiting {}, start: Size = 0
   while start < lines.size {
     // The claims above follow from this, once `start` has reached the end.
-    invariant is_settled(lines, start, earlier.reversals, found)
+    invariant is_settled(lines, start, earlier.reversals, repeats.reversals, found)
 
     end = end_of_round(lines, start)
-    settle_round(lines, start, end, edit earlier, edit found)
+    settle_round(lines, repeated, start, end, edit earlier, edit repeats, edit found)
     start = end
   }
 
   found
 }
 
-// A round's bookings go to its own reversals first, and then to those of earlier rounds. None goes
-// to another share while a reversal with its own is waiting.
+// A round's bookings go to its own reversals first, and then to those of earlier rounds. Repeats
+// come last, since one that took another's replacement would hide that the money was taken twice.
+// But no booking goes to another share while a reversal with its own is waiting.
 fn settle_round(
   lines: [Line],
+  repeated: Set<Size>,
   start: Size,
   end: Size,
   edit earlier: Waiting,
+  edit repeats: Waiting,
   edit found: List<Replacement>,
 ) {
   proved require pairing.is_paired_rightly(lines), is_round(lines, start, end)
-  proved require is_settled(lines, start, earlier.reversals, found)
-  claim is_settled(lines, end, earlier.reversals, found)
+  proved require is_settled(lines, start, earlier.reversals, repeats.reversals, found)
+  claim is_settled(lines, end, earlier.reversals, repeats.reversals, found)
 
   var unused = positions(lines, start, end, :booking)
   var reversals = positions(lines, start, end, :reversal)
 
-  // A repeated reversal mustn't take the replacement from one that canceled something.
+  // In a tie, a reversal that canceled something comes first.
   reversals.sort_by(at => lines[at].is_unmatched())
 
   var own = Waiting {}
-  own.add_all(lines, reversals)
+  own.add_all(lines, reversals.filter(at => not repeated.has(at)))
+  repeats.add_all(lines, reversals.filter(at => repeated.has(at)))
   for reach in Reach.all {
     unused = own.offer(lines, reach, unused, edit found)
     unused = earlier.offer(lines, reach, unused, edit found)
+    unused = repeats.offer(lines, reach, unused, edit found)
   }
-
-  // If any reversal still waits, the round has no booking left.
-  prove unused.is_empty() or (own.reversals.is_empty() and earlier.reversals.is_empty())
-  prove every at in start..end {
-    if unused.is_empty() and lines[at].entry.kind == :booking { times_replacing(found, at) == 1 }
-  }
-
-  prove every at in 0..start { times_replacing(found, at) == times_replacing(old found, at) }
-  prove every at in earlier.reversals { (old earlier.reversals).has(at) }
 
   earlier.add_all(lines, reversals.filter(at => own.reversals.has(at)))
 }
@@ -277,17 +276,25 @@ fn Waiting.add_all(edit self, lines: [Line], reversals: [Size]) {
 }
 
 // Of the lines before `end`, each reversal either waits or has one replacement.
-spec fn is_settled(lines: [Line], end: Size, waiting: Set<Size>, found: [Replacement]) -> Bool {
+spec fn is_settled(
+  lines: [Line],
+  end: Size,
+  waiting: Set<Size>,
+  repeats: Set<Size>,
+  found: [Replacement],
+) -> Bool {
   end <= lines.size
     and (every pair in found { can_replace(lines, pair.reversal, pair.booking) })
     and (every at: Size {
-      times_replaced(found, at) + one_if(waiting.has(at))
+      times_replaced(found, at) + one_if(waiting.has(at)) + one_if(repeats.has(at))
         == one_if(at < end and lines[at].entry.kind == :reversal)
     })
     and (every at: Size { times_replacing(found, at) <= one_if(at < end) })
-    and (every at in waiting {
-      every later in at..end {
-        if lines[later].entry.kind == :booking { times_replacing(found, later) == 1 }
+    and (every later in 0..end {
+      every at in 0..=later {
+        if (waiting.has(at) or repeats.has(at)) and lines[later].entry.kind == :booking {
+          times_replacing(found, later) == 1
+        }
       }
     })
 }

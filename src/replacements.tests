@@ -95,6 +95,13 @@ test "a repeated reversal doesn't take a later correction's replacement, though 
   ]) == [(1, 2), (4, 5)]
 }
 
+test "a repeated reversal gets a booking that's spare, or that has no other reversal's share" {
+  twice = [booking(1, paid(10)), reversal(2, paid(10)), booking(2, paid(11)), reversal(3, paid(10))]
+  expect pairs(twice + [booking(4, paid(10, share: 0.02))]) == [(1, 2), (3, 4)]
+  expect pairs(twice + [reversal(3, paid(10, share: 0.02)), booking(3, paid(11))])
+    == [(1, 2), (3, 5)]
+}
+
 test "each reversal gets the booking that really replaced it" (seed: u64) {
   story = stories.make_up(seed)
   expect pairs(story.entries) == story.pairs.sorted()
