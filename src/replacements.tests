@@ -1,6 +1,6 @@
 import ./checks { Entry }
 import ./pairing
-import ./samples { booking, paid, reversal }
+import ./samples { booking, less, paid, reversal }
 import ./stories
 
 // Returns the positions of each reversal and its replacement.
@@ -42,6 +42,14 @@ test "a tract's late rebooking doesn't go to another tract that's reversed on th
     booking(3, paid(10, 68, 0.01)),
     booking(4, paid(10, 68, 0.02)),
   ]) == [(2, 4), (3, 5)]
+}
+
+test "tracts with the same share are told apart by their deductions" {
+  (free, charged) = (paid(1000), less(paid(1000), 12))
+  reversed = [booking(1, free), booking(1, charged), reversal(2, free), reversal(2, charged)]
+  expect pairs(reversed + [booking(2, charged)]) == [(3, 4)]
+  expect pairs(reversed + [booking(2, less(paid(1000, 68), 12)), booking(2, paid(1000, 68))])
+    == [(2, 5), (3, 4)]
 }
 
 test "two corrections on one check form a chain" {

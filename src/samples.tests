@@ -2,10 +2,16 @@
 import time
 import ./causes
 import ./checks { Check, CheckId, Entry, Subject }
-import ./figures { Figures, Price, Share, Volume }
+import ./figures { Amount, Figures, Label, Price, Share, Volume }
 
 pub fn paid(volume: Volume, price: Price = 70, share: Share = 0.01) -> Figures {
   Figures { volume, price, share, value: causes.worth(volume, price, share) }
+}
+
+// Returns the figures with a deduction.
+pub fn less(take figures: Figures, amount: Amount) -> Figures {
+  figures.charges.add(Label { kind: :deduction, name: "GATHERING" }, amount)
+  figures
 }
 
 // Check N is dated the Nth of March.
