@@ -2,8 +2,8 @@
 // replacements are known without any rule for guessing them.
 import random { Rng }
 import ./checks { Entry }
-import ./figures { Figures, Price, Share, Volume }
-import ./samples { booking, paid, reversal }
+import ./figures { Amount, Figures, Price, Share, Volume }
+import ./samples { booking, less, paid, reversal }
 
 // The entries are oldest first. Each pair has the positions of a reversal and its true replacement.
 pub data Story { entries: List<Entry> = [], pairs: List<(Int, Int)> = [] }
@@ -67,6 +67,39 @@ pub fn make_up(seed: u64) -> Story {
       share = if has_new_share { Share.units(check) } else { tract.figures.share }
       payor.correct(edit tract, check, share)
     }
+  }
+
+  payor.story
+}
+
+// Check 2 reverses every tract, and rebooks most of them in another order, perhaps at a new price.
+// Two tracts may differ in nothing but their volume, their share or their deduction.
+pub fn make_up_repricing(seed: u64) -> Story {
+  var payor = Payor { rng: random.new(seed) }, tracts = List<(Volume, Share, Amount)>()
+  volumes: List<Volume> = [1000, 1100]
+  shares: List<Share> = [0.01, 0.02]
+  deductions: List<Amount> = [0, 12, 15]
+  for _ in 0..=payor.rng.below(8) {
+    tracts.push_unique(
+      (volumes[payor.rng.below(2)], shares[payor.rng.below(2)], deductions[payor.rng.below(3)])
+    )
+  }
+
+  first_paid = tracts.map(((volume, share, deduction)) => less(paid(volume, 70, share), deduction))
+  for figures in first_paid { _ = payor.post(booking(1, figures)) }
+
+  var reversed = List<(Int, (Volume, Share, Amount))>()
+  for at, figures in first_paid {
+    reversed.push((payor.post(reversal(2, figures)), tracts[at]))
+  }
+
+  payor.rng.shuffle(edit reversed)
+
+  price: Price = if payor.rng.below(2) == 0 { 70 } else { 68 }
+  for (at, (volume, share, deduction)) in reversed {
+    if payor.rng.below(4) == 0 { continue }
+    rebooked = payor.post(booking(2, less(paid(volume, price, share), deduction)))
+    payor.story.pairs.push((at, rebooked))
   }
 
   payor.story
