@@ -42,8 +42,8 @@
 - A booking goes to a reversal with its own share if one is waiting, and only otherwise to another.
   Either way, the check's own reversals come first, then older ones, and last any that repeat an
   earlier reversal.
-- After that, the same volume counts for most, and then the same price. Ties go to the oldest, except
-  that on one check a matched reversal comes before an unmatched one.
+- After that, the same volume counts for most, then the same price, and then the same total withheld.
+  Ties go to the oldest, except that on one check a matched reversal comes before an unmatched one.
 - A volume change is valued at the old price and share, a price change at the new volume and old share,
   and a share change at the new volume and price. Half a cent rounds away from zero.
 - Taxes count as deductions, even where a tax only moved because the value did.

@@ -49,8 +49,12 @@ fn is_same(a: Item, b: Item) -> Bool {
 }
 
 // Lower is closer.
-fn distance(reversal: Item, booking: Item) -> (Bool, Bool) {
-  (-reversal.volume != booking.volume, reversal.price != booking.price)
+fn distance(reversal: Item, booking: Item) -> (Bool, Bool, Bool) {
+  (
+    -reversal.volume != booking.volume,
+    reversal.price != booking.price,
+    -reversal.total_withheld() != booking.total_withheld(),
+  )
 }
 
 // Tries every pair, and takes the closest until none is left. The first of a tie wins.

@@ -1,46 +1,54 @@
 // Finds the booking that takes the place of a reversed one. A statement doesn't say which that is,
 // so this goes by when a booking was made and how much it's like the reversed figures.
 import ./checks { Kind }
-import ./figures { Price, Share, Volume }
+import ./figures { Amount, Price, Share, Volume }
 import ./pairing { Line }
 import ./unmatched
 
 // Positions in a subject's lines.
 pub data Replacement { reversal: Size, booking: Size }
 
-// Which figures a booking shares with a reversal, best first. The share counts for most, since it's
-// what tells apart an owner's two tracts under one well.
-table Likeness | volume: Bool | price: Bool | share: Bool {
-  same_all     | true         | true        | true
-  other_price  | true         | false       | true
-  other_volume | false        | true        | true
-  same_share   | false        | false       | true
-  other_share  | true         | true        | false
-  same_volume  | true         | false       | false
-  same_price   | false        | true        | false
-  same_nothing | false        | false       | false
+// Which reversals a booking may go to, best first. The share counts for most, since it's what tells
+// apart an owner's two tracts under one well.
+type Reach = own_share | any_share
+
+// Which other figures a booking has in common with a reversal, best first.
+table Likeness   | volume: Bool | price: Bool | withheld: Bool {
+  same_all       | true         | true        | true
+  other_withheld | true         | true        | false
+  other_price    | true         | false       | true
+  same_volume    | true         | false       | false
+  other_volume   | false        | true        | true
+  same_price     | false        | true        | false
+  same_withheld  | false        | false       | true
+  same_nothing   | false        | false       | false
 }
 
-// The figures of a line that a Likeness compares.
-data Traits { volume: Volume?, price: Price?, share: Share? }
+// The figures of a line that a Reach and a Likeness compare.
+data Traits { share: Share?, volume: Volume?, price: Price?, withheld: Amount? }
 
-fn traits(line: Line, likeness: Likeness) -> Traits {
+fn traits(line: Line, reach: Reach, likeness: Likeness) -> Traits {
   figures = line.entry.figures
-  volume = if line.entry.kind == :reversal { -figures.volume } else { figures.volume }
+  (volume, withheld) = match line.entry.kind {
+    :booking => (figures.volume, figures.charges.total)
+    :reversal => (-figures.volume, -figures.charges.total)
+  }
+
   Traits {
+    share: if reach == :own_share { figures.share } else { none },
     volume: if likeness.volume { volume } else { none },
     price: if likeness.price { figures.price } else { none },
-    share: if likeness.share { figures.share } else { none },
+    withheld: if likeness.withheld { withheld } else { none },
   }
 }
 
-// Reversals that wait for a replacement. Each is in one queue for each Likeness, and is skipped in
-// the others once it has been taken from one.
+// Reversals that wait for a replacement. Each is in one queue for each Reach and Likeness, and is
+// skipped in the others once it has been taken from one.
 type Waiting { queues: Map<Traits, Deque<Size>> = Map(), reversals: Set<Size> = Set() }
   claim every reversal in @reversals { is_queued(@queues, any_traits, reversal) }
 
 // What every line has in common, so its queue is the last resort.
-const any_traits = Traits { volume: none, price: none, share: none }
+const any_traits = Traits { share: none, volume: none, price: none, withheld: none }
 
 spec fn is_queued(queues: Map<Traits, Deque<Size>>, traits: Traits, reversal: Size) -> Bool {
   queues.get(traits) is some(queue) and queue.items().has(reversal)
@@ -56,7 +64,10 @@ fn Waiting.add(edit self, lines: [Line], reversal: Size) {
     invariant every each in old @reversals { is_queued(@queues, any_traits, each) }
     invariant done < Likeness.all.size or is_queued(@queues, any_traits, reversal)
 
-    @queues.get_or_insert(traits(lines[reversal], likeness), Deque<Size>()).push_back(reversal)
+    for reach in Reach.all {
+      @queues.get_or_insert(traits(lines[reversal], reach, likeness), Deque<Size>())
+        .push_back(reversal)
+    }
   }
 }
 
@@ -82,9 +93,6 @@ fn Waiting.take_first(edit self, wanted: Traits) -> Size? {
   }
 }
 
-// Which of the waiting reversals a booking may go to.
-type Reach = own_share | any_share
-
 // Gives bookings to the waiting reversals, closest likeness first, and returns the spare ones.
 fn Waiting.offer(
   edit self,
@@ -97,8 +105,8 @@ fn Waiting.offer(
   claim if reach == :any_share { result.is_empty() or @reversals.is_empty() }
 
   for likeness in Likeness.all {
-    if @reversals.is_empty() or (reach == :own_share and not likeness.share) { break }
-    bookings = @offer_alike(lines, likeness, bookings, edit found)
+    if @reversals.is_empty() { break }
+    bookings = @offer_alike(lines, reach, likeness, bookings, edit found)
   }
 
   bookings
@@ -107,18 +115,21 @@ fn Waiting.offer(
 fn Waiting.offer_alike(
   edit self,
   lines: [Line],
+  reach: Reach,
   likeness: Likeness,
   bookings: [Size],
   edit found: List<Replacement>,
 ) -> List<Size> {
   claim is_offered(old @reversals, bookings, old found, @reversals, result, found)
-  claim if likeness == :same_nothing { result.is_empty() or @reversals.is_empty() }
+  claim if reach == :any_share and likeness == :same_nothing {
+    result.is_empty() or @reversals.is_empty()
+  }
 
   var spare = List<Size>()
   for at, booking in bookings {
     invariant is_offered(old @reversals, bookings[..at], old found, @reversals, spare, found)
 
-    if @take_first(traits(lines[booking], likeness)) is some(reversal) {
+    if @take_first(traits(lines[booking], reach, likeness)) is some(reversal) {
       found.push(Replacement { reversal, booking })
     } else {
       spare.push(booking)
