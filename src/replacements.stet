@@ -269,11 +269,46 @@ fn settle_round(
   var own = Waiting {}
   own.add_all(lines, reversals.filter(at => not repeated.has(at)))
   repeats.add_all(lines, reversals.filter(at => repeated.has(at)))
-  for reach in Reach.all {
+  for done, reach in Reach.all {
+    invariant every pair in found { can_replace(lines, pair.reversal, pair.booking) }
+
+    // Each reversal has a replacement or waits in one place, and each booking is used or unused.
+    invariant every at: Size {
+      times_replaced(found, at)
+          + one_if(own.reversals.has(at))
+          + one_if(earlier.reversals.has(at))
+          + one_if(repeats.reversals.has(at))
+        == one_if(at < end and lines[at].entry.kind == :reversal)
+    }
+
+    invariant every at: Size {
+      times_replacing(found, at) + unused.count_of(at)
+        == times_replacing(old found, at)
+          + one_if(start <= at < end and lines[at].entry.kind == :booking)
+    }
+
+    invariant every at in unused { start <= at < end and lines[at].entry.kind == :booking }
+    invariant every at in own.reversals { start <= at and reversals.has(at) }
+    invariant every at in earlier.reversals { (old earlier.reversals).has(at) }
+    invariant every at in repeats.reversals { start <= at or (old repeats.reversals).has(at) }
+
+    // If any reversal still waits at the end, the round has no booking left.
+    invariant done < Reach.all.size
+      or unused.is_empty()
+      or (own.reversals.is_empty()
+        and earlier.reversals.is_empty()
+        and repeats.reversals.is_empty())
+
     unused = own.offer(lines, reach, unused, edit found)
     unused = earlier.offer(lines, reach, unused, edit found)
     unused = repeats.offer(lines, reach, unused, edit found)
   }
+
+  prove every at in start..end {
+    if unused.is_empty() and lines[at].entry.kind == :booking { times_replacing(found, at) == 1 }
+  }
+
+  prove every at in 0..start { times_replacing(found, at) == times_replacing(old found, at) }
 
   earlier.add_all(lines, reversals.filter(at => own.reversals.has(at)))
 }
