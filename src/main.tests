@@ -74,6 +74,19 @@ test "a reversal that's a cent off is listed as unmatched" with scenarios {
   })
 }
 
+test "a new operator's reversal isn't said to have no booking for its month" with scenarios {
+  with_samples(() => {
+    write_file("other", may.replace("ACME  ", "ZENITH"))
+    printed = run_command("march other").stdout
+    expect printed.contains("834.75  First paid on check 1001")
+    expect printed.contains("""
+            -834.75  Production month 2026-01, on check 1003 (2026-05-25) item 2.
+                     Well 42-301-00001 (Smith 1H), OIL, RI interest, from ZENITH.
+                     The files have no earlier booking for that month, well, product, interest and payor.
+      """)
+  })
+}
+
 test "a bad file gives an error and no report" with scenarios {
   with_samples(() => {
     write_file("cut", april[..april.size - 10])
