@@ -1,0 +1,23 @@
+import time
+import ./checks { Entry, Subject }
+import ./samples { booking, check_of, paid, reversal }
+
+// The reason denies that there's a booking, so it has to name whatever sets this one apart.
+test "the reason for an unmatched reversal is true of a booking in another account" {
+  own = booking(1, paid(10)).subject
+  (difference, subject) = each(
+    ("month", Subject { ..own, month: time.YearMonth { year: 2025, month: 12 } }),
+    ("well", Subject { ..own, well: "W2" }),
+    ("product", Subject { ..own, product: "COND" }),
+    ("interest", Subject { ..own, interest: "WI" }),
+    ("payor", Subject { ..own, payor: "ZENITH" }),
+  )
+
+  var entries: List<Entry> = [Entry { ..booking(1, paid(10)), subject }, reversal(3, paid(10))]
+  has_own_booking = each(false, true)
+  if has_own_booking { entries.push(booking(2, paid(11))) }
+
+  printed = unmatched_reversals(Ledger.new("ANN", entries.map(entry => check_of([entry]))))
+  reason = printed.lines().last() else panic("the reversal is listed")
+  expect reason.contains("earlier booking") and reason.contains(difference)
+}
