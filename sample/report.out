@@ -5,7 +5,7 @@ Royalties of owner 70412
 ---------------------
     -1,180.57  Production month 2023-06, on check 1002 (2026-04-25) item 4.
                Well 42-301-00001 (Smith 1H), OIL, RI interest, from ACME.
-               The files have no earlier booking for that month.
+               The files have no earlier booking for that month, well, product, interest and payor.
       -834.75  Production month 2026-01, on check 1003 (2026-05-25) item 2.
                Well 42-301-00001 (Smith 1H), OIL, RI interest, from ACME.
                Its booking was already reversed on check 1002 (2026-04-25) item 2.

@@ -243,9 +243,9 @@ fn Story.tell_unmatched(self, at: Int) -> List<Text> {
   why = if @twin_of(at) is some(twin) {
     "Its booking was already reversed on {@postings[twin].place}."
   } else if earlier.all(each => @item(each).is_reversal) {
-    "The files have no earlier booking for that month."
+    "The files have no earlier booking for that month, well, product, interest and payor."
   } else {
-    "No earlier booking for that month has the same figures."
+    "No earlier booking for that month, well, product, interest and payor has the same figures."
   }
 
   ["{shown(item.net())} Production month {item.month}, on {place}.", "{@title()}.", why]

@@ -69,7 +69,7 @@ test "a reversal that's a cent off is listed as unmatched" with scenarios {
     expect run_command("march other").stdout.contains("""
             -102.70  Production month 2026-01, on check 1002 (2026-04-25) item 6.
                      Well 42-301-00002 (Jones 2), GAS, RI interest, from ACME.
-                     No earlier booking for that month has the same figures.
+                     No earlier booking for that month, well, product, interest and payor has the same figures.
       """)
   })
 }

@@ -32,8 +32,10 @@ fn of_unmatched(history: History, found: Unmatched) -> Text {
   entry = history.lines[found.at].entry
   why = match found.why {
     :repeats(first) => "Its booking was already reversed on {place(history.lines[first].entry)}."
-    :differs => "No earlier booking for that month has the same figures."
-    :no_booking => "The files have no earlier booking for that month."
+    :differs =>
+      "No earlier booking for that month, well, product, interest and payor has the same figures."
+    :no_booking =>
+      "The files have no earlier booking for that month, well, product, interest and payor."
   }
 
   row(number(entry.net()), "Production month {entry.subject.month}, on {place(entry)}.")
