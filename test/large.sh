@@ -42,6 +42,27 @@ timeout 60 "$PROGRAM" crowded > out
 expect_count 50000 'Rebooked as'
 expect_count 1 'There are no unmatched reversals'
 
+# Writes one check for a single well with no name, with the given count of each kind of line in turn.
+# A kind is B for a booking or R for a reversal, and its Nth line has a volume of N hundredths.
+one_account() {
+  awk -v count="$1" -v kinds="$2" '
+    BEGIN {
+      for (turn = 1; turn <= length(kinds); turn++) amount += substr(kinds, turn, 1) == "B" ? count : -count
+      printf "C ACME       ANN        1          2026-03-25 %13.2f\n", amount
+      for (turn = 1; turn <= length(kinds); turn++) {
+        kind = substr(kinds, turn, 1); sign = kind == "B" ? 1 : -1
+        for (at = 1; at <= count; at++)
+          printf "W %s W1             2026-01 OIL  RI   %12.2f   100.0000 0.01000000 %13.2f %13.2f\n",
+            kind, sign * at / 100, sign, sign
+      }
+      printf "E %7d\n", count * length(kinds)
+    }'
+}
+
+one_account 150000 R > account
+timeout 30 "$PROGRAM" account > out
+expect_count 1 '^150,*000 unmatched reversals$'
+
 # A report that can't be written is an error.
 code=0
 "$PROGRAM" wide > /dev/full 2> err || code=$?
