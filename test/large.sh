@@ -59,9 +59,18 @@ one_account() {
     }'
 }
 
-one_account 150000 R > account
-timeout 30 "$PROGRAM" account > out
-expect_count 1 '^150,*000 unmatched reversals$'
+expect_crowd() {
+  one_account 100000 "$1" > account
+  timeout 20 "$PROGRAM" account > out || { echo "an account of $1 lines failed or was slow"; exit 1; }
+  expect_count 100000 "$2"
+}
+
+# Whatever part the lines play, an account may have very many of them.
+expect_crowd B 'First paid on'
+expect_crowd BR 'Not rebooked'
+expect_crowd RB 'Rebooked as'
+expect_crowd R 'The files have no earlier booking'
+expect_crowd BRR 'Its booking was already reversed'
 
 # A report that can't be written is an error.
 code=0
