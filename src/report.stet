@@ -20,7 +20,8 @@ fn unmatched_reversals(ledger: Ledger) -> Text {
   var items = List<Text>()
   for month in ledger.months {
     for history in month.histories {
-      for found in unmatched.find(history.lines) { items.push(of_unmatched(history, found)) }
+      title = account.title(history)  // It may have to search every line for the well's name.
+      for found in unmatched.find(history.lines) { items.push(of_unmatched(history, title, found)) }
     }
   }
 
@@ -28,7 +29,7 @@ fn unmatched_reversals(ledger: Ledger) -> Text {
   section(items.size.with_noun("unmatched reversal", "unmatched reversals")) + items.join("")
 }
 
-fn of_unmatched(history: History, found: Unmatched) -> Text {
+fn of_unmatched(history: History, title: Str, found: Unmatched) -> Text {
   entry = history.lines[found.at].entry
   why = match found.why {
     :repeats(first) => "Its booking was already reversed on {place(history.lines[first].entry)}."
@@ -39,7 +40,7 @@ fn of_unmatched(history: History, found: Unmatched) -> Text {
   }
 
   row(number(entry.net()), "Production month {entry.subject.month}, on {place(entry)}.")
-    + row("", "{account.title(history)}.")
+    + row("", "{title}.")
     + row("", why)
 }
 
