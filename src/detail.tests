@@ -90,6 +90,11 @@ test "fields that are out of range are refused" {
     == "4: the well's taxes and deductions come to a billion or more"
 }
 
+test "a file that has lost its line breaks isn't repeated in the complaint" {
+  expect complaint("\n", " ")
+    == `1: columns 60-423: expected the end of the line, but found "W B 42-301-00001   2026-01 OIL"...`
+}
+
 test "a file that's cut off inside a check is refused" {
   size = each(0..sample.size)
   checks = read(sample[..size]) catch _ { return }
