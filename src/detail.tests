@@ -95,6 +95,13 @@ test "a file that has lost its line breaks isn't repeated in the complaint" {
     == `1: columns 60-423: expected the end of the line, but found "W B 42-301-00001   2026-01 OIL"...`
 }
 
+test "a complaint is short, wherever a long run of junk lands" {
+  at = each(0..=sample.size)
+  _ = read(sample[..at] + "é".repeat(500) + sample[at..]) catch damage {
+    expect damage.message.size < 200
+  }
+}
+
 test "a file that's cut off inside a check is refused" {
   size = each(0..sample.size)
   checks = read(sample[..size]) catch _ { return }
