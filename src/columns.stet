@@ -17,9 +17,16 @@ pub fn Columns.new(line: [u8]) -> Columns { Columns { line } }
 // Says that the field that was read last isn't what it should be.
 pub fn Columns.bad(self, expected: Str) -> BadField {
   place = if @first + 1 == @end { "column {@end}" } else { "columns {@first + 1}-{@end}" }
-  field = @field()
-  found = if field.is_empty() { "nothing" } else { "\"{printable(field)}\"" }
-  BadField { message: "{place}: expected {expected}, but found {found}" }
+  BadField { message: "{place}: expected {expected}, but found {quoted(@field())}" }
+}
+
+// The rest of a line may be the whole file, if that has lost its line breaks.
+const max_quoted_bytes = 30
+
+fn quoted(field: [u8]) -> Text {
+  if field.is_empty() { return "nothing" }
+  if field.size <= max_quoted_bytes { return "\"{printable(field)}\"" }
+  "\"{printable(field[..max_quoted_bytes].trim_partial_char())}\"..."
 }
 
 // A line may end early, since transfers often drop trailing blanks.
