@@ -10,10 +10,26 @@
 - **Should a reversal that's a cent off its booking still cancel it?** We say no. It stays unmatched,
   so that somebody looks at it.
 - **Do payors reuse check numbers?** We assume not for one owner. A second check with the same payor,
-  owner and number is refused unless it's identical, since it may be a corrected copy.
+  owner and number is refused unless it's identical, since it may be a corrected copy. But a check that
+  comes again as `01001` in place of `1001` counts twice. Should leading zeros be ignored?
 - **Should a file end with a count of its checks?** Ours doesn't, so a file that's cut off between two
   checks looks whole, and gives a report without the rest. That's short of rule 7, but mending it
-  would change the layout.
+  would change the layout. A file that's left off the command line isn't missed either.
+- **Can the payors give a tract, or the line that a rebooking replaces?** Without one the replacement is
+  a guess, and a wrong guess blames something that didn't change, which is short of rule 4. The totals
+  stay right. It's known to guess wrong where:
+  - another booking, such as a late deduction, comes on a check before the true rebooking
+  - a check lists a rebooking, then reverses one of its own bookings, and only then the rebooking's
+    reversal
+  - two tracts have the same share, volume and price, their deductions change, and they're rebooked in
+    another order
+  - a share changes to one that an older reversal has, and that reversal was never rebooked.
+- **Is "volume" the right cause for a booking that's withdrawn or added?** The report says that the
+  volume fell to zero or rose from it, even where the well's volume stayed the same and the money moved
+  to another owner, product or interest. The alternative is a cause of its own, beyond SPEC.md's four.
+- **Should odd lines be refused or flagged?** A `B` line with a negative volume and value is taken as a
+  booking, and cancels nothing. A first payment of 7,000.00 whose figures multiply to 700.00 is shown
+  without a warning.
 
 ## Rules that must always hold
 1. A booking is never reversed twice.

@@ -82,7 +82,7 @@ Proved:
   that mirrors it exactly. If any such booking is left, a reversal cancels the oldest. Taxes and
   deductions are compared by the total for each kind and name, however they were listed.
 - **Unmatched reversals.** Each one in an account is found once for the list, with a reason that's
-  true, and counts in the standing.
+  true of that account, and counts in the standing.
 - **Replacements.** A replacement is a booking in the same account, on no earlier date than its
   reversal, and newer than the booking that it replaces. It replaces only one. No reversal is left as
   not rebooked while a booking after it replaces nothing.
@@ -99,13 +99,15 @@ Proved:
 
 Only tested:
 - Reading the fields, noticing that a file is damaged, and handing on every check that was read.
-- Which booking is the replacement, where more than one could be, and which of several reversals gets it.
+- Which booking is the replacement, which of several reversals gets it, and finding one that's listed
+  above its reversal. The files don't say, so it's a guess, and NOTES.md lists where that goes wrong.
 - Printing: that every owner, account and unmatched reversal is in the report, with the right figures,
   dates and words.
 
 For those, one test makes up checks for several owners, payors, products, taxes and deductions, and
 compares every line of the report with a slow, separate version of the rules (src/clerk.tests). It also
-adds up the printed amounts again. The spacing is compared with sample/report.out, and the damaged
+adds up the printed amounts again. Others make up corrections whose true replacements are known, and
+expect just those (src/stories.tests). The spacing is compared with sample/report.out, and the damaged
 files are examples written by hand.
 
 Some damage can't be noticed in this layout: a file that has lost whole checks, or a changed code, name,
