@@ -30,6 +30,8 @@ can't be read, and 3 if output was lost. A million well lines for one owner take
 
 ## The detail file
 
+The layout is our own, so a payor's file has to be converted to it.
+
 A file has one or more checks. A check is a `C` line, its `W` lines and an `E` line, and each `W` line
 is followed by its `T` and `D` lines.
 
@@ -100,7 +102,7 @@ Proved:
 Only tested:
 - Reading the fields, noticing that a file is damaged, and handing on every check that was read.
 - Which booking is the replacement, which of several reversals gets it, and finding one that's listed
-  above its reversal. The files don't say, so it's a guess, and NOTES.md lists where that goes wrong.
+  above its reversal. The files don't say, so it's a guess (see Limits).
 - Printing: that every owner, account and unmatched reversal is in the report, with the right figures,
   dates and words.
 
@@ -109,6 +111,18 @@ compares every line of the report with a slow, separate version of the rules (sr
 adds up the printed amounts again. Others make up corrections whose true replacements are known, and
 expect just those (src/stories.tests). The spacing is compared with sample/report.out, and the damaged
 files are examples written by hand.
+
+## Limits
+
+Payors give no tract, and no reference to the line that a rebooking replaces, so the replacement is a
+guess. A wrong guess blames something that didn't really change, though the totals stay right. It's
+known to be wrong where:
+- another booking, such as a late deduction, comes on a check before the true rebooking
+- a check lists a rebooking, then reverses one of its own bookings, and only then the rebooking's
+  reversal
+- two tracts have the same share, volume and price, their deductions change, and they're rebooked in
+  another order
+- a share changes to one that an older reversal has, and that reversal was never rebooked.
 
 Some damage can't be noticed in this layout: a file that has lost whole checks, or a changed code, name,
 date, volume, price or share that's still well formed.
