@@ -59,6 +59,10 @@ one_account() {
     }'
 }
 
+one_account 150000 R > account
+timeout 30 "$PROGRAM" account > out
+expect_count 1 '^150,*000 unmatched reversals$'
+
 expect_crowd() {
   one_account 100000 "$1" > account
   timeout 20 "$PROGRAM" account > out || { echo "an account of $1 lines failed or was slow"; exit 1; }
