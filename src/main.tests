@@ -53,6 +53,21 @@ test "two versions of one check are refused" with scenarios {
   })
 }
 
+test "a check that comes again with a padded number is the same check" with scenarios {
+  with_samples(() => {
+    padded = march.replace("1001 ", "01001")
+    write_file("copy", padded)
+    expect run_command("march april may copy") == CommandResult {
+      stdout: expected.utf8_lossy(),
+      stderr: "untangle: copy: check 1001 from ACME to 70412 was already read, and is counted once\n",
+    }
+
+    write_file("other", padded.replace("2026-03-25", "2026-03-26"))
+    expect run_command("march other")
+      == refusal(1, "other: check 1001 from ACME to 70412 was already read, with different details")
+  })
+}
+
 test "owners are kept apart" with scenarios {
   with_samples(() => {
     write_file("other", april.replace("70412", "10001"))
