@@ -16,20 +16,23 @@ Subject is Ordered
 
 pub type Kind = booking | reversal
 
+// It has no padding, so one check can't pass for two. It may have letters.
+pub type CheckNumber = Text where it == "0" or (it.size > 0 and it[0] != '0' and it[0] != ' ')
+
 // A well's line with its taxes and deductions. A reversal's figures have their signs turned.
 pub data Entry {
   subject: Subject,
   well_name: Text,
   date: time.Date,  // of the check
-  check: Text,      // its number
-  item: Int,        // the entry's place on the check, counting from 1
+  check: CheckNumber,
+  item: Int,  // the entry's place on the check, counting from 1
   kind: Kind,
   figures: Figures,
 }
 
 pub fn Entry.net(self) -> Usd { @figures.net() }
 
-pub data CheckId { payor: Text, owner: Text, number: Text }
+pub data CheckId { payor: Text, owner: Text, number: CheckNumber }
 
 pub type Check {
   pub readonly id: CheckId,

@@ -1,4 +1,5 @@
 // These tests run the real main on a simulated machine.
+import random
 import server/scenarios { CommandResult, run_command, write_file }
 import ./clerk
 import ./model { Draft }
@@ -159,10 +160,11 @@ test "for several owners and payors, every line of the report is what a clerk wo
     with scenarios {
   checks = statements.make_up(seed)
   scenarios.run(main, autostart: false, () => {
-    // The check in the middle is in both files.
+    // The check in the middle is in both files, and each pads its number in its own way.
+    var rng = random.new(seed)
     middle = checks.size / 2
     write_file("a", checks[..middle + 1].map(check => check.text()).join(""))
-    write_file("b", checks[middle..].map(check => check.text()).join(""))
+    write_file("b", checks[middle..].map(check => check.padded(edit rng).text()).join(""))
     run = run_command("a b")
     copied = checks[middle]
     expect run.exit_code == 0

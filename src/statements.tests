@@ -23,7 +23,14 @@ pub data Item {
   withheld: List<Withheld>,
 }
 
-pub data Statement { payor: Text, owner: Text, number: Text, date: Text, items: List<Item> }
+pub data Statement {
+  payor: Text,
+  owner: Text,
+  number: Text,
+  padding: Text = "",  // what the file has in front of the number
+  date: Text,
+  items: List<Item>,
+}
 
 pub fn Item.total_withheld(self) -> Money { @withheld.sum(line => line.amount) }
 
@@ -45,6 +52,16 @@ pub fn Item.turned(self) -> Item {
 }
 
 pub fn Statement.amount(self) -> Money { @items.sum(item => item.net()) }
+
+// Returns the same check, with any zeros and blanks that fit in front of its number.
+pub fn Statement.padded(self, edit rng: Rng) -> Statement {
+  var padding = ""
+  for _ in 0..rng.below(11 - @number.size) {
+    padding.add(if rng.below(4) == 0 { " " } else { "0" })
+  }
+
+  Statement { ..self, padding }
+}
 
 pub fn multiply(volume: Money, price: UnitPrice, share: Portion) -> Money {
   exact = i128(volume.units) * price.units * share.units
@@ -143,14 +160,14 @@ pub fn make_up(seed: u64) -> List<Statement> {
   for at in 0..=rng.below(10) {
     payor = maker.mostly_first(["ACME", "ZENITH OIL", "A"])
     owner = maker.mostly_first(["ANN", "0000070412", "BO"])
-    number = maker.any_of(["7", "8", "999", "1000", "1001", "A12", "0000000042"])
+    number = maker.any_of(["0", "7", "8", "42", "999", "1000", "1001", "A12", "A012", "4200000000"])
     if statements.any(known => (known.payor, known.owner, known.number) == (payor, owner, number)) {
       continue
     }
 
     var items = List<Item>()
     for _ in 0..rng.below(8) { items.push(maker.item()) }
-    statements.push(Statement { payor, owner, number, date: dates[at / 2], items })
+    statements.push(Statement { payor, owner, number, date: dates[at / 2], items }.padded(edit rng))
   }
 
   rng.shuffle(edit statements)
@@ -173,7 +190,8 @@ fn Item.text(self) -> Text {
 }
 
 pub fn Statement.text(self) -> Text {
-  "C {@payor.pad_end(10)} {@owner.pad_end(10)} {@number.pad_end(10)} {@date} {right(@amount(), 13)}\n"
+  number = @padding + @number
+  "C {@payor.pad_end(10)} {@owner.pad_end(10)} {number.pad_end(10)} {@date} {right(@amount(), 13)}\n"
     + @items.map(item => item.text()).join("")
     + "E {@items.size.zero_pad(7)}\n"
 }
