@@ -1,8 +1,6 @@
 # Notes
 
 ## Open questions
-- **Should leading zeros be ignored?** A check that comes again as `01001` in place of `1001` counts
-  twice.
 - **Should a file end with a count of its checks?** Ours doesn't, so a file that's cut off between two
   checks looks whole, and gives a report without the rest. That's short of rule 7, but mending it
   would change the layout. A file that's left off the command line isn't missed either.
@@ -31,8 +29,10 @@
   an earlier check, or higher up on the same one.
 - Of several identical bookings, a reversal cancels the oldest. One that's a cent off stays unmatched.
 - A `B` line with negative figures is a booking, and cancels nothing.
-- Codes and names are compared as written, so `01001` isn't `1001`, and a new operator's reversal of
-  the old operator's booking is unmatched.
+- A check number is compared, ordered and printed without its leading zeros, or any blanks among them.
+  So `01001` is `1001`, `0A12` is `A12` and `000` is `0`.
+- Other codes and names are compared as written, so owner `070412` isn't `70412`, and a new operator's
+  reversal of the old operator's booking is unmatched.
 - Taxes and deductions are compared by kind and name. Their order, lines of 0.00 and splitting one over
   several lines don't matter.
 - A replacement is on its reversal's check, above or below it, or else on a later one. Each check's

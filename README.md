@@ -45,7 +45,7 @@ is followed by its `T` and `D` lines.
 |-|-|-|
 | `C`, a check | 3-12 | Payor |
 | | 14-23 | Owner |
-| | 25-34 | Check number |
+| | 25-34 | Check number, whose leading zeros are dropped |
 | | 36-45 | Date, as YYYY-MM-DD |
 | | 47-59 | Amount, which has to be the sum of the nets |
 | `W`, a well | 3 | `B` for a booking or a rebooking, `R` for a reversal |
@@ -75,8 +75,9 @@ They cover the runs that finish, and don't rule out a crash, as when memory runs
 
 Proved:
 - **Checks.** A check's lines add up to its amount, and have its owner, payor, number and date. A check
-  that comes again is kept once if it's the same, and refused if it isn't. Once a file has been
-  refused, no report is printed and the exit code isn't 0.
+  that comes again is kept once if it's the same, and refused if it isn't. Unpadding a number drops all
+  the zeros and blanks in front and nothing else, and a check can't hold a padded one. Once a file has
+  been refused, no report is printed and the exit code isn't 0.
 - **Sorting.** Each check goes to its own owner, once. An owner's checks go by date, payor and number.
   Every line reaches the one account for its month, well, product, interest and payor, oldest first,
   even if the account comes to 0.00. No owner, month or account comes twice.

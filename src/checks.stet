@@ -19,6 +19,21 @@ pub type Kind = booking | reversal
 // It has no padding, so one check can't pass for two. It may have letters.
 pub type CheckNumber = Text where it == "0" or (it.size > 0 and it[0] != '0' and it[0] != ' ')
 
+const padding = ascii_set("0 ")
+
+// Drops the leading zeros, and any blanks among them.
+pub fn unpadded(written: Str) -> CheckNumber {
+  // Nothing else is dropped, so two different checks can't pass for one.
+  claim if written.bytes.find_where(byte => byte != '0' and byte != ' ') is some(first) {
+    result.bytes == written.bytes[first..]
+  } else {
+    result == "0"
+  }
+
+  number = written.trim_start_chars(padding)
+  if number.is_empty() { "0" } else { number }
+}
+
 // A well's line with its taxes and deductions. A reversal's figures have their signs turned.
 pub data Entry {
   subject: Subject,

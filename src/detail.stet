@@ -71,7 +71,7 @@ fn Reader.start_check(edit self, edit columns: Columns) {
   @refuse_open_check()
   payor = columns.code(10, "the payor")
   owner = columns.code(10, "the owner")
-  number = columns.code(10, "the check number")
+  number = checks.unpadded(columns.code(10, "the check number"))
   date = columns.date("the check's date")
   amount = read_amount(edit columns, "the check's amount")
   columns.finish()

@@ -53,6 +53,14 @@ test "every field is read" {
   expect second.entries[0].kind == :reversal and second.entries[0].well_name == ""
 }
 
+test "only a check number loses its leading zeros" {
+  (written, number) = each(("0100", "100"), ("000 ", "0"), ("0A01", "A01"), ("0 07", "7"))
+  text = sample.replace("ACME       ANN        1001", "0ACME      007        {written}")
+  check = read(text.replace("42-301", "00-301"))[0]
+  expect check.id == CheckId { payor: "0ACME", owner: "007", number }
+  expect check.entries[0].check == number and check.entries[0].subject.well == "00-301-00001"
+}
+
 test "amounts that don't add up are refused" {
   expect complaint("40.25", "40.26")
     == "2: the net is 824.75, but the value less taxes and deductions is 824.74"
