@@ -13,7 +13,7 @@ test "a booking that's taken back for good" {
     "-7.00  Adjusted on check 2 (2026-03-02) item 1.",
     "Reverses the 7.00 booked on check 1 (2026-03-01) item 1.",
     "Not rebooked.",
-    "-7.00  Volume fell from 10.00 to 0.00.",
+    "-7.00  The booking was withdrawn.",
     "0.00  Current standing: every booking has been reversed.",
   ]
 }
@@ -23,7 +23,7 @@ test "a booking that's added later" {
     "+3.50  Adjusted on check 2 (2026-03-02) item 1.",
     "An added booking, which replaces nothing.",
     "Volume 5.00, price 70.0000, share 0.01000000: 3.50 less 0.00 withheld.",
-    "+3.50  Volume rose from 0.00 to 5.00.",
+    "+3.50  The booking was added.",
     "10.50  Current standing, made up of:",
   ]
 }

@@ -3,7 +3,7 @@ import random
 import server/scenarios { CommandResult, run_command, write_file }
 import ./clerk
 import ./model { Draft }
-import ./statements { Item, Statement }
+import ./statements { Item, Statement, Withheld }
 
 const march: [u8] = embed "../sample/2026-03.txt"
 const april: [u8] = embed "../sample/2026-04.txt"
@@ -171,5 +171,105 @@ test "for several owners and payors, every line of the report is what a clerk wo
     expect run.stderr
       == "untangle: b: check {copied.number} from {copied.payor} to {copied.owner} was already read, and is counted once\n"
     expect_report(run.stdout, checks)
+  })
+}
+
+// A booking of 700.00 less 32.20.
+fn oil() -> Item {
+  Item {
+    is_reversal: false,
+    month: "2026-01",
+    well: "42-301-00001",
+    product: "OIL",
+    interest: "RI",
+    well_name: "",
+    volume: 1000,
+    price: 70,
+    share: 0.01,
+    value: 700,
+    withheld: [Withheld { is_tax: true, name: "SEVERANCE", amount: 32.20 }],
+  }
+}
+
+// Check 1001 is from March, 1002 from April, and so on.
+fn check_text(number: Int, items: [Item]) -> Text {
+  date = "2026-0{number - 998}-25"
+  Statement { payor: "ACME", owner: "70412", number: "{number}", date, items }.text()
+}
+
+fn run_on(text: Str) -> CommandResult {
+  write_file("in", text)
+  run_command("in")
+}
+
+// Returns the accounts in the report of a file that has a single production month.
+fn accounts_in(text: Str) -> Text {
+  run = run_on(text)
+  expect run.exit_code == 0 and run.stderr == ""
+  from_accounts = run.stdout.cut_text("--\n").1 else panic("the month has a heading")
+  from_accounts.cut_text("\n\nTotals by").0
+}
+
+test "a booking that's moved to another interest was withdrawn" with scenarios {
+  text =
+    check_text(1001, [oil()]) + check_text(1002, [oil().turned(), Item { ..oil(), interest: "OR" }])
+  scenarios.run(main, autostart: false, () => {
+    expect accounts_in(text) == """
+      Well 42-301-00001, OIL, OR interest, from ACME
+             667.80  First paid on check 1002 (2026-04-25) item 2.
+                     Volume 1,000.00, price 70.0000, share 0.01000000: 700.00 less 32.20 withheld.
+             667.80  Current standing, never adjusted.
+
+      Well 42-301-00001, OIL, RI interest, from ACME
+             667.80  First paid on check 1001 (2026-03-25) item 1.
+                     Volume 1,000.00, price 70.0000, share 0.01000000: 700.00 less 32.20 withheld.
+            -667.80  Adjusted on check 1002 (2026-04-25) item 1.
+                     Reverses the 667.80 booked on check 1001 (2026-03-25) item 1.
+                     Not rebooked.
+                        -667.80  The booking was withdrawn.
+               0.00  Current standing: every booking has been reversed.
+      """
+  })
+}
+
+test "a second payment was added, but a late deduction is told as a deduction" with scenarios {
+  gathering = Withheld { is_tax: false, name: "GATHERING", amount: 12 }
+  late = Item { ..oil(), volume: 0, price: 0, value: 0, withheld: [gathering] }
+  negative = Item { ..oil(), volume: -50, value: -35, withheld: [] }
+  text = check_text(1001, [oil()])
+    + check_text(1002, [oil()])
+    + check_text(1003, [late, negative])
+    + check_text(1004, [late.turned()])
+  scenarios.run(main, autostart: false, () => {
+    expect accounts_in(text) == """
+      Well 42-301-00001, OIL, RI interest, from ACME
+             667.80  First paid on check 1001 (2026-03-25) item 1.
+                     Volume 1,000.00, price 70.0000, share 0.01000000: 700.00 less 32.20 withheld.
+            +667.80  Adjusted on check 1002 (2026-04-25) item 1.
+                     An added booking, which replaces nothing.
+                     Volume 1,000.00, price 70.0000, share 0.01000000: 700.00 less 32.20 withheld.
+                        +667.80  The booking was added.
+             -12.00  Adjusted on check 1003 (2026-05-25) item 1.
+                     An added booking, which replaces nothing.
+                     Volume 0.00, price 0.0000, share 0.01000000: 0.00 less 12.00 withheld.
+                         -12.00  Taxes and deductions rose from 0.00 to 12.00.
+                                   GATHERING deduction rose from 0.00 to 12.00.
+             -35.00  Adjusted on check 1003 (2026-05-25) item 2.
+                     An added booking, which replaces nothing.
+                     Volume -50.00, price 70.0000, share 0.01000000: -35.00 less 0.00 withheld.
+                         -35.00  The booking was added.
+             +12.00  Adjusted on check 1004 (2026-06-25) item 1.
+                     Reverses the -12.00 booked on check 1003 (2026-05-25) item 1.
+                     Not rebooked.
+                         +12.00  Taxes and deductions fell from 12.00 to 0.00.
+                                   GATHERING deduction fell from 12.00 to 0.00.
+           1,300.60  Current standing, made up of:
+                         667.80  Booking on check 1001 (2026-03-25) item 1.
+                                 Volume 1,000.00, price 70.0000, share 0.01000000: 700.00 less 32.20 withheld.
+                         667.80  Booking on check 1002 (2026-04-25) item 1.
+                                 Volume 1,000.00, price 70.0000, share 0.01000000: 700.00 less 32.20 withheld.
+                         -35.00  Booking on check 1003 (2026-05-25) item 2.
+                                 Volume -50.00, price 70.0000, share 0.01000000: -35.00 less 0.00 withheld.
+      """
   })
 }
