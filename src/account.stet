@@ -12,7 +12,7 @@ pub fn of_history(history: History) -> Text {
         out.add(row(number(step.amount()), "First paid on {place(history.lines[at].entry)}."))
         out.add(row("", workings(figures)))
       }
-      :adjustment(adjustment) => out.add(of_adjustment(history.lines, at, adjustment))
+      :adjustment(adjustment) => out.add(of_adjustment(history, at, adjustment))
       :replacement => {}  // It's told with its reversal.
     }
   }
@@ -28,8 +28,8 @@ pub fn title(history: History) -> Text {
   "Well {subject.well}{name}, {subject.product}, {subject.interest} interest, from {subject.payor}"
 }
 
-fn of_adjustment(lines: [Line], at: Size, adjustment: Adjustment) -> Text {
-  entry = lines[at].entry
+fn of_adjustment(history: History, at: Size, adjustment: Adjustment) -> Text {
+  entry = history.lines[at].entry
   var out = row(signed(adjustment.amount()), "Adjusted on {place(entry)}.")
   match entry.kind {
     :booking => {
@@ -37,17 +37,12 @@ fn of_adjustment(lines: [Line], at: Size, adjustment: Adjustment) -> Text {
       out.add(row("", workings(entry.figures)))
     }
     :reversal => {
-      out.add(row("", what_was_reversed(lines, at)))
-      out.add(row("", what_was_rebooked(lines, adjustment)))
+      out.add(row("", what_was_reversed(history.lines, at)))
+      out.add(row("", what_was_rebooked(history.lines, adjustment)))
     }
   }
 
-  // It may be a repeat or a mistake, so saying that the volume fell would be making up a cause.
-  if lines[at].is_unmatched() and adjustment.replacement is none {
-    return out + inner_row(signed(adjustment.amount()), "The unmatched reversal itself.")
-  }
-
-  reasons = wording.reasons(adjustment.before, adjustment.after)
+  reasons = wording.reasons_at(history, at)
   if reasons.is_empty() { out.add(row("", "None of the figures changed.")) }
   for reason in reasons {
     out.add(inner_row(signed(reason.amount), reason.cause.words()))

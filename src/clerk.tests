@@ -163,6 +163,8 @@ fn causes(before: Item, after: Item) -> List<Text> {
 
 fn nothing_like(item: Item) -> Item { Item { ..item, volume: 0, value: 0, withheld: [] } }
 
+fn has_only_charges(item: Item) -> Bool { item.volume == 0 and item.value == 0 }
+
 fn workings(item: Item) -> Text {
   "Volume {shown(item.volume)}, price {shown(item.price)}, share {item.share}: "
     + "{shown(item.value)} less {shown(item.total_withheld())} withheld."
@@ -175,11 +177,17 @@ fn Story.tell_booking(self, at: Int) -> List<Text> {
     return ["{shown(item.net())} First paid on {place}.", workings(item)]
   }
 
+  why: List<Text> = if has_only_charges(item) {
+    causes(nothing_like(item), item)
+  } else {
+    ["{with_sign(item.net())} The booking was added."]
+  }
+
   [
     "{with_sign(item.net())} Adjusted on {place}.",
     "An added booking, which replaces nothing.",
     workings(item),
-  ] + causes(nothing_like(item), item)
+  ] + why
 }
 
 fn Story.tell_reversal(self, at: Int) -> List<Text> {
@@ -199,8 +207,10 @@ fn Story.tell_reversal(self, at: Int) -> List<Text> {
       + causes(before, after)
   } else if @is_unmatched(at) {
     lines + ["Not rebooked.", "{amount} The unmatched reversal itself."]
-  } else {
+  } else if has_only_charges(before) {
     lines + ["Not rebooked."] + causes(before, after)
+  } else {
+    lines + ["Not rebooked.", "{amount} The booking was withdrawn."]
   }
 }
 

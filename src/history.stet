@@ -119,7 +119,7 @@ fn step_alone(entry: Entry, is_on_first_check: Bool) -> Step {
   }
 }
 
-spec fn Step.replaced_by(self) -> Size? {
+pub spec fn Step.replaced_by(self) -> Size? {
   if self is :adjustment(adjustment) { adjustment.replacement } else { none }
 }
 

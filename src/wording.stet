@@ -3,6 +3,7 @@ import ./causes
 import ./changes { Change }
 import ./checks { Entry }
 import ./figures { Amount, Figures, Price, Share, Usd, Volume }
+import ./history { History }
 
 // What changed, from what to what.
 pub type Cause =
@@ -12,14 +13,37 @@ pub type Cause =
   | charges(Amount, Amount)  // their totals
   | rounding
   | arithmetic
+  | unmatched
 
 pub data Reason { cause: Cause, amount: Usd, details: List<Change> = [] }
 
 // Each of two values may be a cent off where a payor rounds the well's value before taking a share.
 const max_rounding: Usd = 0.02
 
+// Gives the reasons for the adjustment that's made on this line.
+pub fn reasons_at(history: History, at: Size) -> List<Reason> {
+  require at < history.steps.size and history.steps[at] is :adjustment(_)
+  claim result.sum(reason => reason.amount) == history.steps[at].amount()
+
+  // With no replacement to compare, nothing shows that the volume, price or share changed.
+  claim if history.steps[at].replaced_by() is none {
+    every reason in result {
+      reason.cause is not :volume(_, _) | :price(_, _) | :share(_, _)
+    }
+  }
+
+  :adjustment(adjustment) = history.steps[at] else never
+
+  // It may be a repeat or a mistake, so any other cause would be made up.
+  if history.lines[at].is_unmatched() and adjustment.replacement is none {
+    return [Reason { cause: :unmatched, amount: adjustment.amount() }]
+  }
+
+  reasons(adjustment.before, adjustment.after)
+}
+
 // Gives a reason for each figure that changed, even one whose change is worth less than a cent.
-pub fn reasons(before: Figures, after: Figures) -> List<Reason> {
+fn reasons(before: Figures, after: Figures) -> List<Reason> {
   claim result.sum(reason => reason.amount) == after.net() - before.net()
 
   // Each reason has its own figures and its own amount, and none is given for what didn't change.
@@ -40,6 +64,7 @@ pub fn reasons(before: Figures, after: Figures) -> List<Reason> {
         and reason.amount == from - to
       :rounding => reason.amount == split.arithmetic and 1 <= reason.amount.units.abs() <= 2
       :arithmetic => reason.amount == split.arithmetic and reason.amount.units.abs() > 2
+      :unmatched => false
     }
   }
 
@@ -103,6 +128,7 @@ pub fn Cause.words(self) -> Text {
     :charges(from, to) => moved("Taxes and deductions", from, to)
     :rounding => "Rounding."
     :arithmetic => "The payor's arithmetic: a stated value isn't volume x price x share."
+    :unmatched => "The unmatched reversal itself."
   }
 }
 
