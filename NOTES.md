@@ -4,9 +4,6 @@
 - **Should a file end with a count of its checks?** Ours doesn't, so a file that's cut off between two
   checks looks whole, and gives a report without the rest. That's short of rule 7, but mending it
   would change the layout. A file that's left off the command line isn't missed either.
-- **Is "volume" the right cause for a booking that's withdrawn or added?** The report says that the
-  volume fell to zero or rose from it, even where the well's volume stayed the same and the money moved
-  to another owner, product or interest. The alternative is a cause of its own, beyond SPEC.md's four.
 - **Should odd values be flagged?** A first payment of 7,000.00 whose figures multiply to 700.00 is
   shown without a warning.
 
@@ -17,7 +14,7 @@
 3. A reversal that cancels nothing stays in plain sight, and its money still counts.
 4. The named causes of an adjustment add up to it, to the cent, and nothing is blamed that didn't
    change. That holds between a reversal and the replacement that was chosen, which may not be the one
-   that the payor meant.
+   that the payor meant. A withdrawn or added booking is never put down to volume, price or share.
 5. A month's first payment and its adjustments add up to where it stands now.
 6. The totals by production month equal the totals by check.
 7. No check is counted twice or in part: a damaged file gives an error, and never a report.
@@ -49,8 +46,9 @@
 - Taxes count as deductions, even where a tax only moved because the value did.
 - What stated values leave unexplained is called rounding up to two cents, and the payor's arithmetic
   above that. Either has a line of its own, which counts toward the adjustment like the other causes.
-- A booking that's reversed and not rebooked, or added after the month's first check, is explained as
-  volume going to or from zero, with its deductions.
+- A booking that's reversed and not rebooked "was withdrawn". One that comes after the account's first
+  check and replaces nothing "was added". Either is the one cause, for the whole net. But a line whose
+  volume and value are both 0.00 is explained by its taxes and deductions.
 - An unmatched reversal with a replacement is explained from its own figures. Without one, it's its own
   cause. Either way it counts, so a month whose first payment isn't in the files stands at only what
   the files paid for it.

@@ -2,7 +2,8 @@
 
 `untangle` reads the detail files of oil and gas royalty checks, and sorts their lines by production
 month. It pairs each reversal with the booking that it cancels, finds the replacement, and says how
-much of the difference came from volume, price, share and deductions.
+much of the difference came from volume, price, share and deductions. A booking that's reversed and not
+rebooked is told as withdrawn, and a later one that replaces nothing as added.
 
     stet build
     tmp/main sample/*.txt
@@ -92,11 +93,13 @@ Proved:
 - **Adjustments.** An adjustment goes from the figures that were reversed to those of its own
   replacement, or to nothing if there's none. An added booking goes from nothing to its own figures.
   The first payment and the adjustments add up to the current standing.
-- **Causes.** The reasons for a change in figures add up to it, to the cent. Volume, price, share and
-  deductions each get exactly their own amount, by the order in NOTES.md, beside words that begin with
-  their own name. Each is named if it changed, and only then. The payor's arithmetic gets nothing if
-  both stated values are right. The taxes and deductions under a reason are just those that changed,
-  and add up to it.
+- **Causes.** An adjustment's reasons add up to it, to the cent. Between a reversal and its chosen
+  replacement, volume, price, share and deductions each get exactly their own amount, by the order in
+  NOTES.md, beside words that begin with their own name. Each is named if it changed, and only then.
+  The payor's arithmetic gets nothing if both stated values are right. The taxes and deductions under a
+  reason are just those that changed, and add up to it.
+- **Withdrawn and added bookings.** Neither is ever put down to volume, price or share. Each has that
+  one cause for its whole net, unless its volume and value are both 0.00.
 - **Totals.** Each month's total is the sum of that month's lines, and the totals by month equal the
   totals by check.
 

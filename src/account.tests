@@ -1,5 +1,6 @@
 import ./checks { Entry }
-import ./samples { booking, paid, reversal }
+import ./figures { Figures }
+import ./samples { booking, less, paid, reversal }
 
 fn account_of(entries: [Entry]) -> List<Text> {
   of_history(History.new(entries[0].subject, entries)).lines().map(line => Text(line.trim()))
@@ -26,6 +27,14 @@ test "a booking that's added later" {
     "+3.50  The booking was added.",
     "10.50  Current standing, made up of:",
   ]
+}
+
+test "either a volume or a value makes it a booking that's added or withdrawn" {
+  (stated, net) = each((paid(10, price: 0), "2.00"), (Figures { ..paid(0), value: 0.01 }, "1.99"))
+  extra = less(stated, 2)
+  told = account_of([booking(1, paid(10)), booking(2, extra), reversal(3, extra)])
+  expect told[6] == "-{net}  The booking was added."
+  expect told[10] == "+{net}  The booking was withdrawn."
 }
 
 test "no cause is made up for an unmatched reversal that isn't rebooked" {

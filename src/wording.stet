@@ -4,6 +4,7 @@ import ./changes { Change }
 import ./checks { Entry }
 import ./figures { Amount, Figures, Price, Share, Usd, Volume }
 import ./history { History }
+import ./pairing { Line }
 
 // What changed, from what to what.
 pub type Cause =
@@ -13,6 +14,8 @@ pub type Cause =
   | charges(Amount, Amount)  // their totals
   | rounding
   | arithmetic
+  | withdrawn
+  | added
   | unmatched
 
 pub data Reason { cause: Cause, amount: Usd, details: List<Change> = [] }
@@ -32,14 +35,39 @@ pub fn reasons_at(history: History, at: Size) -> List<Reason> {
     }
   }
 
-  :adjustment(adjustment) = history.steps[at] else never
+  // A withdrawn or added booking has that one reason, for its whole net. A rebooking, or a line
+  // with only taxes and deductions, has a reason for each figure that changed.
+  spec entry = history.lines[at].entry
+  claim if history.steps[at] is :adjustment(made) {
+    if made.replacement is none and history.lines[at].is_unmatched() {
+      result == [Reason { cause: :unmatched, amount: entry.net() }]
+    } else if made.replacement is none and (entry.figures.volume != 0 or entry.figures.value != 0) {
+      result.size == 1
+        and result[0].amount == entry.net()
+        and result[0].cause == if entry.kind == :reversal { :withdrawn } else { :added }
+    } else {
+      result == reasons(made.before, made.after)
+    }
+  }
 
-  // It may be a repeat or a mistake, so any other cause would be made up.
-  if history.lines[at].is_unmatched() and adjustment.replacement is none {
-    return [Reason { cause: :unmatched, amount: adjustment.amount() }]
+  :adjustment(adjustment) = history.steps[at] else never
+  if adjustment.replacement is none and sole_cause(history.lines[at]) is some(cause) {
+    return [Reason { cause, amount: adjustment.amount() }]
   }
 
   reasons(adjustment.before, adjustment.after)
+}
+
+// Takes a line that isn't part of a replacement. Returns none if its taxes and deductions say it
+// all.
+fn sole_cause(line: Line) -> Cause? {
+  // It may be a repeat or a mistake, so any other cause would be made up.
+  if line.is_unmatched() { return :unmatched }
+  if line.entry.figures.volume == 0 and line.entry.figures.value == 0 { return none }
+  match line.entry.kind {
+    :reversal => :withdrawn
+    :booking => :added
+  }
 }
 
 // Gives a reason for each figure that changed, even one whose change is worth less than a cent.
@@ -64,7 +92,7 @@ fn reasons(before: Figures, after: Figures) -> List<Reason> {
         and reason.amount == from - to
       :rounding => reason.amount == split.arithmetic and 1 <= reason.amount.units.abs() <= 2
       :arithmetic => reason.amount == split.arithmetic and reason.amount.units.abs() > 2
-      :unmatched => false
+      :withdrawn | :added | :unmatched => false
     }
   }
 
@@ -128,6 +156,8 @@ pub fn Cause.words(self) -> Text {
     :charges(from, to) => moved("Taxes and deductions", from, to)
     :rounding => "Rounding."
     :arithmetic => "The payor's arithmetic: a stated value isn't volume x price x share."
+    :withdrawn => "The booking was withdrawn."
+    :added => "The booking was added."
     :unmatched => "The unmatched reversal itself."
   }
 }
