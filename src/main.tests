@@ -273,3 +273,24 @@ test "a second payment was added, but a late deduction is told as a deduction" w
       """
   })
 }
+
+test "a file that says how many checks it has is refused with fewer or more" with scenarios {
+  with_samples(() => {
+    write_file("cut", concat(["H       3\n", march, april]))
+    expect run_command("cut") == refusal(1, "cut:1: the H line counts 3 checks, but has 2 under it")
+
+    write_file("more", concat(["H       2\n", march, april, may]))
+    expect run_command("march more")
+      == refusal(1, "more:1: the H line counts 2 checks, but has 3 under it")
+  })
+}
+
+test "counted files can be joined, and a copy counts toward its H line" with scenarios {
+  with_samples(() => {
+    write_file("all", concat(["H       2\n", march, april, "H       2\n", april, may]))
+    expect run_command("all") == CommandResult {
+      stdout: expected.utf8_lossy(),
+      stderr: "untangle: all: check 1002 from ACME to 70412 was already read, and is counted once\n",
+    }
+  })
+}
