@@ -153,3 +153,43 @@ test "made-up checks read back as they were written" (seed: u64) {
     }
   }
 }
+
+// A piece of a file: a whole check, or an H line with its count.
+type Piece = whole_check | header(Int)
+
+fn any_piece() -> Piece? {
+  each(none, Piece.whole_check, :header(0), :header(1), :header(2))
+}
+
+test "a file is refused at the first H line whose count is wrong, and otherwise read whole" {
+  var pieces = List<Piece>()
+  while pieces.size < 5 and any_piece() is some(piece) { pieces.push(piece) }
+
+  var text = "", complaints = List<Text>()
+  for at, piece in pieces {
+    :header(stated) = piece else {
+      text.add(sample.cut_text("\n\n").0 + "\n")
+      continue
+    }
+
+    text.add("H       {stated}\n")
+    below = pieces[at + 1..]
+    found = below.find_where(next => next != :whole_check) else below.size
+    counted = stated.with_noun("check", "checks")
+    if found != stated {
+      complaints.push("{text.lines().size}: the H line counts {counted}, but has {found} under it")
+    }
+  }
+
+  if not pieces.has(:whole_check) { complaints.push("1: the file has no checks") }
+  expect complaint(sample, text) == (complaints.first() else "accepted")
+  if complaints.is_empty() {
+    expect read(text).size == pieces.count(piece => piece == :whole_check)
+  }
+}
+
+test "a counted file that's cut off anywhere is refused" {
+  whole = "H       2\n{sample}"
+  expect read(whole) == read(sample)
+  expect read(whole[..each(0..whole.size)]) fails Damage { .. }
+}
