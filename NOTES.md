@@ -1,9 +1,6 @@
 # Notes
 
 ## Open questions
-- **Should a file end with a count of its checks?** Ours doesn't, so a file that's cut off between two
-  checks looks whole, and gives a report without the rest. That's short of rule 7, but mending it
-  would change the layout. A file that's left off the command line isn't missed either.
 - **Should odd values be flagged?** A first payment of 7,000.00 whose figures multiply to 700.00 is
   shown without a warning.
 
@@ -17,7 +14,9 @@
    that the payor meant. A withdrawn or added booking is never put down to volume, price or share.
 5. A month's first payment and its adjustments add up to where it stands now.
 6. The totals by production month equal the totals by check.
-7. No check is counted twice or in part: a damaged file gives an error, and never a report.
+7. No check is counted in part, or twice, however its number is padded. A damaged file, such as one
+   whose count of checks is wrong, gives an error and never a report. But the loss of checks with no
+   `H` line above them, or of a whole counted group or file, can't be noticed.
 
 ## Other rules
 - An identical copy of a check counts once, with a notice on standard error. A second check with the
@@ -54,4 +53,5 @@
   the files paid for it.
 - An unmatched reversal that repeats several earlier ones names the latest that canceled a booking.
 - A check may be for nothing or for less than nothing, and prices may be below zero.
-- A file with no checks is refused, since its transfer probably failed.
+- An `H` line may count 0 checks. A file with no checks at all is refused even so, since its transfer
+  probably failed.

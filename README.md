@@ -36,6 +36,11 @@ The layout is our own, so a payor's file has to be converted to it.
 A file has one or more checks. A check is a `C` line, its `W` lines and an `E` line, and each `W` line
 is followed by its `T` and `D` lines.
 
+An `H` line says how many checks there are from there to the next `H` line or the file's end, copies
+included. With more or fewer, the file is refused as damaged. It's optional, and may stand before,
+between or after checks, but not inside one. So files that each begin with one can be joined.
+
+    H       1
     C ACME       70412      1001       2026-03-25        102.70
     W B 42-301-00002   2026-01 GAS  RI        8000.00     3.1000 0.00500000        124.00        102.70 Jones 2
     T SEVERANCE                     9.30
@@ -44,6 +49,7 @@ is followed by its `T` and `D` lines.
 
 | Column 1 | Columns | Field |
 |-|-|-|
+| `H`, a count | 3-9 | Count of checks |
 | `C`, a check | 3-12 | Payor |
 | | 14-23 | Owner |
 | | 25-34 | Check number, whose leading zeros are dropped |
@@ -79,6 +85,8 @@ Proved:
   that comes again is kept once if it's the same, and refused if it isn't. Unpadding a number drops all
   the zeros and blanks in front and nothing else, and a check can't hold a padded one. Once a file has
   been refused, no report is printed and the exit code isn't 0.
+- **Counts.** A file is only accepted if each `H` line has as many checks under it as the count that was
+  read from it.
 - **Sorting.** Each check goes to its own owner, once. An owner's checks go by date, payor and number.
   Every line reaches the one account for its month, well, product, interest and payor, oldest first,
   even if the account comes to 0.00. No owner, month or account comes twice.
@@ -104,7 +112,8 @@ Proved:
   totals by check.
 
 Only tested:
-- Reading the fields, noticing that a file is damaged, and handing on every check that was read.
+- Reading the fields, an `H` line's count among them, noticing other damage, accepting a sound file, and
+  handing on every check that was read.
 - Which booking is the replacement, which of several reversals gets it, and finding one that's listed
   above its reversal. The files don't say, so it's a guess (see Limits).
 - Printing: that every owner, account and unmatched reversal is in the report, with the right figures,
@@ -113,8 +122,9 @@ Only tested:
 For those, one test makes up checks for several owners, payors, products, taxes and deductions, and
 compares every line of the report with a slow, separate version of the rules (src/clerk.tests). It also
 adds up the printed amounts again. Others make up corrections whose true replacements are known, and
-expect just those (src/stories.tests). The spacing is compared with sample/report.out, and the damaged
-files are examples written by hand.
+expect just those (src/stories.tests). The spacing is compared with sample/report.out. Counts are
+tried on every file of up to five checks and `H` lines that count 0 to 2, and the other damaged files are
+examples written by hand.
 
 ## Limits
 
@@ -128,5 +138,7 @@ known to be wrong where:
   another order
 - a share changes to one that an older reversal has, and that reversal was never rebooked.
 
-Some damage can't be noticed in this layout: a file that has lost whole checks, or a changed code, name,
-date, volume, price or share that's still well formed.
+Some damage can't be noticed:
+- the loss of checks that have no `H` line above them
+- the loss of a whole counted group along with its `H` line, or of a whole file
+- a changed code, name, date, volume, price or share that's still well formed.

@@ -7,6 +7,9 @@ import ./figures { TenThousandths, Usd, Volume }
 
 pub data Damage { line: Int, message: Text }
 
+// An H line, which counts the checks from there to the next one or the file's end.
+data Header { line: Int, count: Int, checks_above: Size }
+
 // A check whose end line hasn't come yet.
 data OpenCheck {
   line: Int,
@@ -22,6 +25,7 @@ data OpenEntry { line: Int, entry: Entry, stated_net: Amount }
 pub type Reader {
   line: Int = 0,
   checks: List<Check> = [],
+  header: Header? = none,  // the latest one
   check: OpenCheck? = none,
   entry: OpenEntry? = none,
 }
@@ -33,20 +37,42 @@ pub type Reader {
     @check is some(check) and is_on_check(open.entry, check.id, check.date)
   }
 
+spec fn Reader.has_right_count(self) -> Bool {
+  if @header is some(header) { @checks.size == header.checks_above + header.count }
+}
+
 pub fn Reader.new() -> Reader { Reader {} }
 
 pub fn Reader.add_line(edit self, line: [u8]) {
+  // A count stays in force until the next H line, which is only accepted if that count was right.
+  claim if line.starts_with("H") {
+    if succeeds {
+      (old self).has_right_count()
+        and @check is none
+        and @header is some(header)
+        and header.checks_above == @checks.size
+    }
+  } else {
+    @header == old @header
+  }
+
+  // Every check is counted, even a copy.
+  claim if succeeds {
+    @checks.size == old @checks.size + if line.starts_with("E") { 1 } else { 0 }
+  }
+
   @line += 1
   if line.trim().is_empty() { return }
   var columns = Columns.new(line)
   {
     match line[0] {
+      'H' => @start_count(edit columns)
       'C' => @start_check(edit columns)
       'W' => @start_entry(edit columns)
       'T' => @add_charge(:tax, edit columns)
       'D' => @add_charge(:deduction, edit columns)
       'E' => @end_check(edit columns)
-      else => fail columns.bad("C, W, T, D or E")
+      else => fail columns.bad("H, C, W, T, D or E")
     }
   } catch BadField(bad) {
     fail @damage(bad.message)
@@ -54,7 +80,10 @@ pub fn Reader.add_line(edit self, line: [u8]) {
 }
 
 pub fn Reader.finish(take self) -> List<Check> {
+  claim if succeeds { (old self).has_right_count() and result == old @checks }
+
   @refuse_open_check()
+  @refuse_wrong_count()
   if @checks.is_empty() { fail Damage { line: 1, message: "the file has no checks" } }
   @checks
 }
@@ -65,6 +94,26 @@ fn Reader.refuse_open_check(self) {
   if @check is some(check) {
     fail Damage { line: check.line, message: "check {check.id.number} has no E line to end it" }
   }
+}
+
+fn Reader.refuse_wrong_count(self) {
+  Header { line, count, checks_above } = @header else return
+  found = @checks.size - checks_above
+  if found != count {
+    noun = if count == 1 { "check" } else { "checks" }
+    fail Damage { line, message: "the H line counts {count} {noun}, but has {found} under it" }
+  }
+}
+
+fn Reader.start_count(edit self, edit columns: Columns) {
+  if @check is some(check) {
+    fail @damage("an H line can't be inside check {check.id.number}")
+  }
+
+  @refuse_wrong_count()
+  count = Int(columns.count(7, "the count of checks"))
+  columns.finish()
+  @header = Header { line: @line, count, checks_above: @checks.size }
 }
 
 fn Reader.start_check(edit self, edit columns: Columns) {

@@ -76,7 +76,7 @@ test "lines that are out of place are refused" {
   expect complaint("\n\n", "\nT X                             1.00\n")
     == "6: a tax has to follow a W line"
   expect complaint("\n\n", "\nW B\n") == "6: a W line has to be inside a check"
-  expect complaint("D TR", "X TR") == `4: column 1: expected C, W, T, D or E, but found "X"`
+  expect complaint("D TR", "X TR") == `4: column 1: expected H, C, W, T, D or E, but found "X"`
   expect complaint(sample, "\n") == "1: the file has no checks"
 }
 
@@ -192,4 +192,26 @@ test "a counted file that's cut off anywhere is refused" {
   whole = "H       2\n{sample}"
   expect read(whole) == read(sample)
   expect read(whole[..each(0..whole.size)]) fails Damage { .. }
+}
+
+test "an H line's count is written like an E line's" {
+  expect read(each("H       2", "H 0000002", "H 2", "H    2      ") + "\n" + sample) == read(sample)
+}
+
+test "an H line that's damaged is refused" {
+  (line, message) = each(
+    ("H", "columns 3-9: expected the count of checks, but found nothing"),
+    ("H      -2", `columns 3-9: expected the count of checks, but found "-2"`),
+    ("H2", `column 2: expected a blank between fields, but found "2"`),
+    ("H       22", `column 10: expected the end of the line, but found "2"`),
+    ("H 9999999", "the H line counts 9999999 checks, but has 2 under it"),
+  )
+  expect complaint(sample, "{line}\n{sample}") == "1: {message}"
+}
+
+test "an H line inside a check is refused" {
+  var lines = sample.lines()
+  at = each(1..=4)
+  lines.insert(at, each("H       1", "H       2"))
+  expect complaint(sample, lines.join("\n")) == "{at + 1}: an H line can't be inside check 1001"
 }
