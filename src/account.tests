@@ -51,6 +51,13 @@ test "a rebooking that changes nothing says so" {
     .has("None of the figures changed.")
 }
 
+test "a warning stays when its booking is reversed" {
+  short = Figures { ..paid(10_000), value: 700 }
+  told = account_of([booking(1, short), reversal(2, short)])
+  expect told[3] == "WARNING: volume x price x share is 7,000.00, not 700.00."
+  expect told.count(line => line.contains("WARNING")) == 1
+}
+
 test "a well goes by its latest name" {
   entries = ["Old", "New", ""].map(well_name => Entry { ..booking(1, paid(1)), well_name })
   expect account_of(entries)[0] == "Well W1 (New), OIL, RI interest, from ACME"

@@ -294,3 +294,33 @@ test "counted files can be joined, and a copy counts toward its H line" with sce
     }
   })
 }
+
+test "a first payment or added booking that's over two cents off has a warning" with scenarios {
+  first = Item { ..oil(), value: 70, withheld: [] }
+  second = Item { ..first, well: "42-301-00002", value: 700.02 }
+  text = check_text(1001, [first, second])
+    + check_text(1002, [Item { ..second, volume: 100, value: 70.03 }])
+  scenarios.run(main, autostart: false, () => {
+    expect accounts_in(text) == """
+      Well 42-301-00001, OIL, RI interest, from ACME
+              70.00  First paid on check 1001 (2026-03-25) item 1.
+                     Volume 1,000.00, price 70.0000, share 0.01000000: 70.00 less 0.00 withheld.
+                     WARNING: volume x price x share is 700.00, not 70.00.
+              70.00  Current standing, never adjusted.
+
+      Well 42-301-00002, OIL, RI interest, from ACME
+             700.02  First paid on check 1001 (2026-03-25) item 2.
+                     Volume 1,000.00, price 70.0000, share 0.01000000: 700.02 less 0.00 withheld.
+             +70.03  Adjusted on check 1002 (2026-04-25) item 1.
+                     An added booking, which replaces nothing.
+                     Volume 100.00, price 70.0000, share 0.01000000: 70.03 less 0.00 withheld.
+                     WARNING: volume x price x share is 70.00, not 70.03.
+                         +70.03  The booking was added.
+             770.05  Current standing, made up of:
+                         700.02  Booking on check 1001 (2026-03-25) item 2.
+                                 Volume 1,000.00, price 70.0000, share 0.01000000: 700.02 less 0.00 withheld.
+                          70.03  Booking on check 1002 (2026-04-25) item 1.
+                                 Volume 100.00, price 70.0000, share 0.01000000: 70.03 less 0.00 withheld.
+      """
+  })
+}
