@@ -170,11 +170,17 @@ fn workings(item: Item) -> Text {
     + "{shown(item.value)} less {shown(item.total_withheld())} withheld."
 }
 
+fn warnings(item: Item) -> List<Text> {
+  due = multiply(item.volume, item.price, item.share)
+  if due - 0.02 <= item.value <= due + 0.02 { return [] }
+  ["WARNING: volume x price x share is {shown(due)}, not {shown(item.value)}."]
+}
+
 fn Story.tell_booking(self, at: Int) -> List<Text> {
   Posting { check, place, item, .. } = @postings[at]
   if @is_replacement(at) { return [] }
   if check == @postings[0].check {
-    return ["{shown(item.net())} First paid on {place}.", workings(item)]
+    return ["{shown(item.net())} First paid on {place}.", workings(item)] + warnings(item)
   }
 
   why: List<Text> = if has_only_charges(item) {
@@ -187,7 +193,9 @@ fn Story.tell_booking(self, at: Int) -> List<Text> {
     "{with_sign(item.net())} Adjusted on {place}.",
     "An added booking, which replaces nothing.",
     workings(item),
-  ] + why
+  ]
+    + warnings(item)
+    + why
 }
 
 fn Story.tell_reversal(self, at: Int) -> List<Text> {

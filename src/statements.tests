@@ -93,7 +93,7 @@ fn Maker.booking(edit self) -> Item {
   volumes: List<Money> = [333.33, 1000, 1000, 0, Money.units(@rng.below(10_000_000) - 100_000)]
   prices: List<UnitPrice> = [70.01, 70.01, 68.5, -1.5, UnitPrice.units(@rng.below(2_000_000))]
   shares: List<Portion> = [0.0125, 0.0125, 0.03333333, 1, Portion.units(@rng.below(100_000_000))]
-  errors: List<Money> = [0, 0, 0, 0, 0, 0.01, -0.02, 72]
+  errors: List<Money> = [0, 0, 0, 0, 0, 0, 0.01, 0.02, -0.02, 0.03, -0.03, 72]
   (volume, price, share) = (@any_of(volumes), @any_of(prices), @any_of(shares))
   var withheld = List<Withheld>()
   for _ in 0..@rng.below(4) { withheld.push(@withheld()) }
