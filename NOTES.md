@@ -1,8 +1,7 @@
 # Notes
 
 ## Open questions
-- **Should odd values be flagged?** A first payment of 7,000.00 whose figures multiply to 700.00 is
-  shown without a warning.
+None.
 
 ## Rules that must always hold
 1. A booking is never reversed twice.
@@ -48,6 +47,8 @@
 - A booking that's reversed and not rebooked "was withdrawn". One that comes after the account's first
   check and replaces nothing "was added". Either is the one cause, for the whole net. But a line whose
   volume and value are both 0.00 is explained by its taxes and deductions.
+- A value's warning stays even if its booking is later reversed. It isn't repeated under the current
+  standing, and reversals and replacements get none.
 - An unmatched reversal with a replacement is explained from its own figures. Without one, it's its own
   cause. Either way it counts, so a month whose first payment isn't in the files stands at only what
   the files paid for it.

@@ -29,6 +29,11 @@ month and by check. [sample/report.out](sample/report.out) is the whole of that 
 reversals, 1 for a file that's damaged or contradicts another, 2 for a bad command line or a file that
 can't be read, and 3 if output was lost. A million well lines for one owner take about 6 seconds and 2 GB.
 
+If a first payment or an added booking states a value that's over two cents from volume × price × share,
+a line under its figures says so. It changes no amount and no exit code.
+
+    WARNING: volume x price x share is 700.00, not 70.00.
+
 ## The detail file
 
 The layout is our own, so a payor's file has to be converted to it.
@@ -108,6 +113,7 @@ Proved:
   reason are just those that changed, and add up to it.
 - **Withdrawn and added bookings.** Neither is ever put down to volume, price or share. Each has that
   one cause for its whole net, unless its volume and value are both 0.00.
+- **Warnings.** Figures that are checked get a warning just when their value is over two cents off.
 - **Totals.** Each month's total is the sum of that month's lines, and the totals by month equal the
   totals by check.
 
@@ -117,7 +123,7 @@ Only tested:
 - Which booking is the replacement, which of several reversals gets it, and finding one that's listed
   above its reversal. The files don't say, so it's a guess (see Limits).
 - Printing: that every owner, account and unmatched reversal is in the report, with the right figures,
-  dates and words.
+  dates and words, and that just the first payments and added bookings are checked for a warning.
 
 For those, one test makes up checks for several owners, payors, products, taxes and deductions, and
 compares every line of the report with a slow, separate version of the rules (src/clerk.tests). It also

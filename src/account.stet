@@ -1,5 +1,6 @@
 // Writes the account of one history. The amounts at the left add up to its standing, and the
 // indented ones to the amount above them.
+import ./figures { Figures }
 import ./history { Adjustment, History }
 import ./pairing { Line }
 import ./wording { number, place, signed, workings }
@@ -10,7 +11,7 @@ pub fn of_history(history: History) -> Text {
     match step {
       :first_payment(figures) => {
         out.add(row(number(step.amount()), "First paid on {place(history.lines[at].entry)}."))
-        out.add(row("", workings(figures)))
+        out.add(checked_workings(figures))
       }
       :adjustment(adjustment) => out.add(of_adjustment(history, at, adjustment))
       :replacement => {}  // It's told with its reversal.
@@ -34,7 +35,7 @@ fn of_adjustment(history: History, at: Size, adjustment: Adjustment) -> Text {
   match entry.kind {
     :booking => {
       out.add(row("", "An added booking, which replaces nothing."))
-      out.add(row("", workings(entry.figures)))
+      out.add(checked_workings(entry.figures))
     }
     :reversal => {
       out.add(row("", what_was_reversed(history.lines, at)))
@@ -49,6 +50,12 @@ fn of_adjustment(history: History, at: Size, adjustment: Adjustment) -> Text {
     for change in reason.details { out.add(inner_row("", "  {wording.of_change(change)}")) }
   }
 
+  out
+}
+
+fn checked_workings(figures: Figures) -> Text {
+  var out = row("", workings(figures))
+  if wording.warning(figures) is some(warning) { out.add(row("", warning)) }
   out
 }
 

@@ -185,3 +185,13 @@ pub fn workings(figures: Figures) -> Text {
   "Volume {number(figures.volume)}, price {number(figures.price)}, share {figures.share}: "
     + "{number(figures.value)} less {number(figures.charges.total)} withheld."
 }
+
+// Warns of a stated value that's further from its own figures than rounding would explain.
+pub fn warning(figures: Figures) -> Text? {
+  spec due = causes.worth(figures.volume, figures.price, figures.share).units
+  claim (result is none) == (due - 2 <= figures.value.units <= due + 2)
+
+  worth = causes.worth(figures.volume, figures.price, figures.share)
+  if (worth - figures.value).abs() <= max_rounding { return none }
+  "WARNING: volume x price x share is {number(worth)}, not {number(figures.value)}."
+}
