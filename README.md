@@ -88,8 +88,8 @@ They cover the runs that finish, and don't rule out a crash, as when memory runs
 Proved:
 - **Checks.** A check's lines add up to its amount, and have its owner, payor, number and date. A check
   that comes again is kept once if it's the same, and refused if it isn't. Unpadding a number drops all
-  the zeros and blanks in front and nothing else, and a check can't hold a padded one. Once a file has
-  been refused, no report is printed and the exit code isn't 0.
+  the zeros and blanks in front and nothing else. (That no check keeps a padded one is checked wherever
+  a check is made.) Once a file has been refused, no report is printed and the exit code isn't 0.
 - **Counts.** A file is only accepted if each `H` line has as many checks under it as the count that was
   read from it.
 - **Sorting.** Each check goes to its own owner, once. An owner's checks go by date, payor and number.
@@ -113,7 +113,8 @@ Proved:
   reason are just those that changed, and add up to it.
 - **Withdrawn and added bookings.** Neither is ever put down to volume, price or share. Each has that
   one cause for its whole net, unless its volume and value are both 0.00.
-- **Warnings.** Figures that are checked get a warning just when their value is over two cents off.
+- **Warnings.** A value is found to need a warning just when it's over two cents from volume × price ×
+  share. Printing that under the right lines is only tested.
 - **Totals.** Each month's total is the sum of that month's lines, and the totals by month equal the
   totals by check.
 
@@ -123,7 +124,7 @@ Only tested:
 - Which booking is the replacement, which of several reversals gets it, and finding one that's listed
   above its reversal. The files don't say, so it's a guess (see Limits).
 - Printing: that every owner, account and unmatched reversal is in the report, with the right figures,
-  dates and words, and that just the first payments and added bookings are checked for a warning.
+  dates, words and warnings.
 
 For those, one test makes up checks for several owners, payors, products, taxes and deductions, and
 compares every line of the report with a slow, separate version of the rules (src/clerk.tests). It also
@@ -146,5 +147,6 @@ known to be wrong where:
 
 Some damage can't be noticed:
 - the loss of checks that have no `H` line above them
-- the loss of a whole counted group along with its `H` line, or of a whole file
+- the loss of a whole file, or of a whole counted group along with its count. That includes a file
+  that's cut off among the leading zeros of an `H` line, since `H 000` counts no checks
 - a changed code, name, date, volume, price or share that's still well formed.
