@@ -16,6 +16,11 @@ None.
 7. No check is counted in part, or twice, however its number is padded. A damaged file, such as one
    whose count of checks is wrong, gives an error and never a report. But the loss of checks with no
    `H` line above them, or of a whole counted group or file, can't be noticed.
+8. In the explanation of a check, the summary adds up to the check's amount, to the cent, and so do the
+   months.
+9. Over the explanations of all of an owner's checks, each cause comes to just what it does in the full
+   report, and what's taken back and what's returned cancel out.
+10. An unmatched reversal is always listed in its own check's explanation.
 
 ## Other rules
 - An identical copy of a check counts once, with a notice on standard error. A second check with the
@@ -56,3 +61,15 @@ None.
 - A check may be for nothing or for less than nothing, and prices may be below zero.
 - An `H` line may count 0 checks. A file with no checks at all is refused even so, since its transfer
   probably failed.
+- `--owner`, `--check` and `--date` only choose what's printed. Every file is still read whole, and
+  reversals and replacements are paired from all of the owner's checks, later ones too.
+- The number after `--check` is read as one in a file is, so blanks around it don't matter. A blank one
+  matches no check, not even check `0`.
+- Explanations go by owner, and then in the order of checks. Each tells its first payments and
+  adjustments in the report's order and words, so a well has its latest name even on an older check.
+- A summary has a line for each kind of amount that's told under the check's months, even if that kind
+  comes to 0.00, and for no other kind.
+- "Standing after this check" counts that check and those before it, and not a later one of the same day.
+- A reversal and its replacement on different checks are told on both, even if the checks are of one day
+  or the reversal is unmatched. The reversal's check has its net, as taken back. The replacement's has
+  its own net, as that money returned and then the adjustment's causes.
