@@ -63,6 +63,7 @@ None.
   probably failed.
 - `--owner`, `--check` and `--date` only choose what's printed. Every file is still read whole, and
   reversals and replacements are paired from all of the owner's checks, later ones too.
+- If one option is given twice, the last counts, as in most commands.
 - The number after `--check` is read as one in a file is, so blanks around it don't matter. A blank one
   matches no check, not even check `0`.
 - Explanations go by owner, and then in the order of checks. Each tells its first payments and

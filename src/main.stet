@@ -1,4 +1,4 @@
-// untangle FILE...
+// untangle [--owner CODE] FILE...
 //
 // Reads royalty check detail files, and prints each owner's account by production month.
 import cli
@@ -13,14 +13,16 @@ import ./report
 // Sorts the reversals and rebookings on royalty checks by production month, and explains them.
 data Options {
   files: Files,  // detail files, in any order
+  owner: Text?,  // keep only this owner
 }
 
 type Files = List<cli.File> where it.size > 0, "name at least one detail file"
 
-Options is cli.Cli { files as "FILE" }
+Options is cli.Cli { files as "FILE", owner as "--owner CODE" }
 
 const exit_refused: u8 = 1
 const exit_unreadable: u8 = 2
+const exit_no_match: u8 = 2
 const exit_output_lost: u8 = 3
 
 fn read_checks(file: cli.File) -> List<Check> {
@@ -42,8 +44,8 @@ fn add_file(edit intake: Intake, file: cli.File) {
 
 fn describe(id: CheckId) -> Text { "check {id.number} from {id.payor} to {id.owner}" }
 
-fn print_ledgers(take intake: Intake) {
-  for at, (owner, checks) in take intake.by_owner() {
+fn print_ledgers(take owners: List<(Text, List<Check>)>) {
+  for at, (owner, checks) in take owners {
     if at > 0 { io.write_stdout("\n\n") }
     io.write_stdout(report.of_ledger(Ledger.new(owner, checks)))
   }
@@ -77,7 +79,11 @@ fn main() -> u8 {
     }
   }
 
-  print_ledgers(intake) catch e { return complain(exit_output_lost, "output was lost: {e}") }
+  var owners = intake.by_owner()
+  owners.retain(((owner, _)) => options.owner is none or options.owner == owner)
+  if owners.is_empty() { return complain(exit_no_match, "no check matches") }
+
+  print_ledgers(owners) catch e { return complain(exit_output_lost, "output was lost: {e}") }
 
   0
 }

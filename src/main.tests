@@ -324,3 +324,22 @@ test "a first payment or added booking that's over two cents off has a warning" 
       """
   })
 }
+
+test "--owner prints that owner's report alone, going by the code as it's written" with scenarios {
+  with_samples(() => {
+    write_file("other", april.replace("70412 ", "070412"))
+    expect run_command("--owner 70412 march april may other")
+      == CommandResult { stdout: expected.utf8_lossy() }
+    expect run_command("--owner 070412 march other") == run_command("other")
+    expect run_command("--owner 0070412 march other") == refusal(2, "no check matches")
+    expect run_command("--owner 070412 --owner 70412 march other") == run_command("march")
+  })
+}
+
+test "another owner's bad file is still refused" with scenarios {
+  with_samples(() => {
+    write_file("cut", april[..april.size - 10].replace("70412", "10001"))
+    expect run_command("--owner 70412 march cut")
+      == refusal(1, "cut:1: check 1002 has no E line to end it")
+  })
+}
