@@ -17,6 +17,8 @@ pub type Cause =
   | withdrawn
   | added
   | unmatched
+  | taken_back  // These two are only in the explanation of a check.
+  | returned
 
 pub data Reason { cause: Cause, amount: Usd, details: List<Change> = [] }
 
@@ -92,7 +94,7 @@ fn reasons(before: Figures, after: Figures) -> List<Reason> {
         and reason.amount == from - to
       :rounding => reason.amount == split.arithmetic and 1 <= reason.amount.units.abs() <= 2
       :arithmetic => reason.amount == split.arithmetic and reason.amount.units.abs() > 2
-      :withdrawn | :added | :unmatched => false
+      :withdrawn | :added | :unmatched | :taken_back | :returned => false
     }
   }
 
@@ -159,6 +161,8 @@ pub fn Cause.words(self) -> Text {
     :withdrawn => "The booking was withdrawn."
     :added => "The booking was added."
     :unmatched => "The unmatched reversal itself."
+    :taken_back => "Taken back until a later check."
+    :returned => "Returned from an earlier check."
   }
 }
 
