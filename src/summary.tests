@@ -1,0 +1,36 @@
+import ./checks { Entry }
+import ./history { History }
+import ./samples { booking, paid, reversal }
+
+fn summary_of(number: Str, entries: [Entry]) -> List<Text> {
+  history = History.new(entries[0].subject, entries)
+  on_check = portions.of_history(history).filter(portion => portion.entry().check == number)
+  of_portions(on_check).map(total => "{total.amount} {total.kind.title}")
+}
+
+test "a kind that occurs is shown, even if it comes to nothing" {
+  (small, large) = (paid(10), paid(20, share: 0.02))
+  expect summary_of("2", [
+    booking(1, small),
+    booking(1, large),
+    reversal(2, small),
+    booking(2, paid(12)),
+    reversal(2, large),
+    booking(2, paid(19, share: 0.02)),
+  ]) == ["0.00 Volume changes"]
+}
+
+test "the kinds keep their own order" {
+  entries = [
+    booking(1, paid(10)),
+    reversal(2, paid(10)),
+    booking(3, paid(10, 71)),
+    booking(3, paid(1, share: 0.1)),
+  ]
+  expect summary_of("1", entries) == ["7.00 First payments"]
+  expect summary_of("2", entries) == ["-7.00 Taken back until a later check"]
+  expect summary_of("3", entries)
+    == ["0.10 Price changes", "7.00 Added bookings", "7.00 Returned from an earlier check"]
+}
+
+expect of_portions([]).is_empty()
