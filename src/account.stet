@@ -21,11 +21,9 @@ pub fn of_history(history: History) -> Text {
   out + standing(history)
 }
 
-// Wells get renamed, so this uses the latest name.
 pub fn title(history: History) -> Text {
   subject = history.subject
-  named = history.lines.last_where(line => not line.entry.well_name.is_empty())
-  name = if named is some(line) { " ({line.entry.well_name})" } else { "" }
+  name = if history.well_name.is_empty() { "" } else { " ({history.well_name})" }
   "Well {subject.well}{name}, {subject.product}, {subject.interest} interest, from {subject.payor}"
 }
 

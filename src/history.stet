@@ -22,6 +22,7 @@ pub fn Step.amount(self) -> Usd {
 
 pub type History {
   pub readonly subject: Subject,
+  pub readonly well_name: Text,  // the latest, since wells get renamed, or empty if it has none
   pub readonly lines: List<Line>,
   pub readonly steps: List<Step>,  // one for each line
   pub readonly standing: Usd,
@@ -45,7 +46,8 @@ pub fn History.new(subject: Subject, entries: [Entry]) -> History {
 
   lines = pairing.pair(entries)
   steps = steps_of(lines)
-  History { subject, standing: lines.sum(line => line.standing()), lines, steps }
+  well_name = entries.last_where(entry => not entry.well_name.is_empty())?.well_name else ""
+  History { subject, well_name, standing: lines.sum(line => line.standing()), lines, steps }
 }
 
 fn steps_of(lines: [Line]) -> List<Step> {

@@ -3,6 +3,7 @@ import time
 import ./checks { Check, Entry, Subject, is_on_check }
 import ./figures { Usd }
 import ./history { History }
+import ./unmatched { Unmatched }
 
 pub type Month {
   pub readonly month: time.YearMonth,
@@ -88,6 +89,20 @@ pub fn Ledger.new(owner: Str, take checks: List<Check>) -> Ledger {
   )
   months = months_of(entries_of(checks))
   Ledger { owner, checks, months }
+}
+
+// An unmatched reversal, with the history that it's in.
+pub data Listing { history: read History, found: Unmatched }
+
+pub fn Listing.entry(self) -> read Entry { @history.lines[@found.at].entry }
+
+// Returns them by month and history.
+pub fn Ledger.unmatched(self) -> List<Listing> {
+  @months.flat_map(month => month.histories.flat_map(history => listings_of(history)))
+}
+
+fn listings_of(history: History) -> List<Listing> {
+  unmatched.find(history.lines).map(found => Listing { history, found })
 }
 
 fn months_of(entries: [Entry]) -> List<Month> {

@@ -1,14 +1,12 @@
 // Writes an owner's ledger for people to read.
 import unicode
 import ./account { row }
-import ./history { History }
-import ./ledger { Ledger, Month }
-import ./unmatched { Unmatched }
+import ./ledger { Ledger, Listing, Month }
 import ./wording { number, place }
 
 pub fn of_ledger(ledger: Ledger) -> Text {
   var out = heading("Royalties of owner {ledger.owner}", "=")
-  out.add(unmatched_reversals(ledger))
+  out.add(unmatched_reversals(ledger.unmatched()))
   for month in ledger.months { out.add(of_month(month)) }
   out.add(totals_by_month(ledger))
   out.add(totals_by_check(ledger))
@@ -16,22 +14,16 @@ pub fn of_ledger(ledger: Ledger) -> Text {
 }
 
 // These come first, since they're what somebody has to take up with the payor.
-fn unmatched_reversals(ledger: Ledger) -> Text {
-  var items = List<Text>()
-  for month in ledger.months {
-    for history in month.histories {
-      title = account.title(history)  // It may have to search every line for the well's name.
-      for found in unmatched.find(history.lines) { items.push(of_unmatched(history, title, found)) }
-    }
-  }
-
-  if items.is_empty() { return "\nThere are no unmatched reversals.\n" }
-  section(items.size.with_noun("unmatched reversal", "unmatched reversals")) + items.join("")
+fn unmatched_reversals(listings: [Listing]) -> Text {
+  if listings.is_empty() { return "\nThere are no unmatched reversals.\n" }
+  section(listings.size.with_noun("unmatched reversal", "unmatched reversals"))
+    + listings.map(listing => of_unmatched(listing)).join("")
 }
 
-fn of_unmatched(history: History, title: Str, found: Unmatched) -> Text {
-  entry = history.lines[found.at].entry
-  why = match found.why {
+fn of_unmatched(listing: Listing) -> Text {
+  history = listing.history
+  entry = listing.entry()
+  why = match listing.found.why {
     :repeats(first) => "Its booking was already reversed on {place(history.lines[first].entry)}."
     :differs =>
       "No earlier booking for that month, well, product, interest and payor has the same figures."
@@ -40,7 +32,7 @@ fn of_unmatched(history: History, title: Str, found: Unmatched) -> Text {
   }
 
   row(number(entry.net()), "Production month {entry.subject.month}, on {place(entry)}.")
-    + row("", "{title}.")
+    + row("", "{account.title(history)}.")
     + row("", why)
 }
 

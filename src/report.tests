@@ -17,7 +17,8 @@ test "the reason for an unmatched reversal is true of a booking in another accou
   has_own_booking = each(false, true)
   if has_own_booking { entries.push(booking(2, paid(11))) }
 
-  printed = unmatched_reversals(Ledger.new("ANN", entries.map(entry => check_of([entry]))))
+  ledger = Ledger.new("ANN", entries.map(entry => check_of([entry])))
+  printed = unmatched_reversals(ledger.unmatched())
   reason = printed.lines().last() else panic("the reversal is listed")
   expect reason.contains("earlier booking") and reason.contains(difference)
 }
