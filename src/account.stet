@@ -1,24 +1,39 @@
 // Writes the account of one history. The amounts at the left add up to its standing, and the
 // indented ones to the amount above them.
-import ./figures { Figures }
+import ./checks { Entry }
+import ./figures { Figures, Usd }
 import ./history { Adjustment, History }
 import ./pairing { Line }
-import ./wording { number, place, signed, workings }
+import ./portions { Portion }
+import ./wording { Reason, number, place, signed, workings }
 
 pub fn of_history(history: History) -> Text {
   var out = "{title(history)}\n"
   for at, step in history.steps {
     match step {
-      :first_payment(figures) => {
-        out.add(row(number(step.amount()), "First paid on {place(history.lines[at].entry)}."))
-        out.add(checked_workings(figures))
-      }
-      :adjustment(adjustment) => out.add(of_adjustment(history, at, adjustment))
+      :first_payment(_) => out.add(of_first_payment(history.lines[at].entry))
+      :adjustment(_) =>
+        out.add(of_adjustment(history, at, step.amount(), wording.reasons_at(history, at)))
       :replacement => {}  // It's told with its reversal.
     }
   }
 
   out + standing(history)
+}
+
+// Writes just what one check has of a history, which is at least one portion.
+pub fn of_portions(portions: [Portion]) -> Text {
+  history = portions[0].history
+  var out = "{title(history)}\n"
+  for portion in portions {
+    if portion.is_first_payment() {
+      out.add(of_first_payment(portion.entry()))
+    } else {
+      out.add(of_adjustment(history, portion.at, portion.amount(), portion.reasons()))
+    }
+  }
+
+  out + row(number(portions[0].standing), "Standing after this check.")
 }
 
 pub fn title(history: History) -> Text {
@@ -27,9 +42,14 @@ pub fn title(history: History) -> Text {
   "Well {subject.well}{name}, {subject.product}, {subject.interest} interest, from {subject.payor}"
 }
 
-fn of_adjustment(history: History, at: Size, adjustment: Adjustment) -> Text {
+fn of_first_payment(entry: Entry) -> Text {
+  row(number(entry.net()), "First paid on {place(entry)}.") + checked_workings(entry.figures)
+}
+
+fn of_adjustment(history: History, at: Size, amount: Usd, reasons: [Reason]) -> Text {
+  :adjustment(adjustment) = history.steps[at] else panic("only an adjustment has reasons")
   entry = history.lines[at].entry
-  var out = row(signed(adjustment.amount()), "Adjusted on {place(entry)}.")
+  var out = row(signed(amount), "Adjusted on {place(entry)}.")
   match entry.kind {
     :booking => {
       out.add(row("", "An added booking, which replaces nothing."))
@@ -41,11 +61,13 @@ fn of_adjustment(history: History, at: Size, adjustment: Adjustment) -> Text {
     }
   }
 
-  reasons = wording.reasons_at(history, at)
-  if reasons.is_empty() { out.add(row("", "None of the figures changed.")) }
   for reason in reasons {
     out.add(inner_row(signed(reason.amount), reason.cause.words()))
     for change in reason.details { out.add(inner_row("", "  {wording.of_change(change)}")) }
+  }
+
+  if reasons.all(reason => reason.cause is :returned) {
+    out.add(row("", "None of the figures changed."))
   }
 
   out

@@ -1,24 +1,42 @@
-// untangle [--owner CODE] FILE...
+// untangle [--owner CODE] [--check NUMBER] [--date YYYY-MM-DD] FILE...
 //
-// Reads royalty check detail files, and prints each owner's account by production month.
+// Reads royalty check detail files, and prints each owner's account by production month, or
+// explains some of the checks.
 import cli
 import io
 import system
-import ./checks { Check, CheckId }
+import time
+import ./checks { Check, CheckId, unpadded }
 import ./detail { Damage, Reader }
+import ./explanations
 import ./intake { Conflict, Intake }
 import ./ledger { Ledger }
 import ./report
 
 // Sorts the reversals and rebookings on royalty checks by production month, and explains them.
 data Options {
-  files: Files,  // detail files, in any order
-  owner: Text?,  // keep only this owner
+  files: Files,      // detail files, in any order
+  owner: Text?,      // keep only this owner
+  check: Text?,      // explain each check with this number, in place of the report
+  date: time.Date?,  // explain each check of this date, in place of the report
 }
 
 type Files = List<cli.File> where it.size > 0, "name at least one detail file"
 
-Options is cli.Cli { files as "FILE", owner as "--owner CODE" }
+Options is cli.Cli {
+  files as "FILE", owner as "--owner CODE", check as "--check NUMBER", date as "--date YYYY-MM-DD"
+}
+
+fn Options.matches(self, check: Check) -> Bool {
+  (@owner is none or @owner == check.id.owner)
+    and (if @check is some(written) { is_number_of(check, written) } else { true })
+    and (@date is none or @date == check.date)
+}
+
+// A blank number would be unpadded to 0, though it names no check.
+fn is_number_of(check: Check, written: Str) -> Bool {
+  not written.is_blank() and unpadded(written.trim_chars(" ")) == check.id.number
+}
 
 const exit_refused: u8 = 1
 const exit_unreadable: u8 = 2
@@ -44,11 +62,19 @@ fn add_file(edit intake: Intake, file: cli.File) {
 
 fn describe(id: CheckId) -> Text { "check {id.number} from {id.payor} to {id.owner}" }
 
-fn print_ledgers(take owners: List<(Text, List<Check>)>) {
+fn print_owners(take owners: List<(Text, List<Check>)>, options: Options) {
   for at, (owner, checks) in take owners {
     if at > 0 { io.write_stdout("\n\n") }
-    io.write_stdout(report.of_ledger(Ledger.new(owner, checks)))
+    io.write_stdout(text_of(Ledger.new(owner, checks), options))
   }
+}
+
+fn text_of(ledger: Ledger, options: Options) -> Text {
+  if options.check is none and options.date is none { return report.of_ledger(ledger) }
+  explanations
+    .of_ledger(ledger, check => options.matches(check))
+    .map(explanation => report.of_explanation(explanation))
+    .join("\n\n")
 }
 
 // Prints the message on standard error, and returns the exit code.
@@ -80,10 +106,12 @@ fn main() -> u8 {
   }
 
   var owners = intake.by_owner()
-  owners.retain(((owner, _)) => options.owner is none or options.owner == owner)
+  owners.retain(((_, checks)) => checks.any(check => options.matches(check)))
   if owners.is_empty() { return complain(exit_no_match, "no check matches") }
 
-  print_ledgers(owners) catch e { return complain(exit_output_lost, "output was lost: {e}") }
+  print_owners(owners, options) catch e {
+    return complain(exit_output_lost, "output was lost: {e}")
+  }
 
   0
 }

@@ -343,3 +343,118 @@ test "another owner's bad file is still refused" with scenarios {
       == refusal(1, "cut:1: check 1002 has no E line to end it")
   })
 }
+
+const three_checks = """
+  C ACME       70412      1001       2026-03-25       1005.80
+  W B W1             2026-01 OIL  RI        1000.00    70.0000 0.01000000        700.00        667.80 Smith 1H
+  T SEVERANCE                    32.20
+  W B W2             2026-01 OIL  RI         500.00    70.0000 0.01000000        350.00        338.00
+  D GATHERING                    12.00
+  E       2
+  C ACME       70412      1002       2026-04-25        344.64
+  W B W1             2026-02 OIL  RI         900.00    70.0000 0.01000000        630.00        630.00
+  W R W1             2026-01 OIL  RI       -1000.00    70.0000 0.01000000       -700.00       -667.80
+  T SEVERANCE                   -32.20
+  W B W1             2026-01 OIL  RI        1100.00    68.5000 0.01000000        753.50        718.84
+  T SEVERANCE                    34.66
+  W R W2             2026-01 OIL  RI        -500.00    70.0000 0.01000000       -350.00       -338.00
+  D GATHERING                   -12.00
+  W R W1             2023-06 OIL  RI        -200.00    66.0000 0.01000000       -132.00       -132.00
+  W B W1             2023-06 OIL  RI         200.00    66.8000 0.01000000        133.60        133.60
+  E       6
+  C ACME       70412      1003       2026-05-25       -245.30
+  W B W2             2026-01 OIL  RI         500.00    70.0000 0.01250000        437.50        422.50
+  D GATHERING                    15.00
+  W R W1             2026-01 OIL  RI       -1000.00    70.0000 0.01000000       -700.00       -667.80
+  T SEVERANCE                   -32.20
+  E       2
+  """
+
+fn expect_printed(options: Str, file: Str, wanted: Str) {
+  scenarios.run(main, autostart: false, () => {
+    write_file("in", file)
+    expect run_command("{options} in") == CommandResult { stdout: "{wanted}\n" }
+  })
+}
+
+test "--check explains a check, with a reversal that a later one rebooks" with scenarios {
+  expect_printed("--check 01002", three_checks, """
+    Check 1002 (2026-04-25) from ACME to owner 70412
+    ================================================
+           630.00  First payments
+           +70.00  Volume changes
+           -14.90  Price changes
+            -2.46  Tax and deduction changes
+          -338.00  Taken back until a later check
+           344.64  Amount of the check
+
+    1 unmatched reversal
+    --------------------
+          -132.00  Production month 2023-06, on check 1002 (2026-04-25) item 5.
+                   Well W1, OIL, RI interest, from ACME.
+                   The files have no earlier booking for that month, well, product, interest and payor.
+
+    Production month 2023-06 has 1.60 on this check
+    -----------------------------------------------
+    Well W1, OIL, RI interest, from ACME
+            +1.60  Adjusted on check 1002 (2026-04-25) item 5.
+                   UNMATCHED: reverses 132.00, but cancels no booking.
+                   Rebooked as 133.60 on check 1002 (2026-04-25) item 6.
+                        +1.60  Price rose from 66.0000 to 66.8000.
+             1.60  Standing after this check.
+
+    Production month 2026-01 has -286.96 on this check
+    --------------------------------------------------
+    Well W1 (Smith 1H), OIL, RI interest, from ACME
+           +51.04  Adjusted on check 1002 (2026-04-25) item 2.
+                   Reverses the 667.80 booked on check 1001 (2026-03-25) item 1.
+                   Rebooked as 718.84 on check 1002 (2026-04-25) item 3.
+                       +70.00  Volume rose from 1,000.00 to 1,100.00.
+                       -16.50  Price fell from 70.0000 to 68.5000.
+                        -2.46  Taxes and deductions rose from 32.20 to 34.66.
+                                 SEVERANCE tax rose from 32.20 to 34.66.
+           718.84  Standing after this check.
+
+    Well W2, OIL, RI interest, from ACME
+          -338.00  Adjusted on check 1002 (2026-04-25) item 4.
+                   Reverses the 338.00 booked on check 1001 (2026-03-25) item 2.
+                   Rebooked as 422.50 on check 1003 (2026-05-25) item 1.
+                      -338.00  Taken back until a later check.
+             0.00  Standing after this check.
+
+    Production month 2026-02 has 630.00 on this check
+    -------------------------------------------------
+    Well W1, OIL, RI interest, from ACME
+           630.00  First paid on check 1002 (2026-04-25) item 1.
+                   Volume 900.00, price 70.0000, share 0.01000000: 630.00 less 0.00 withheld.
+           630.00  Standing after this check.
+    """)
+}
+
+test "a check's number may be padded, but a blank one isn't check 0" with scenarios {
+  with_samples(() => {
+    write_file("zero", march.replace("1001", "0000"))
+    explained = run_command("--check 0 zero")
+    expect explained.stdout.starts_with("Check 0 (2026-03-25) from ACME to owner 70412\n")
+    expect run_command("--check ' 0 00 ' zero") == explained
+    expect run_command("--check '' zero") == refusal(2, "no check matches")
+    expect run_command("--check ' ' zero") == refusal(2, "no check matches")
+  })
+}
+
+test "an impossible date is a bad command line" with scenarios {
+  date = each("2026-02-29", "2026-13-01", "2026-3-25", "2026-03", "20260325", "''")
+  with_samples(() => {
+    run = run_command("--date {date} march")
+    expect run.exit_code == 2 and run.stdout == "" and run.stderr.contains("--date")
+  })
+}
+
+test "--help gives the options" with scenarios {
+  with_samples(() => {
+    help = run_command("--help").stdout
+    for option in ["--owner CODE", "--check NUMBER", "--date YYYY-MM-DD"] {
+      expect help.contains(option)
+    }
+  })
+}

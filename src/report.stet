@@ -1,8 +1,11 @@
-// Writes an owner's ledger for people to read.
+// Writes an owner's ledger, or the explanation of a check, for people to read.
 import unicode
 import ./account { row }
+import ./explanations { Explanation }
 import ./ledger { Ledger, Listing, Month }
-import ./wording { number, place }
+import ./portions { Portion }
+import ./summary
+import ./wording { number, place, signed }
 
 pub fn of_ledger(ledger: Ledger) -> Text {
   var out = heading("Royalties of owner {ledger.owner}", "=")
@@ -10,6 +13,24 @@ pub fn of_ledger(ledger: Ledger) -> Text {
   for month in ledger.months { out.add(of_month(month)) }
   out.add(totals_by_month(ledger))
   out.add(totals_by_check(ledger))
+  out
+}
+
+pub fn of_explanation(explanation: Explanation) -> Text {
+  check = explanation.check
+  title = "Check {check.id.number} ({check.date}) from {check.id.payor} to owner {check.id.owner}"
+  var out = heading(title, "=")
+  for total in summary.of_portions(explanation.portions) {
+    amount = if total.kind == :first_payments { number(total.amount) } else { signed(total.amount) }
+    out.add(row(amount, total.kind.title))
+  }
+
+  out.add(row(number(check.amount), "Amount of the check"))
+  out.add(unmatched_reversals(explanation.unmatched))
+  for month in explanation.portions.chunks_by(portion => portion.history.subject.month) {
+    out.add(of_month_on_check(month))
+  }
+
   out
 }
 
@@ -39,6 +60,14 @@ fn of_unmatched(listing: Listing) -> Text {
 fn of_month(month: Month) -> Text {
   section("Production month {month.month} stands at {number(month.total)}")
     + month.histories.map(history => account.of_history(history)).join("\n")
+}
+
+fn of_month_on_check(portions: [Portion]) -> Text {
+  month = portions[0].history.subject.month
+  total = portions.sum(portion => portion.amount())
+  accounts = portions.chunks_by(portion => portion.history.subject)
+  section("Production month {month} has {number(total)} on this check")
+    + accounts.map(own => account.of_portions(own)).join("\n")
 }
 
 fn totals_by_month(ledger: Ledger) -> Text {
