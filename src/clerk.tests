@@ -1,6 +1,6 @@
-// Works out the whole report the slow way, from the rules in NOTES.md. It mustn't call the
-// program's code, or a slip there would be made here too. It leaves the spacing to
-// sample/report.out.
+// Works out the whole report, or a check's explanation, the slow way, from the rules in NOTES.md.
+// It mustn't call the program's code, or a slip there would be made here too. It leaves the spacing
+// to sample/report.out.
 import ./statements { Item, Money, Statement, multiply }
 
 // A well line, with what's needed of its check.
@@ -271,16 +271,36 @@ fn Story.tell_unmatched(self, at: Int) -> List<Text> {
 
 fn total(postings: [Posting]) -> Money { postings.sum(posting => posting.item.net()) }
 
-fn tell_owner(checks: [Statement]) -> List<Text> {
-  var postings = List<Posting>(), by_check = List<Text>()
+fn postings_of(checks: [Statement]) -> List<Posting> {
+  var postings = List<Posting>()
   for check in checks {
-    by_check.push("{check.date} {check.payor} {check.number} {shown(check.amount())}")
     for at, item in check.items {
       place = "check {check.number} ({check.date}) item {at + 1}"
       postings.push(Posting { payor: check.payor, check: check.number, place, item })
     }
   }
 
+  postings
+}
+
+fn with_heading(unmatched: [List<Text>]) -> List<Text> {
+  heading = match unmatched.size {
+    0 => "There are no unmatched reversals."
+    1 => "1 unmatched reversal"
+    else => "{unmatched.size} unmatched reversals"
+  }
+
+  [heading] + unmatched.flat_map(lines => lines)
+}
+
+fn in_usual_order(checks: [Statement]) -> List<Statement> {
+  checks.sorted_by(check => (check.date, check.payor, check.number.pad_start(10)))
+}
+
+fn tell_owner(checks: [Statement]) -> List<Text> {
+  postings = postings_of(checks)
+  by_check =
+    checks.map(check => "{check.date} {check.payor} {check.number} {shown(check.amount())}")
   var unmatched = List<List<Text>>(), accounts = List<Text>(), by_month = List<Text>()
   for month in Set.of(postings.map(each => each.item.month)).keys().sorted() {
     in_month = postings.filter(each => each.item.month == month)
@@ -295,15 +315,9 @@ fn tell_owner(checks: [Statement]) -> List<Text> {
     }
   }
 
-  heading = match unmatched.size {
-    0 => "There are no unmatched reversals."
-    1 => "1 unmatched reversal"
-    else => "{unmatched.size} unmatched reversals"
-  }
-
   all = "Total {shown(total(postings))}"
-  ["Royalties of owner {checks[0].owner}", heading]
-    + unmatched.flat_map(lines => lines)
+  ["Royalties of owner {checks[0].owner}"]
+    + with_heading(unmatched)
     + accounts
     + ["Totals by production month", "Month Standing"]
     + by_month
@@ -315,9 +329,123 @@ fn tell_owner(checks: [Statement]) -> List<Text> {
 
 // Returns the report's lines, as `without_spacing` leaves them.
 pub fn report(checks: [Statement]) -> List<Text> {
-  in_order = checks.sorted_by(check => (check.date, check.payor, check.number.pad_start(10)))
+  in_order = in_usual_order(checks)
   owners = Set.of(checks.map(check => check.owner)).keys().sorted()
   owners.flat_map(owner => tell_owner(in_order.filter(check => check.owner == owner)))
+}
+
+// Returns what the explanation of the check with this number tells of a posting.
+fn Story.tell_on(self, number: Str, at: Int) -> List<Text> {
+  is_here = @postings[at].check == number
+  if not @item(at).is_reversal {
+    return if is_here { @tell_booking(at) } else { [] }
+  }
+
+  told = @tell_reversal(at)
+  booking = @rebooked.get(at) else at
+  is_rebooked_here = @postings[booking].check == number
+  if is_here and is_rebooked_here { return told }
+
+  net = @item(at).net()
+  adjusted = "Adjusted on {@postings[at].place}."
+  if is_here {
+    [
+      "{with_sign(net)} {adjusted}",
+      told[1],
+      told[2],
+      "{with_sign(net)} Taken back until a later check.",
+    ]
+  } else if is_rebooked_here {
+    [
+      "{with_sign(@item(booking).net())} {adjusted}",
+      told[1],
+      told[2],
+      "{with_sign(-net)} Returned from an earlier check.",
+    ] + told[3..]
+  } else {
+    []
+  }
+}
+
+// Each line of a summary, with the words that follow each amount that it totals.
+pub const summary_lines: List<(Text, Text)> = [
+  ("First payments", "First paid "),
+  ("Volume changes", "Volume "),
+  ("Price changes", "Price "),
+  ("Share changes", "Share "),
+  ("Tax and deduction changes", "Taxes and deductions "),
+  ("Rounding", "Rounding."),
+  ("The payor's arithmetic", "The payor's arithmetic:"),
+  ("Withdrawn bookings", "The booking was withdrawn."),
+  ("Added bookings", "The booking was added."),
+  ("Unmatched reversals not rebooked", "The unmatched reversal itself."),
+  ("Taken back until a later check", "Taken back until a later check."),
+  ("Returned from an earlier check", "Returned from an earlier check."),
+]
+
+// Returns the amounts that begin a line and are followed by these words.
+pub fn amounts_before(words: Str, lines: [Text]) -> List<Money> {
+  lines.filter_map(line => {
+    (first, rest) = line.cut(' ')
+    if not (try rest).starts_with(words) { return none }
+    Money.read(first.replace(",", ""))
+  })
+}
+
+fn summarize(accounts: [Text]) -> List<Text> {
+  var lines = List<Text>()
+  for (title, words) in summary_lines {
+    amounts = amounts_before(words, accounts)
+    sum = if title == "First payments" { shown(amounts.sum()) } else { with_sign(amounts.sum()) }
+    if not amounts.is_empty() { lines.push("{sum} {title}") }
+  }
+
+  lines
+}
+
+// Takes all of one owner's checks, and the position of the one to explain.
+fn explain(checks: [Statement], position: Size) -> List<Text> {
+  check = checks[position]
+  (all, so_far, own) =
+    (postings_of(checks), postings_of(checks[..position + 1]), postings_of([check]))
+  var unmatched = List<List<Text>>(), accounts = List<Text>()
+  for month in Set.of(own.map(each => each.item.month)).keys().sorted() {
+    in_month = own.filter(each => each.item.month == month)
+    accounts.push("Production month {month} has {shown(total(in_month))} on this check")
+    for subject in Set.of(in_month.map(each => each.subject())).keys().sorted() {
+      story = Story.new(all.filter(each => each.subject() == subject))
+      accounts.push(story.title())
+      for at in story.positions() {
+        accounts.append(story.tell_on(check.number, at))
+        if story.is_unmatched(at) and story.postings[at].check == check.number {
+          unmatched.push(story.tell_unmatched(at))
+        }
+      }
+
+      standing = total(so_far.filter(each => each.subject() == subject))
+      accounts.push("{shown(standing)} Standing after this check.")
+    }
+  }
+
+  title = "Check {check.number} ({check.date}) from {check.payor} to owner {check.owner}"
+  [title]
+    + summarize(accounts)
+    + ["{shown(check.amount())} Amount of the check"]
+    + with_heading(unmatched)
+    + accounts
+}
+
+// Returns the lines of the chosen checks' explanations, as `without_spacing` leaves them.
+pub fn explanations(checks: [Statement], is_chosen: fn(Statement) -> Bool) -> List<Text> {
+  var lines = List<Text>()
+  for owner in Set.of(checks.map(check => check.owner)).keys().sorted() {
+    own = in_usual_order(checks.filter(check => check.owner == owner))
+    for position, check in own {
+      if is_chosen(check) { lines.append(explain(own, position)) }
+    }
+  }
+
+  lines
 }
 
 // Drops blank lines and underlining, and leaves one blank between words.

@@ -3,7 +3,7 @@ import random
 import server/scenarios { CommandResult, run_command, write_file }
 import ./clerk
 import ./model { Draft }
-import ./statements { Item, Statement, Withheld }
+import ./statements { Item, Money, Statement, Withheld }
 
 const march: [u8] = embed "../sample/2026-03.txt"
 const april: [u8] = embed "../sample/2026-04.txt"
@@ -145,10 +145,13 @@ test "amounts that are wider than their column are printed whole" with scenarios
   })
 }
 
-fn expect_report(printed: Str, checks: [Statement]) {
+fn expect_lines(printed: Str, wanted: [Text]) {
   lines = clerk.without_spacing(printed)
-  wanted = clerk.report(checks)
   for at in 0..max(lines.size, wanted.size) { expect lines.get(at) == wanted.get(at) }
+}
+
+fn expect_report(printed: Str, checks: [Statement]) {
+  expect_lines(printed, clerk.report(checks))
 
   // The clerk follows the same rules as the program, so also add up what was printed.
   for paragraph in printed.split_text("\n\n") {
@@ -765,5 +768,84 @@ test "nothing is explained if no check matches every option, or another is damag
     )
     expect run_command("--owner 8 --check 5 bad")
       == refusal(1, "bad:4: check 5 is for 667.81, but its lines add up to 667.80")
+  })
+}
+
+test "whatever is chosen, every line of the explanations is what a clerk works out" (seed: u64)
+    with scenarios {
+  checks = statements.make_up(seed)
+  scenarios.run(main, autostart: false, () => {
+    write_file("in", checks.map(check => check.text()).join(""))
+    for Statement { owner, number, padding, date, .. } in checks {
+      expect_lines(
+        run_command("--check '{padding}{number}' in").stdout,
+        clerk.explanations(checks, check => check.number == number),
+      )
+      expect_lines(
+        run_command("--owner {owner} --date {date} in").stdout,
+        clerk.explanations(checks, check => check.owner == owner and check.date == date),
+      )
+    }
+  })
+}
+
+// Adds up one printed explanation, and returns the lines of its summary.
+fn audit_explanation(printed: Str, amount: Money) -> List<Text> {
+  summary = clerk.without_spacing(printed.cut_text("\n\n").0)
+  var totals = clerk.amounts_before("", summary)
+  expect totals.pop() == amount and totals.sum() == amount
+
+  var months = List<Money>()
+  for month in printed.split_text("\nProduction month ").list()[1..] {
+    heading = month.lines()[0].words().list()
+    stated = Money.read(heading[2].replace(",", "")) else panic("a month has a total")
+    lines = clerk.without_spacing(month)
+    told = clerk.amounts_before("First paid ", lines) + clerk.amounts_before("Adjusted ", lines)
+    expect told.sum() == stated
+    months.push(stated)
+  }
+
+  expect months.sum() == amount
+  summary
+}
+
+// This goes by the printed text alone, so it doesn't share the clerk's reading of the rules.
+test "an owner's explanations add up, and agree with the full report" (seed: u64) with scenarios {
+  checks = statements.make_up(seed)
+  owner = checks[0].owner
+  scenarios.run(main, autostart: false, () => {
+    write_file("in", checks.map(check => check.text()).join(""))
+    report = clerk.without_spacing(run_command("--owner {owner} in").stdout)
+    var summaries = List<Text>()
+    for check in checks.filter(check => check.owner == owner) {
+      name = "{check.number} ({check.date})"
+      printed = run_command("--owner {owner} --check {check.number} in").stdout
+      own = printed.split_text("\n\n\n")
+          .first_where(each => each.starts_with("Check {name} from {check.payor} to"))
+        else panic("the check is explained")
+      summaries.append(audit_explanation(own, check.amount()))
+
+      // An unmatched reversal takes three lines, and the second ends with its payor.
+      var listed = List<Text>()
+      for at, line in report {
+        if line.contains(", on check {name} item") and report[at + 1].ends_with(" {check.payor}.") {
+          listed.extend(report[at..at + 3])
+        }
+      }
+
+      expect clerk.without_spacing(own).join("\n").contains(listed.join("\n"))
+    }
+
+    var in_transit: Money = 0
+    for (title, words) in clerk.summary_lines {
+      total = clerk.amounts_before(title, summaries).sum()
+      if title.ends_with(" check") {
+        in_transit += total
+      } else {
+        expect total == clerk.amounts_before(words, report).sum()
+      }
+    }
+
+    expect in_transit == 0
   })
 }
