@@ -8,7 +8,7 @@ import system
 import time
 import ./checks { Check, CheckId, unpadded }
 import ./detail { Damage, Reader }
-import ./explanations
+import ./explanations { Explanation }
 import ./intake { Conflict, Intake }
 import ./ledger { Ledger }
 import ./report
@@ -43,6 +43,8 @@ const exit_unreadable: u8 = 2
 const exit_no_match: u8 = 2
 const exit_output_lost: u8 = 3
 
+const batch_bytes = 65_536
+
 fn read_checks(file: cli.File) -> List<Check> {
   claim if succeeds { Reader.add_line never failed and Reader.finish returned _ }
 
@@ -65,16 +67,26 @@ fn describe(id: CheckId) -> Text { "check {id.number} from {id.payor} to {id.own
 fn print_owners(take owners: List<(Text, List<Check>)>, options: Options) {
   for at, (owner, checks) in take owners {
     if at > 0 { io.write_stdout("\n\n") }
-    io.write_stdout(text_of(Ledger.new(owner, checks), options))
+    ledger = Ledger.new(owner, checks)
+    if options.check is none and options.date is none {
+      io.write_stdout(report.of_ledger(ledger))
+    } else {
+      print_explanations(explanations.of_ledger(ledger, check => options.matches(check)))
+    }
   }
 }
 
-fn text_of(ledger: Ledger, options: Options) -> Text {
-  if options.check is none and options.date is none { return report.of_ledger(ledger) }
-  explanations
-    .of_ledger(ledger, check => options.matches(check))
-    .map(explanation => report.of_explanation(explanation))
-    .join("\n\n")
+// Many small checks come to several times the report's text, so it isn't all held at once.
+fn print_explanations(chosen: [Explanation]) {
+  var out = ""
+  for at, explanation in chosen {
+    if at > 0 { out.add("\n\n") }
+    out.add(report.of_explanation(explanation))
+    if out.size >= batch_bytes or at == chosen.size - 1 {
+      io.write_stdout(out)
+      out.clear()
+    }
+  }
 }
 
 // Prints the message on standard error, and returns the exit code.

@@ -76,7 +76,40 @@ expect_crowd RB 'Rebooked as'
 expect_crowd R 'The files have no earlier booking'
 expect_crowd BRR 'Its booking was already reversed'
 
-# A report that can't be written is an error.
-code=0
-"$PROGRAM" wide > /dev/full 2> err || code=$?
-[ "$code" = 3 ] || { echo "expected exit code 3 for a full disk, but got $code"; exit 1; }
+timeout 60 "$PROGRAM" --check 60 wide > out
+expect_count 500 '+2.00  Volume rose from 100.00 to 102.00'
+expect_count 1 '^ *25,500.00  Amount of the check$'
+
+# Writes the given number of checks, all of one day and for a single well with no name. Each has one
+# line, and they take turns through the given kinds.
+one_day() {
+  awk -v count="$1" -v kinds="$2" '
+    BEGIN {
+      for (at = 0; at < count; at++) {
+        kind = substr(kinds, at % length(kinds) + 1, 1); sign = kind == "B" ? 1 : -1
+        printf "C ACME       ANN        %-10d 2026-03-25 %13.2f\n", at, sign
+        printf "W %s W1             2026-01 OIL  RI   %12.2f   100.0000 0.01000000 %13.2f %13.2f\n",
+          kind, sign, sign, sign
+        print "E       1"
+      }
+    }'
+}
+
+expect_day() {
+  one_day 100000 "$1" > day
+  timeout 20 "$PROGRAM" --date 2026-03-25 day > out || { echo "a day of $1 checks failed or was slow"; exit 1; }
+  expect_count 100000 '^Check '
+  expect_count 100000 "$2"
+}
+
+# Very many checks may be chosen, and an account isn't searched again for each.
+expect_day B 'Standing after this check'
+expect_day R '^1 unmatched reversal$'
+expect_day RB '+1.00  Returned from an earlier check'
+
+# A report or an explanation that can't be written is an error.
+for options in "" "--check 60"; do
+  code=0
+  "$PROGRAM" $options wide > /dev/full 2> err || code=$?
+  [ "$code" = 3 ] || { echo "expected exit code 3 for a full disk, but got $code"; exit 1; }
+done
