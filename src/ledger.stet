@@ -214,3 +214,91 @@ proof fn entries_follow_dates(checks: [Check]) {
 
   if checks.size > 0 { entries_follow_dates(checks[..checks.size - 1]) }
 }
+
+// The histories have each line of each check once, so any total comes out the same either way.
+pub proof fn histories_have_each_line(ledger: Ledger, worth: fn(Entry) -> Int) {
+  claim ledger.months.sum(
+    month => month.histories.sum(history => history.lines.sum(line => worth(line.entry)))
+  ) == ledger.checks.sum(check => check.entries.sum(worth))
+
+  spec entries = all_entries(ledger.checks)
+  spec histories = ledger.months.flat_map(month => month.histories)
+  subjects_are_distinct(ledger.months)
+  subjects_cover_total(entries, histories, worth)
+  sum_of_flat_map(ledger.checks, check => check.entries, worth)
+  sum_of_flat_map(
+    ledger.months,
+    month => month.histories,
+    history => history.lines.sum(line => worth(line.entry)),
+  )
+}
+
+proof fn subjects_are_distinct(months: [Month]) {
+  require months.strictly_sorted((a, b) => a.month < b.month)
+  claim months.flat_map(month => month.histories).all_distinct(history => history.subject)
+
+  if months.last() is some(last) {
+    spec earlier = months[..months.size - 1]
+    subjects_are_distinct(earlier)
+    spec had = earlier.flat_map(month => month.histories)
+    prove every history in had { history.subject.month < last.month }
+    prove last.histories.all_distinct(history => history.subject)
+    prove identical(months.flat_map(month => month.histories), had + last.histories)
+  }
+}
+
+proof fn sum_of_flat_map<T: Exact, U: Exact>(
+  items: [T],
+  parts: fn(T) -> List<U>,
+  worth: fn(U) -> Int,
+) {
+  claim items.flat_map(parts).sum(worth) == items.sum(item => parts(item).sum(worth))
+}
+
+proof fn own_lines_total(history: History, entries: [Entry], worth: fn(Entry) -> Int) {
+  require has_own_lines(history, entries)
+  claim history.lines.sum(line => worth(line.entry))
+    == entries.sum(entry => if entry.subject == history.subject { worth(entry) } else { 0 })
+
+  filter_sum(entries, entry => entry.subject == history.subject, worth)
+  prove history.lines.map(line => line.entry).sum(worth)
+    == history.lines.sum(line => worth(line.entry))
+}
+
+proof fn has_one_history(histories: [History], subject: Subject, worth: Int) {
+  require histories.all_distinct(history => history.subject)
+  claim histories.sum(history => if subject == history.subject { worth } else { 0 })
+    == if histories.any(history => history.subject == subject) { worth } else { 0 }
+}
+
+proof fn subjects_cover_total(entries: [Entry], histories: [History], worth: fn(Entry) -> Int) {
+  require histories.all_distinct(history => history.subject)
+  require every entry in entries {
+    any history in histories { history.subject == entry.subject }
+  }
+
+  require every history in histories { has_own_lines(history, entries) }
+  claim histories.sum(history => history.lines.sum(line => worth(line.entry))) == entries.sum(worth)
+
+  prove every history in histories {
+    history.lines.sum(line => worth(line.entry))
+      == entries.sum(entry => if entry.subject == history.subject { worth(entry) } else { 0 })
+  } by {
+    own_lines_total(history, entries, worth)
+  }
+
+  prove every entry in entries {
+    worth(entry)
+      == histories.sum(history => if entry.subject == history.subject { worth(entry) } else { 0 })
+  } by {
+    has_one_history(histories, entry.subject, worth(entry))
+  }
+
+  sum_by_rows_or_columns(
+    histories,
+    entries,
+    (history, entry) => if entry.subject == history.subject { worth(entry) } else { 0 },
+    history => history.lines.sum(line => worth(line.entry)),
+    worth,
+  )
+}

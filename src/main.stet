@@ -65,6 +65,10 @@ fn add_file(edit intake: Intake, file: cli.File) {
 fn describe(id: CheckId) -> Text { "check {id.number} from {id.payor} to {id.owner}" }
 
 fn print_owners(take owners: List<(Text, List<Check>)>, options: Options) {
+  proved require every (owner, checks) in owners {
+    checks.all_distinct(check => check.id) and every check in checks { check.id.owner == owner }
+  }
+
   for at, (owner, checks) in take owners {
     if at > 0 { io.write_stdout("\n\n") }
     ledger = Ledger.new(owner, checks)

@@ -1,7 +1,8 @@
 // Divides a history's first payments and adjustments among the checks that carried their money.
 import ./checks { Entry }
 import ./figures { Usd }
-import ./history { History }
+import ./history { History, Step }
+import ./pairing { Line }
 import ./wording { Reason }
 
 // An adjustment whose replacement is on a later check has a portion on each of the two.
@@ -15,6 +16,22 @@ pub type Portion {
   pub readonly side: Side,
   pub readonly standing: Usd,  // of the history, after that line's whole check
 }
+  claim is_side_of(@history, @at, @line, @side)
+
+spec fn is_side_of(history: History, at: Size, line: Size, side: Side) -> Bool {
+  at < history.steps.size
+    and line < history.lines.size
+    and history.steps[at] is not :replacement
+    and (side != :whole) == is_divided(history, at)
+    and if side == :returned { history.steps[at].replaced_by() == line } else { line == at }
+}
+
+spec fn is_divided(history: History, at: Size) -> Bool {
+  at < history.steps.size
+    and history.steps[at].replaced_by() is some(booking)
+    and booking < history.lines.size
+    and history.lines[booking].entry.check != history.lines[at].entry.check
+}
 
 pub fn Portion.entry(self) -> read Entry { @history.lines[@line].entry }
 
@@ -26,6 +43,8 @@ pub fn Portion.amount(self) -> Usd {
 
 // A first payment has none.
 pub fn Portion.reasons(self) -> List<Reason> {
+  claim @is_first_payment() or result.sum(reason => reason.amount) == @amount()
+
   if @is_first_payment() { return [] }
   net = @history.lines[@at].entry.net()
   match @side {
@@ -37,30 +56,55 @@ pub fn Portion.reasons(self) -> List<Reason> {
 
 // Returns them in the order of their steps, which is the report's.
 pub fn of_history(history: History) -> List<Portion> {
+  claim every portion in result { identical(portion.history, history) }
+
+  // A check's portions come to just what its lines do.
+  claim every number: Text {
+    result.sum(portion => amount_on(portion, number))
+      == history.lines.sum(line => net_on(line, number))
+  } by {
+    steps_tell_each_line(history, number)
+  }
+
   standings = standings_by_check(history)
   var portions = List<Portion>()
   for at in 0..history.steps.size {
-    for (line, side) in sides(history, at) {
-      standing = standings[history.lines[line].entry.check]
-      portions.push(Portion { history, at, line, side, standing })
+    invariant every portion in portions { identical(portion.history, history) }
+    invariant every number: Text {
+      portions.sum(portion => amount_on(portion, number))
+        == range_list(0, at).sum(each => told_on(history, each, number))
     }
+
+    portions.append(of_step(history, at, standings))
   }
 
   portions
 }
 
-// Returns the sides of a step, each with its line.
-fn sides(history: History, at: Size) -> List<(Size, Side)> {
-  match history.steps[at] {
-    :replacement => []  // It's told with its reversal.
-    :adjustment(made)
-      if made.replacement is some(booking)
-        and history.lines[booking].entry.check != history.lines[at].entry.check => [
-          (at, :taken_back),
-          (booking, :returned),
-        ]
-    :adjustment(_) | :first_payment(_) => [(at, :whole)]
+fn of_step(history: History, at: Size, standings: Map<Str, Usd>) -> List<Portion> {
+  from history
+  require at < history.steps.size
+  claim every portion in result { identical(portion.history, history) }
+  claim every number: Text {
+    result.sum(portion => amount_on(portion, number)) == told_on(history, at, number)
   }
+
+  step = history.steps[at]
+  if step is :replacement { return [] }  // It's told with its reversal.
+
+  check = history.lines[at].entry.check
+  standing = standings[check]
+  if step is :adjustment(made) and made.replacement is some(booking) {
+    later = history.lines[booking].entry.check
+    if later != check {
+      return [
+        Portion { history, at, line: at, side: :taken_back, standing },
+        Portion { history, at, line: booking, side: :returned, standing: standings[later] },
+      ]
+    }
+  }
+
+  [Portion { history, at, line: at, side: :whole, standing }]
 }
 
 // A history has one payor and one owner, so a number is enough to name a check.
@@ -72,4 +116,64 @@ fn standings_by_check(history: History) -> Map<Str, Usd> {
   }
 
   standings
+}
+
+// These amounts are in cents, and are 0 for what's on another check.
+pub spec fn amount_on(portion: Portion, number: Str) -> Int {
+  if portion.entry().check == number { portion.amount().units } else { 0 }
+}
+
+pub spec fn net_on(line: Line, number: Str) -> Int {
+  if line.entry.check == number { line.entry.net().units } else { 0 }
+}
+
+spec fn net_at(history: History, at: Int, number: Str) -> Int {
+  if 0 <= at < history.lines.size { net_on(history.lines[at], number) } else { 0 }
+}
+
+// A step tells its own line, unless that's a replacement, and the line that replaces it.
+spec fn told_on(history: History, at: Int, number: Str) -> Int {
+  if not (0 <= at < history.steps.size) { return 0 }
+  net_at(history, at, number)
+    - as_replacement(history, at, number)
+    + rebooked(history, history.steps[at], number)
+}
+
+spec fn as_replacement(history: History, at: Int, number: Str) -> Int {
+  if history.steps.get(at) is some(:replacement) { net_at(history, at, number) } else { 0 }
+}
+
+spec fn rebooked(history: History, step: Step, number: Str) -> Int {
+  if step.replaced_by() is some(booking) { net_at(history, booking, number) } else { 0 }
+}
+
+proof fn steps_tell_each_line(history: History, number: Str) {
+  claim range_list(0, history.steps.size).sum(at => told_on(history, at, number))
+    == history.lines.sum(line => net_on(line, number))
+
+  told_so_far(history, history.steps.size, number)
+  replacements_are_rebooked(history, number)
+}
+
+proof fn told_so_far(history: History, end: Size, number: Str) {
+  require end <= history.steps.size
+  claim range_list(0, end).sum(at => told_on(history, at, number))
+    == history.lines[..end].sum(line => net_on(line, number))
+      - range_list(0, end).sum(at => as_replacement(history, at, number))
+      + history.steps[..end].sum(step => rebooked(history, step, number))
+
+  if end > 0 { told_so_far(history, end - 1, number) }
+}
+
+proof fn replacements_are_rebooked(history: History, number: Str) {
+  claim range_list(0, history.steps.size).sum(at => as_replacement(history, at, number))
+    == history.steps.sum(step => rebooked(history, step, number))
+
+  sum_by_rows_or_columns(
+    history.steps,
+    range_list(0, history.steps.size),
+    (step, at) => if step.replaced_by() == at { net_at(history, at, number) } else { 0 },
+    step => rebooked(history, step, number),
+    at => as_replacement(history, at, number),
+  )
 }
