@@ -1,24 +1,69 @@
 // Gathers what each of an owner's checks has of the ledger.
-import ./checks { Check, Entry }
-import ./ledger { Ledger, Listing }
-import ./portions { Portion }
+import ./checks { Check, CheckId, Entry }
+import ./history { History }
+import ./ledger { Ledger, Listing, histories_have_each_line, is_listed }
+import ./portions { Portion, amount_on, net_on }
+import ./summary { Total }
 
 // Both lists are in the report's order.
-pub data Explanation { check: read Check, unmatched: List<Listing>, portions: List<Portion> }
+pub type Explanation {
+  pub readonly check: read Check,
+  pub readonly unmatched: List<Listing>,
+  pub readonly portions: List<Portion>,
+}
+  claim @portions.sum(portion => portion.amount()) == @check.amount
+  claim every portion in @portions { is_on(portion.entry(), @check.id) }
+  claim every listing in @unmatched { is_on(listing.entry(), @check.id) }
+
+pub fn Explanation.summary(self) -> List<Total> {
+  claim result.sum(total => total.amount) == @check.amount
+
+  summary.of_portions(@portions)
+}
+
+// Returns the portions of each production month.
+pub fn Explanation.months(self) -> List<[Portion]> {
+  claim result.sum(month => month.sum(portion => portion.amount())) == @check.amount
+
+  months = @portions.chunks_by(portion => portion.history.subject.month)
+  proof sum_by_pieces(@portions, months, portion => portion.amount().units)
+  months
+}
 
 // Goes through the ledger once, however many checks are chosen, and returns them oldest first.
 pub fn of_ledger(ledger: Ledger, is_chosen: fn(Check) -> Bool) -> List<Explanation> {
-  listed = ledger.unmatched().group_by(listing => check_of(listing.entry()))
-  paid = all_portions(ledger).group_by(portion => check_of(portion.entry()))
+  claim result.map(explanation => explanation.check.id)
+    == ledger.checks.filter(is_chosen).map(check => check.id)
+
+  // An unmatched reversal is always listed in its own check's explanation.
+  claim every explanation in result {
+    lists_own_unmatched(explanation.unmatched, ledger, explanation.check.id)
+  }
+
+  listings = ledger.unmatched()
+  listed = listings.group_by(listing => check_of(listing.entry()))
+  all = all_portions(ledger)
+  paid = all.group_by(portion => check_of(portion.entry()))
   var explanations = List<Explanation>()
   for check in ledger.checks {
+    invariant every explanation in explanations {
+      lists_own_unmatched(explanation.unmatched, ledger, explanation.check.id)
+    }
+
     if not is_chosen(check) { continue }
     key = (check.id.payor[..], check.id.number[..])
-    explanations.push(Explanation {
-      check,
-      unmatched: listed.get(key) else [],
-      portions: paid.get(key) else [],
-    })
+    unmatched = listed.get(key) else []
+    own = paid.get(key) else []
+    prove identical(unmatched, listings.filter(listing => is_on(listing.entry(), check.id)))
+    prove lists_own_unmatched(unmatched, ledger, check.id)
+    prove identical(own, all.filter(portion => is_on(portion.entry(), check.id)))
+    proof filter_sum(
+      all,
+      portion => is_on(portion.entry(), check.id),
+      portion => portion.amount().units,
+    )
+    proof histories_have_check(ledger, check)
+    explanations.push(Explanation { check, unmatched, portions: own })
   }
 
   explanations
@@ -28,5 +73,83 @@ pub fn of_ledger(ledger: Ledger, is_chosen: fn(Check) -> Bool) -> List<Explanati
 fn check_of(entry: Entry) -> (Str, Str) { (entry.subject.payor, entry.check) }
 
 fn all_portions(ledger: Ledger) -> List<Portion> {
-  ledger.months.flat_map(month => month.histories.flat_map(history => portions.of_history(history)))
+  claim every id: CheckId {
+    paid_on(result, id)
+      == ledger.months.sum(month => month.histories.sum(history => lines_on(history, id)))
+  }
+
+  var all = List<Portion>()
+  for done, month in ledger.months {
+    invariant every id: CheckId {
+      paid_on(all, id)
+        == ledger.months[..done].sum(each => each.histories.sum(history => lines_on(history, id)))
+    }
+
+    spec before = all
+    for at, history in month.histories {
+      invariant every id: CheckId {
+        paid_on(all, id)
+          == paid_on(before, id) + month.histories[..at].sum(each => lines_on(each, id))
+      }
+
+      own = portions.of_history(history)
+      prove every line in history.lines { line.entry.subject == history.subject }
+      prove every id: CheckId { paid_on(own, id) == lines_on(history, id) } by {
+        has_one_payor(history, own, id)
+      }
+
+      all.append(own)
+    }
+  }
+
+  all
+}
+
+spec fn is_on(entry: Entry, id: CheckId) -> Bool {
+  entry.subject.payor == id.payor and entry.check == id.number
+}
+
+spec fn lists_own_unmatched(listings: [Listing], ledger: Ledger, id: CheckId) -> Bool {
+  every month in ledger.months {
+    every history in month.histories {
+      every at, line in history.lines {
+        if line.is_unmatched() and is_on(line.entry, id) { is_listed(listings, history, at) }
+      }
+    }
+  }
+}
+
+// These three amounts are in cents.
+spec fn paid_on(all: [Portion], id: CheckId) -> Int {
+  all.sum(portion => if is_on(portion.entry(), id) { portion.amount().units } else { 0 })
+}
+
+spec fn lines_on(history: History, id: CheckId) -> Int {
+  history.lines.sum(line => entry_on(line.entry, id))
+}
+
+spec fn entry_on(entry: Entry, id: CheckId) -> Int {
+  if is_on(entry, id) { entry.net().units } else { 0 }
+}
+
+proof fn has_one_payor(history: History, own: [Portion], id: CheckId) {
+  require every line in history.lines { line.entry.subject == history.subject }
+  require every portion in own { identical(portion.history, history) }
+  require own.sum(portion => amount_on(portion, id.number))
+    == history.lines.sum(line => net_on(line, id.number))
+  claim paid_on(own, id) == lines_on(history, id)
+
+  prove paid_on(own, id) == lines_on(history, id) by { cases history.subject.payor == id.payor }
+}
+
+proof fn histories_have_check(ledger: Ledger, check: Check) {
+  require ledger.checks.has(check)
+  claim ledger.months.sum(month => month.histories.sum(history => lines_on(history, check.id)))
+    == check.amount.units
+
+  histories_have_each_line(ledger, entry => entry_on(entry, check.id))
+  prove every other in ledger.checks {
+    other.entries.sum(entry => entry_on(entry, check.id))
+      == if other.id == check.id { other.amount.units } else { 0 }
+  }
 }

@@ -1,5 +1,5 @@
 // Divides a history's first payments and adjustments among the checks that carried their money.
-import ./checks { Entry }
+import ./checks { CheckNumber, Entry }
 import ./figures { Usd }
 import ./history { History, Step }
 import ./pairing { Line }
@@ -45,6 +45,17 @@ pub fn Portion.amount(self) -> Usd {
 pub fn Portion.reasons(self) -> List<Reason> {
   claim @is_first_payment() or result.sum(reason => reason.amount) == @amount()
 
+  // The report's causes are told whole, or with what's returned, which cancels what was taken back.
+  spec taken = @history.lines[@at].entry.net()
+  claim @is_first_payment() or match @side {
+    :whole => result == wording.reasons_at(@history, @at)
+    :taken_back => result == [Reason { cause: :taken_back, amount: taken }]
+    :returned => result.size > 0
+      and result[0].cause == :returned
+      and result[0].amount + taken == 0
+      and result[1..] == wording.reasons_at(@history, @at)
+  }
+
   if @is_first_payment() { return [] }
   net = @history.lines[@at].entry.net()
   match @side {
@@ -58,8 +69,13 @@ pub fn Portion.reasons(self) -> List<Reason> {
 pub fn of_history(history: History) -> List<Portion> {
   claim every portion in result { identical(portion.history, history) }
 
+  // Each step is told once, either whole or as both of its sides.
+  claim every at: Size {
+    every side: Side { times_told(result, at, side) == times_due(history, at, side) }
+  }
+
   // A check's portions come to just what its lines do.
-  claim every number: Text {
+  claim every number: CheckNumber {
     result.sum(portion => amount_on(portion, number))
       == history.lines.sum(line => net_on(line, number))
   } by {
@@ -70,7 +86,14 @@ pub fn of_history(history: History) -> List<Portion> {
   var portions = List<Portion>()
   for at in 0..history.steps.size {
     invariant every portion in portions { identical(portion.history, history) }
-    invariant every number: Text {
+    invariant every each: Size {
+      every side: Side {
+        times_told(portions, each, side)
+          == if each < at { times_due(history, each, side) } else { 0 }
+      }
+    }
+
+    invariant every number: CheckNumber {
       portions.sum(portion => amount_on(portion, number))
         == range_list(0, at).sum(each => told_on(history, each, number))
     }
@@ -85,7 +108,13 @@ fn of_step(history: History, at: Size, standings: Map<Str, Usd>) -> List<Portion
   from history
   require at < history.steps.size
   claim every portion in result { identical(portion.history, history) }
-  claim every number: Text {
+  claim every each: Size {
+    every side: Side {
+      times_told(result, each, side) == if each == at { times_due(history, at, side) } else { 0 }
+    }
+  }
+
+  claim every number: CheckNumber {
     result.sum(portion => amount_on(portion, number)) == told_on(history, at, number)
   }
 
@@ -116,6 +145,15 @@ fn standings_by_check(history: History) -> Map<Str, Usd> {
   }
 
   standings
+}
+
+spec fn times_told(portions: [Portion], at: Size, side: Side) -> Int {
+  portions.count(portion => portion.at == at and portion.side == side)
+}
+
+spec fn times_due(history: History, at: Size, side: Side) -> Int {
+  if at >= history.steps.size or history.steps[at] is :replacement { return 0 }
+  if (side != :whole) == is_divided(history, at) { 1 } else { 0 }
 }
 
 // These amounts are in cents, and are 0 for what's on another check.

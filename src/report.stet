@@ -4,7 +4,6 @@ import ./account { row }
 import ./explanations { Explanation }
 import ./ledger { Ledger, Listing, Month }
 import ./portions { Portion }
-import ./summary
 import ./wording { number, place, signed }
 
 pub fn of_ledger(ledger: Ledger) -> Text {
@@ -20,16 +19,14 @@ pub fn of_explanation(explanation: Explanation) -> Text {
   check = explanation.check
   title = "Check {check.id.number} ({check.date}) from {check.id.payor} to owner {check.id.owner}"
   var out = heading(title, "=")
-  for total in summary.of_portions(explanation.portions) {
+  for total in explanation.summary() {
     amount = if total.kind == :first_payments { number(total.amount) } else { signed(total.amount) }
     out.add(row(amount, total.kind.title))
   }
 
   out.add(row(number(check.amount), "Amount of the check"))
   out.add(unmatched_reversals(explanation.unmatched))
-  for month in explanation.portions.chunks_by(portion => portion.history.subject.month) {
-    out.add(of_month_on_check(month))
-  }
+  for month in explanation.months() { out.add(of_month_on_check(month)) }
 
   out
 }

@@ -23,17 +23,28 @@ pub data Total { kind: Kind, amount: Usd }
 
 // Has a total for each kind that occurs, even if it comes to 0.00.
 pub fn of_portions(portions: [Portion]) -> List<Total> {
-  parts = portions.flat_map(portion => parts_of(portion))
-  Kind.all
-    .filter(kind => parts.any(part => part.kind == kind))
-    .map(kind => Total { kind, amount: total_of(parts, kind) })
+  claim result.sum(total => total.amount) == portions.sum(portion => portion.amount())
+
+  var totals = List<Total>()
+  for portion in portions {
+    for part in parts_of(portion) { add(edit totals, part) }
+  }
+
+  totals.sort_by(total => Int(total.kind))
+  totals
 }
 
-fn total_of(parts: [Total], kind: Kind) -> Usd {
-  parts.sum(part => if part.kind == kind { part.amount } else { 0 })
+fn add(edit totals: List<Total>, part: Total) {
+  if totals.find_where(total => total.kind == part.kind) is some(at) {
+    totals[at].amount += part.amount
+  } else {
+    totals.push(part)
+  }
 }
 
 fn parts_of(portion: Portion) -> List<Total> {
+  claim result.sum(part => part.amount) == portion.amount()
+
   if portion.is_first_payment() {
     return [Total { kind: :first_payments, amount: portion.amount() }]
   }
