@@ -262,7 +262,6 @@ proof fn subjects_are_distinct(months: [Month]) {
     spec had = earlier.flat_map(month => month.histories)
     prove every history in had { history.subject.month < last.month }
     prove last.histories.all_distinct(history => history.subject)
-    prove identical(months.flat_map(month => month.histories), had + last.histories)
   }
 }
 
@@ -284,12 +283,6 @@ proof fn own_lines_total(history: History, entries: [Entry], worth: fn(Entry) ->
     == history.lines.sum(line => worth(line.entry))
 }
 
-proof fn has_one_history(histories: [History], subject: Subject, worth: Int) {
-  require histories.all_distinct(history => history.subject)
-  claim histories.sum(history => if subject == history.subject { worth } else { 0 })
-    == if histories.any(history => history.subject == subject) { worth } else { 0 }
-}
-
 proof fn subjects_cover_total(entries: [Entry], histories: [History], worth: fn(Entry) -> Int) {
   require histories.all_distinct(history => history.subject)
   require every entry in entries {
@@ -304,13 +297,6 @@ proof fn subjects_cover_total(entries: [Entry], histories: [History], worth: fn(
       == entries.sum(entry => if entry.subject == history.subject { worth(entry) } else { 0 })
   } by {
     own_lines_total(history, entries, worth)
-  }
-
-  prove every entry in entries {
-    worth(entry)
-      == histories.sum(history => if entry.subject == history.subject { worth(entry) } else { 0 })
-  } by {
-    has_one_history(histories, entry.subject, worth(entry))
   }
 
   sum_by_rows_or_columns(

@@ -85,7 +85,6 @@ pub fn of_history(history: History) -> List<Portion> {
   standings = standings_by_check(history)
   var portions = List<Portion>()
   for at in 0..history.steps.size {
-    invariant every portion in portions { identical(portion.history, history) }
     invariant every each: Size {
       every side: Side {
         times_told(portions, each, side)
