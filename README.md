@@ -26,13 +26,70 @@ month and by check. [sample/report.out](sample/report.out) is the whole of that 
            121.97  Current standing, made up of:
 
 "Item 6" is the check's sixth well line. The exit code is 0 for a report, even one with unmatched
-reversals, 1 for a file that's damaged or contradicts another, 2 for a bad command line or a file that
-can't be read, and 3 if output was lost. A million well lines for one owner take about 6 seconds and 2 GB.
+reversals, 1 for a file that's damaged or contradicts another, 2 for a bad command line, a file that
+can't be read or options that match no check, and 3 if output was lost. A million well lines for one
+owner take about 6 seconds and 2 GB.
 
 If a first payment or an added booking states a value that's over two cents from volume × price × share,
 a line under its figures says so. It changes no amount and no exit code.
 
     WARNING: volume x price x share is 700.00, not 70.00.
+
+## One owner, one check or one day
+
+| Option | What it does |
+|-|-|
+| `--owner CODE` | Keeps only that owner, compared as written. Alone, it prints that owner's report. |
+| `--check NUMBER` | Explains each check with that number, padded or not, in place of the report. |
+| `--date YYYY-MM-DD` | Does the same for each check of that date. |
+
+A check has to match all the options that are given. If none does, the only output is `no check matches`,
+on standard error. Still give it all the files, since a check's reversals are paired with earlier and
+later checks.
+
+An explanation has a summary by kind of amount, the check's unmatched reversals, and what the check did
+to each account. For `tmp/main --owner 70412 --check 1003 sample/*.txt`, that's:
+
+    Check 1003 (2026-05-25) from ACME to owner 70412
+    ================================================
+           +31.00  Share changes
+           -11.73  Tax and deduction changes
+          -834.75  Unmatched reversals not rebooked
+          +102.70  Returned from an earlier check
+          -712.78  Amount of the check
+
+    1 unmatched reversal
+    --------------------
+          -834.75  Production month 2026-01, on check 1003 (2026-05-25) item 2.
+                   Well 42-301-00001 (Smith 1H), OIL, RI interest, from ACME.
+                   Its booking was already reversed on check 1002 (2026-04-25) item 2.
+
+    Production month 2026-01 has -712.78 on this check
+    --------------------------------------------------
+    Well 42-301-00001 (Smith 1H), OIL, RI interest, from ACME
+          -834.75  Adjusted on check 1003 (2026-05-25) item 2.
+                   UNMATCHED: reverses 834.75, but cancels no booking.
+                   Not rebooked.
+                      -834.75  The unmatched reversal itself.
+            63.80  Standing after this check.
+
+    Well 42-301-00002 (Jones 2), GAS, RI interest, from ACME
+          +121.97  Adjusted on check 1002 (2026-04-25) item 6.
+                   Reverses the 102.70 booked on check 1001 (2026-03-25) item 2.
+                   Rebooked as 121.97 on check 1003 (2026-05-25) item 1.
+                      +102.70  Returned from an earlier check.
+                       +31.00  Share rose from 0.00500000 to 0.00625000.
+                       -11.73  Taxes and deductions rose from 21.30 to 33.03.
+                                 SEVERANCE tax rose from 9.30 to 11.63.
+                                 COMPRESSION deduction rose from 0.00 to 6.40.
+                                 GATHERING deduction rose from 12.00 to 15.00.
+           121.97  Standing after this check.
+
+Where a reversal and its replacement are on different checks, each has only part of the money. Above,
+check 1003 returns the 102.70 that check 1002's explanation gives as `Taken back until a later check`.
+
+Explaining takes about as long as the full report. A million one-line checks, all chosen at once, take
+about a quarter longer, since they come to three times the text.
 
 ## The detail file
 
@@ -117,6 +174,13 @@ Proved:
   share. Printing that under the right lines is only tested.
 - **Totals.** Each month's total is the sum of that month's lines, and the totals by month equal the
   totals by check.
+- **Explanations.** Each of an owner's chosen checks gets one, in order. Its summary adds up to the
+  check's amount, and so do its months. It lists every unmatched reversal on that check, and no other
+  line.
+- **Adjustments on two checks.** An account's first payments and adjustments are each made into one
+  portion, or into two just when a replacement is on another check than its reversal. Those portions have
+  the report's causes once, and what's returned cancels what's taken back. That the printed summaries
+  then come to the report's total for each cause is only tested.
 
 Only tested:
 - Reading the fields, an `H` line's count among them, noticing other damage, accepting a sound file, and
@@ -125,13 +189,16 @@ Only tested:
   above its reversal. The files don't say, so it's a guess (see Limits).
 - Printing: that every owner, account and unmatched reversal is in the report, with the right figures,
   dates, words and warnings.
+- Which checks the options choose. In an explanation, which summary line an amount goes to, each month's
+  own total, the standing after the check, the order and the printing.
 
 For those, one test makes up checks for several owners, payors, products, taxes and deductions, and
 compares every line of the report with a slow, separate version of the rules (src/clerk.tests). It also
-adds up the printed amounts again. Others make up corrections whose true replacements are known, and
-expect just those (src/stories.tests). The spacing is compared with sample/report.out. Counts are
-tried on every file of up to five checks and `H` lines that count 0 to 2, and the other damaged files are
-examples written by hand.
+adds up the printed amounts again. Two more do the same for explanations, and compare an owner's
+summaries with the full report. Others make up corrections whose true replacements are known, and expect
+just those (src/stories.tests). The spacing is compared with sample/report.out, and with explanations
+that are written out in src/main.tests. Counts are tried on every file of up to five checks and `H` lines
+that count 0 to 2, and the other damaged files are examples written by hand.
 
 ## Limits
 
