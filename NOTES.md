@@ -1,7 +1,12 @@
 # Notes
 
 ## Open questions
-None.
+- What should `--well` show of a check that also pays for other wells? No case in its ticket has one, and
+  leaving those wells out altogether would break rules 6, 8 and 10. So their accounts aren't told, but
+  the check keeps its true amount, as the last lines below say.
+- Should a well's report mention other wells' unmatched reversals? Its ticket lists the well's, so the
+  rest are left out, like other owners' under `--owner`. "There are no unmatched reversals" is then true
+  of that well only.
 
 ## Rules that must always hold
 1. A booking is never reversed twice.
@@ -12,15 +17,17 @@ None.
    change. That holds between a reversal and the replacement that was chosen, which may not be the one
    that the payor meant. A withdrawn or added booking is never put down to volume, price or share.
 5. A month's first payment and its adjustments add up to where it stands now.
-6. The totals by production month equal the totals by check.
+6. The totals by production month equal the totals by check, in a well's report too.
 7. No check is counted in part, or twice, however its number is padded. A damaged file, such as one
    whose count of checks is wrong, gives an error and never a report. But the loss of checks with no
    `H` line above them, or of a whole counted group or file, can't be noticed.
 8. In the explanation of a check, the summary adds up to the check's amount, to the cent, and so do the
    months.
 9. Over the explanations of all of an owner's checks, each cause comes to just what it does in the full
-   report, and what's taken back and what's returned cancel out.
+   report, and what's taken back and what's returned cancel out. Under `--well`, that holds between the
+   well's explanations and the well's report.
 10. An unmatched reversal is always listed in its own check's explanation.
+11. Each of a well's accounts reads the same with `--well` as without it.
 
 ## Other rules
 - An identical copy of a check counts once, with a notice on standard error. A second check with the
@@ -61,8 +68,8 @@ None.
 - A check may be for nothing or for less than nothing, and prices may be below zero.
 - An `H` line may count 0 checks. A file with no checks at all is refused even so, since its transfer
   probably failed.
-- `--owner`, `--check` and `--date` only choose what's printed. Every file is still read whole, and
-  reversals and replacements are paired from all of the owner's checks, later ones too.
+- `--owner`, `--well`, `--check` and `--date` only choose what's printed. Every file is still read whole,
+  and reversals and replacements are paired from all of the owner's checks, later ones too.
 - If one option is given twice, the last counts, as in most commands.
 - The number after `--check` is read as one in a file is, so blanks around it don't matter. A blank one
   matches no check, not even check `0`.
@@ -74,3 +81,9 @@ None.
 - A reversal and its replacement on different checks are told on both, even if the checks are of one day
   or the reversal is unmatched. The reversal's check has its net, as taken back. The replacement's has
   its own net, as that money returned and then the adjustment's causes.
+- Under `--well`, a check or a month is kept if it has a line for the well, even if those come to 0.00.
+- In a well's report, the totals by check add up the well's part of each. If any of an owner's listed
+  checks has another well's line, that part gets its own column, "This well", beside the check's amount.
+- Under `--well`, an explanation keeps the check's amount, and all of its months with their totals. Other
+  wells' money is one kind of amount, "Other wells", last in the summary and in each month that has their
+  lines. Their unmatched reversals on that check are still listed.
