@@ -39,6 +39,11 @@ pub fn reversal(check: Int, figures: Figures) -> Entry {
   Entry { ..booking(check, figures.mirrored()), kind: :reversal }
 }
 
+pub fn for_well(number: Str, take entry: Entry) -> Entry {
+  entry.subject.well = number
+  entry
+}
+
 // Makes a check of these entries, with the first one's number and date.
 pub fn check_of(entries: [Entry]) -> Check {
   first = entries[0]

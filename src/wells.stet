@@ -1,0 +1,17 @@
+// Which wells' accounts are told.
+import ./checks { Check, Subject }
+
+pub type Wells = every_well | only(Text)
+
+// The whole number is compared as written, whatever the product, interest and payor.
+pub fn Wells.has(self, subject: Subject) -> Bool {
+  match self {
+    :every_well => true
+    :only(number) => subject.well == number
+  }
+}
+
+// A check with no lines at all is only left out for a single well.
+pub fn Wells.keeps(self, check: Check) -> Bool {
+  self is :every_well or check.entries.any(entry => @has(entry.subject))
+}
