@@ -1,4 +1,4 @@
-// untangle [--owner CODE] [--check NUMBER] [--date YYYY-MM-DD] FILE...
+// untangle [--owner CODE] [--well NUMBER] [--check NUMBER] [--date YYYY-MM-DD] FILE...
 //
 // Reads royalty check detail files, and prints each owner's account by production month, or
 // explains some of the checks.
@@ -8,15 +8,18 @@ import system
 import time
 import ./checks { Check, CheckId, unpadded }
 import ./detail { Damage, Reader }
+import ./excerpts { Excerpt }
 import ./explanations { Explanation }
 import ./intake { Conflict, Intake }
 import ./ledger { Ledger }
 import ./report
+import ./wells { Wells }
 
 // Sorts the reversals and rebookings on royalty checks by production month, and explains them.
 data Options {
   files: Files,      // detail files, in any order
   owner: Text?,      // keep only this owner
+  well: Text?,       // keep only this well
   check: Text?,      // explain each check with this number, in place of the report
   date: time.Date?,  // explain each check of this date, in place of the report
 }
@@ -24,13 +27,22 @@ data Options {
 type Files = List<cli.File> where it.size > 0, "name at least one detail file"
 
 Options is cli.Cli {
-  files as "FILE", owner as "--owner CODE", check as "--check NUMBER", date as "--date YYYY-MM-DD"
+  files as "FILE",
+  owner as "--owner CODE",
+  well as "--well NUMBER",
+  check as "--check NUMBER",
+  date as "--date YYYY-MM-DD"
+}
+
+fn Options.wells(self) -> Wells {
+  if @well is some(number) { :only(number) } else { :every_well }
 }
 
 fn Options.matches(self, check: Check) -> Bool {
   (@owner is none or @owner == check.id.owner)
     and (if @check is some(written) { is_number_of(check, written) } else { true })
     and (@date is none or @date == check.date)
+    and @wells().keeps(check)
 }
 
 // A blank number would be unpadded to 0, though it names no check.
@@ -73,7 +85,7 @@ fn print_owners(take owners: List<(Text, List<Check>)>, options: Options) {
     if at > 0 { io.write_stdout("\n\n") }
     ledger = Ledger.new(owner, checks)
     if options.check is none and options.date is none {
-      io.write_stdout(report.of_ledger(ledger))
+      io.write_stdout(report.of_excerpt(Excerpt.new(ledger, options.wells())))
     } else {
       print_explanations(explanations.of_ledger(ledger, check => options.matches(check)))
     }

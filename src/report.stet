@@ -1,17 +1,18 @@
-// Writes an owner's ledger, or the explanation of a check, for people to read.
+// Writes an excerpt of an owner's ledger, or the explanation of a check, for people to read.
 import unicode
 import ./account { row }
+import ./excerpts { CheckPart, Excerpt, MonthPart }
 import ./explanations { Explanation }
-import ./ledger { Ledger, Listing, Month }
+import ./ledger { Listing }
 import ./portions { Portion }
 import ./wording { number, place, signed }
 
-pub fn of_ledger(ledger: Ledger) -> Text {
-  var out = heading("Royalties of owner {ledger.owner}", "=")
-  out.add(unmatched_reversals(ledger.unmatched()))
-  for month in ledger.months { out.add(of_month(month)) }
-  out.add(totals_by_month(ledger))
-  out.add(totals_by_check(ledger))
+pub fn of_excerpt(excerpt: Excerpt) -> Text {
+  var out = heading("Royalties of owner {excerpt.owner}", "=")
+  out.add(unmatched_reversals(excerpt.unmatched))
+  for month in excerpt.months { out.add(of_month(month)) }
+  out.add(totals_by_month(excerpt.months))
+  out.add(totals_by_check(excerpt.checks))
   out
 }
 
@@ -54,7 +55,7 @@ fn of_unmatched(listing: Listing) -> Text {
     + row("", why)
 }
 
-fn of_month(month: Month) -> Text {
+fn of_month(month: MonthPart) -> Text {
   section("Production month {month.month} stands at {number(month.total)}")
     + month.histories.map(history => account.of_history(history)).join("\n")
 }
@@ -67,21 +68,31 @@ fn of_month_on_check(portions: [Portion]) -> Text {
     + accounts.map(own => account.of_portions(own)).join("\n")
 }
 
-fn totals_by_month(ledger: Ledger) -> Text {
+fn totals_by_month(months: [MonthPart]) -> Text {
   var rows: List<List<Text>> = [["Month", "Standing"]]
-  for month in ledger.months { rows.push(["{month.month}", number(month.total)]) }
-  rows.push(["Total", number(ledger.months.sum(month => month.total))])
+  for month in months { rows.push(["{month.month}", number(month.total)]) }
+  rows.push(["Total", number(months.sum(month => month.total))])
   section("Totals by production month") + unicode.format_table(rows, [:left, :right])
 }
 
-fn totals_by_check(ledger: Ledger) -> Text {
+fn totals_by_check(parts: [CheckPart]) -> Text {
   var rows: List<List<Text>> = [["Date", "Payor", "Check", "Amount"]]
-  for check in ledger.checks {
+  for CheckPart { check, .. } in parts {
     rows.push(["{check.date}", check.id.payor, check.id.number, number(check.amount)])
   }
 
-  rows.push(["Total", "", "", number(ledger.checks.sum(check => check.amount))])
-  section("Totals by check") + unicode.format_table(rows, [:left, :left, :left, :right])
+  var total: List<Text> = ["Total", "", ""]
+
+  // A check's amount is always its own, so a well's part of it needs another column.
+  if parts.any(part => part.has_other_wells) {
+    rows[0].push("This well")
+    for at, part in parts { rows[at + 1].push(number(part.amount)) }
+    total.push("")
+  }
+
+  total.push(number(parts.sum(part => part.amount)))
+  rows.push(total)
+  section("Totals by check") + unicode.format_table(rows, [:left, :left, :left, :right, :right])
 }
 
 fn heading(title: Str, rule: Str) -> Text { "{title}\n{rule.repeat(title.size)}\n" }

@@ -1,5 +1,6 @@
 import time
 import ./checks { Entry, Subject }
+import ./ledger { Ledger }
 import ./samples { booking, check_of, paid, reversal }
 
 // The reason denies that there's a booking, so it has to name whatever sets this one apart.
