@@ -4,6 +4,7 @@ import ./history { History }
 import ./ledger { Ledger, Listing, histories_have_each_line, is_listed }
 import ./portions { Portion, amount_on, net_on }
 import ./summary { Total }
+import ./wells { Wells }
 
 // Both lists are in the report's order.
 pub type Explanation {
@@ -15,10 +16,10 @@ pub type Explanation {
   claim every portion in @portions { is_on(portion.entry(), @check.id) }
   claim every listing in @unmatched { is_on(listing.entry(), @check.id) }
 
-pub fn Explanation.summary(self) -> List<Total> {
+pub fn Explanation.summary(self, wells: Wells) -> List<Total> {
   claim result.sum(total => total.amount) == @check.amount
 
-  summary.of_portions(@portions)
+  summary.of_portions(@portions, wells)
 }
 
 // Returns the portions of each production month.

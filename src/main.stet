@@ -87,17 +87,18 @@ fn print_owners(take owners: List<(Text, List<Check>)>, options: Options) {
     if options.check is none and options.date is none {
       io.write_stdout(report.of_excerpt(Excerpt.new(ledger, options.wells())))
     } else {
-      print_explanations(explanations.of_ledger(ledger, check => options.matches(check)))
+      chosen = explanations.of_ledger(ledger, check => options.matches(check))
+      print_explanations(chosen, options.wells())
     }
   }
 }
 
 // Many small checks come to several times the report's text, so it isn't all held at once.
-fn print_explanations(chosen: [Explanation]) {
+fn print_explanations(chosen: [Explanation], wells: Wells) {
   var out = ""
   for at, explanation in chosen {
     if at > 0 { out.add("\n\n") }
-    out.add(report.of_explanation(explanation))
+    out.add(report.of_explanation(explanation, wells))
     if out.size >= batch_bytes or at == chosen.size - 1 {
       io.write_stdout(out)
       out.clear()

@@ -3,8 +3,10 @@ import unicode
 import ./account { row }
 import ./excerpts { CheckPart, Excerpt, MonthPart }
 import ./explanations { Explanation }
+import ./figures { Usd }
 import ./ledger { Listing }
 import ./portions { Portion }
+import ./wells { Wells }
 import ./wording { number, place, signed }
 
 pub fn of_excerpt(excerpt: Excerpt) -> Text {
@@ -16,18 +18,21 @@ pub fn of_excerpt(excerpt: Excerpt) -> Text {
   out
 }
 
-pub fn of_explanation(explanation: Explanation) -> Text {
+// Only these wells' accounts are told. The rest of the check's money is shown in lump sums, so that
+// it still adds up, and all of its unmatched reversals are listed.
+pub fn of_explanation(explanation: Explanation, wells: Wells) -> Text {
   check = explanation.check
   title = "Check {check.id.number} ({check.date}) from {check.id.payor} to owner {check.id.owner}"
   var out = heading(title, "=")
-  for total in explanation.summary() {
-    amount = if total.kind == :first_payments { number(total.amount) } else { signed(total.amount) }
+  for total in explanation.summary(wells) {
+    is_change = total.kind is not :first_payments | :other_wells
+    amount = if is_change { signed(total.amount) } else { number(total.amount) }
     out.add(row(amount, total.kind.title))
   }
 
   out.add(row(number(check.amount), "Amount of the check"))
   out.add(unmatched_reversals(explanation.unmatched))
-  for month in explanation.months() { out.add(of_month_on_check(month)) }
+  for month in explanation.months() { out.add(of_month_on_check(month, wells)) }
 
   out
 }
@@ -60,12 +65,20 @@ fn of_month(month: MonthPart) -> Text {
     + month.histories.map(history => account.of_history(history)).join("\n")
 }
 
-fn of_month_on_check(portions: [Portion]) -> Text {
+fn of_month_on_check(portions: [Portion], wells: Wells) -> Text {
   month = portions[0].history.subject.month
   total = portions.sum(portion => portion.amount())
-  accounts = portions.chunks_by(portion => portion.history.subject)
-  section("Production month {month} has {number(total)} on this check")
-    + accounts.map(own => account.of_portions(own)).join("\n")
+  var told = List<Text>(), others = List<Usd>()
+  for own in portions.chunks_by(portion => portion.history.subject) {
+    if wells.has(own[0].history.subject) {
+      told.push(account.of_portions(own))
+    } else {
+      others.push(own.sum(portion => portion.amount()))
+    }
+  }
+
+  if not others.is_empty() { told.push(row(number(others.sum()), "Other wells.")) }
+  section("Production month {month} has {number(total)} on this check") + told.join("\n")
 }
 
 fn totals_by_month(months: [MonthPart]) -> Text {

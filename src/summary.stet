@@ -1,6 +1,7 @@
 // Totals a check's portions by their kind of amount.
 import ./figures { Usd }
 import ./portions { Portion }
+import ./wells { Wells }
 import ./wording { Cause }
 
 // In the order that they're shown.
@@ -17,17 +18,18 @@ pub table Kind   | title: Str {
   unmatched      | "Unmatched reversals not rebooked"
   taken_back     | "Taken back until a later check"
   returned       | "Returned from an earlier check"
+  other_wells    | "Other wells"
 }
 
 pub data Total { kind: Kind, amount: Usd }
 
 // Has a total for each kind that occurs, even if it comes to 0.00.
-pub fn of_portions(portions: [Portion]) -> List<Total> {
+pub fn of_portions(portions: [Portion], wells: Wells) -> List<Total> {
   claim result.sum(total => total.amount) == portions.sum(portion => portion.amount())
 
   var totals = List<Total>()
   for portion in portions {
-    for part in parts_of(portion) { add(edit totals, part) }
+    for part in parts_of(portion, wells) { add(edit totals, part) }
   }
 
   totals.sort_by(total => Int(total.kind))
@@ -42,8 +44,12 @@ fn add(edit totals: List<Total>, part: Total) {
   }
 }
 
-fn parts_of(portion: Portion) -> List<Total> {
+fn parts_of(portion: Portion, wells: Wells) -> List<Total> {
   claim result.sum(part => part.amount) == portion.amount()
+
+  if not wells.has(portion.history.subject) {
+    return [Total { kind: :other_wells, amount: portion.amount() }]
+  }
 
   if portion.is_first_payment() {
     return [Total { kind: :first_payments, amount: portion.amount() }]

@@ -5,7 +5,7 @@ import ./samples { booking, paid, reversal }
 fn summary_of(number: Str, entries: [Entry]) -> List<Text> {
   history = History.new(entries[0].subject, entries)
   on_check = portions.of_history(history).filter(portion => portion.entry().check == number)
-  of_portions(on_check).map(total => "{total.amount} {total.kind.title}")
+  of_portions(on_check, :every_well).map(total => "{total.amount} {total.kind.title}")
 }
 
 test "a kind that occurs is shown, even if it comes to nothing" {
@@ -33,4 +33,4 @@ test "the kinds keep their own order" {
     == ["0.10 Price changes", "7.00 Added bookings", "7.00 Returned from an earlier check"]
 }
 
-expect of_portions([]).is_empty()
+expect of_portions([], :every_well).is_empty()
