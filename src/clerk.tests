@@ -297,10 +297,27 @@ fn in_usual_order(checks: [Statement]) -> List<Statement> {
   checks.sorted_by(check => (check.date, check.payor, check.number.pad_start(10)))
 }
 
-fn tell_owner(checks: [Statement]) -> List<Text> {
-  postings = postings_of(checks)
-  by_check =
-    checks.map(check => "{check.date} {check.payor} {check.number} {shown(check.amount())}")
+fn for_well(postings: [Posting], well: Text?) -> List<Posting> {
+  postings.filter(each => well is none or well == each.item.well)
+}
+
+fn is_kept(check: Statement, well: Text?) -> Bool {
+  well is none or check.items.any(item => well == item.well)
+}
+
+fn tell_checks(checks: [Statement], well: Text?) -> List<Text> {
+  is_mixed = for_well(postings_of(checks), well).size < postings_of(checks).size
+  var lines: List<Text> = ["Date Payor Check Amount" + if is_mixed { " This well" } else { "" }]
+  for check in checks {
+    part = if is_mixed { " {shown(total(for_well(postings_of([check]), well)))}" } else { "" }
+    lines.push("{check.date} {check.payor} {check.number} {shown(check.amount())}{part}")
+  }
+
+  lines
+}
+
+fn tell_owner(checks: [Statement], well: Text?) -> List<Text> {
+  postings = for_well(postings_of(checks), well)
   var unmatched = List<List<Text>>(), accounts = List<Text>(), by_month = List<Text>()
   for month in Set.of(postings.map(each => each.item.month)).keys().sorted() {
     in_month = postings.filter(each => each.item.month == month)
@@ -322,16 +339,16 @@ fn tell_owner(checks: [Statement]) -> List<Text> {
     + ["Totals by production month", "Month Standing"]
     + by_month
     + [all]
-    + ["Totals by check", "Date Payor Check Amount"]
-    + by_check
+    + ["Totals by check"]
+    + tell_checks(checks, well)
     + [all]
 }
 
 // Returns the report's lines, as `without_spacing` leaves them.
-pub fn report(checks: [Statement]) -> List<Text> {
-  in_order = in_usual_order(checks)
-  owners = Set.of(checks.map(check => check.owner)).keys().sorted()
-  owners.flat_map(owner => tell_owner(in_order.filter(check => check.owner == owner)))
+pub fn report(checks: [Statement], well: Text? = none) -> List<Text> {
+  in_order = in_usual_order(checks).filter(check => is_kept(check, well))
+  owners = Set.of(in_order.map(check => check.owner)).keys().sorted()
+  owners.flat_map(owner => tell_owner(in_order.filter(check => check.owner == owner), well))
 }
 
 // Returns what the explanation of the check with this number tells of a posting.
@@ -381,6 +398,7 @@ pub const summary_lines: List<(Text, Text)> = [
   ("Unmatched reversals not rebooked", "The unmatched reversal itself."),
   ("Taken back until a later check", "Taken back until a later check."),
   ("Returned from an earlier check", "Returned from an earlier check."),
+  ("Other wells", "Other wells."),
 ]
 
 // Returns the amounts that begin a line and are followed by these words.
@@ -396,7 +414,8 @@ fn summarize(accounts: [Text]) -> List<Text> {
   var lines = List<Text>()
   for (title, words) in summary_lines {
     amounts = amounts_before(words, accounts)
-    sum = if title == "First payments" { shown(amounts.sum()) } else { with_sign(amounts.sum()) }
+    has_no_sign = title == "First payments" or title == "Other wells"
+    sum = if has_no_sign { shown(amounts.sum()) } else { with_sign(amounts.sum()) }
     if not amounts.is_empty() { lines.push("{sum} {title}") }
   }
 
@@ -404,7 +423,7 @@ fn summarize(accounts: [Text]) -> List<Text> {
 }
 
 // Takes all of one owner's checks, and the position of the one to explain.
-fn explain(checks: [Statement], position: Size) -> List<Text> {
+fn explain(checks: [Statement], position: Size, well: Text?) -> List<Text> {
   check = checks[position]
   (all, so_far, own) =
     (postings_of(checks), postings_of(checks[..position + 1]), postings_of([check]))
@@ -414,16 +433,22 @@ fn explain(checks: [Statement], position: Size) -> List<Text> {
     accounts.push("Production month {month} has {shown(total(in_month))} on this check")
     for subject in Set.of(in_month.map(each => each.subject())).keys().sorted() {
       story = Story.new(all.filter(each => each.subject() == subject))
-      accounts.push(story.title())
       for at in story.positions() {
-        accounts.append(story.tell_on(check.number, at))
         if story.is_unmatched(at) and story.postings[at].check == check.number {
           unmatched.push(story.tell_unmatched(at))
         }
       }
 
+      if for_well(story.postings, well).is_empty() { continue }
+      accounts.push(story.title())
+      for at in story.positions() { accounts.append(story.tell_on(check.number, at)) }
       standing = total(so_far.filter(each => each.subject() == subject))
       accounts.push("{shown(standing)} Standing after this check.")
+    }
+
+    kept = for_well(in_month, well)
+    if kept.size < in_month.size {
+      accounts.push("{shown(total(in_month) - total(kept))} Other wells.")
     }
   }
 
@@ -436,12 +461,16 @@ fn explain(checks: [Statement], position: Size) -> List<Text> {
 }
 
 // Returns the lines of the chosen checks' explanations, as `without_spacing` leaves them.
-pub fn explanations(checks: [Statement], is_chosen: fn(Statement) -> Bool) -> List<Text> {
+pub fn explanations(
+  checks: [Statement],
+  is_chosen: fn(Statement) -> Bool,
+  well: Text? = none,
+) -> List<Text> {
   var lines = List<Text>()
   for owner in Set.of(checks.map(check => check.owner)).keys().sorted() {
     own = in_usual_order(checks.filter(check => check.owner == owner))
     for position, check in own {
-      if is_chosen(check) { lines.append(explain(own, position)) }
+      if is_chosen(check) and is_kept(check, well) { lines.append(explain(own, position, well)) }
     }
   }
 

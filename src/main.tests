@@ -800,7 +800,9 @@ fn audit_explanation(printed: Str, amount: Money) -> List<Text> {
     heading = month.lines()[0].words().list()
     stated = Money.read(heading[2].replace(",", "")) else panic("a month has a total")
     lines = clerk.without_spacing(month)
-    told = clerk.amounts_before("First paid ", lines) + clerk.amounts_before("Adjusted ", lines)
+    told = ["First paid ", "Adjusted ", "Other wells."].flat_map(
+      words => clerk.amounts_before(words, lines)
+    )
     expect told.sum() == stated
     months.push(stated)
   }
@@ -809,17 +811,17 @@ fn audit_explanation(printed: Str, amount: Money) -> List<Text> {
   summary
 }
 
-// This goes by the printed text alone, so it doesn't share the clerk's reading of the rules.
-test "an owner's explanations add up, and agree with the full report" (seed: u64) with scenarios {
-  checks = statements.make_up(seed)
-  owner = checks[0].owner
+// Takes options that keep the first check's owner, or one of its wells. It goes by the printed
+// text alone, so it doesn't share the clerk's reading of the rules.
+fn audit_explanations(checks: [Statement], options: Str, is_kept: fn(Statement) -> Bool) {
   scenarios.run(main, autostart: false, () => {
     write_file("in", checks.map(check => check.text()).join(""))
-    report = clerk.without_spacing(run_command("--owner {owner} in").stdout)
+    report = clerk.without_spacing(run_command("--owner {checks[0].owner} in").stdout)
+    kept_report = clerk.without_spacing(run_command("{options} in").stdout)
     var summaries = List<Text>()
-    for check in checks.filter(check => check.owner == owner) {
+    for check in checks.filter(check => check.owner == checks[0].owner and is_kept(check)) {
       name = "{check.number} ({check.date})"
-      printed = run_command("--owner {owner} --check {check.number} in").stdout
+      printed = run_command("{options} --check {check.number} in").stdout
       own = printed.split_text("\n\n\n")
           .first_where(each => each.starts_with("Check {name} from {check.payor} to"))
         else panic("the check is explained")
@@ -841,13 +843,18 @@ test "an owner's explanations add up, and agree with the full report" (seed: u64
       total = clerk.amounts_before(title, summaries).sum()
       if title.ends_with(" check") {
         in_transit += total
-      } else {
-        expect total == clerk.amounts_before(words, report).sum()
+      } else if title != "Other wells" {
+        expect total == clerk.amounts_before(words, kept_report).sum()
       }
     }
 
     expect in_transit == 0
   })
+}
+
+test "an owner's explanations add up, and agree with the full report" (seed: u64) with scenarios {
+  checks = statements.make_up(seed)
+  audit_explanations(checks, "--owner {checks[0].owner}", _ => true)
 }
 
 const a_payor_for_each_well = """
@@ -1221,4 +1228,61 @@ test "under --well a check still adds up, and lists another well's unmatched rev
     -------------------------------------------------
            630.00  Other wells.
     """)
+}
+
+fn wells_in(checks: [Statement]) -> List<Text> {
+  Set.of(checks.flat_map(check => check.items.map(item => item.well))).keys()
+}
+
+test "for each well, every line that's printed is what a clerk works out" (seed: u64)
+    with scenarios {
+  checks = statements.make_up(seed)
+  date = checks[0].date
+  scenarios.run(main, autostart: false, () => {
+    write_file("in", checks.map(check => check.text()).join(""))
+    for well in wells_in(checks) {
+      expect_lines(run_command("--well {well} in").stdout, clerk.report(checks, well))
+      expect_lines(
+        run_command("--well {well} --date {date} in").stdout,
+        clerk.explanations(checks, check => check.date == date, well),
+      )
+    }
+  })
+}
+
+test "a well's explanations add up, hide no unmatched reversal and agree with its report" (
+  seed: u64,
+) with scenarios {
+  checks = statements.make_up(seed)
+  for well in wells_in(checks[..1]) {
+    audit_explanations(
+      checks,
+      "--owner {checks[0].owner} --well {well}",
+      check => check.items.any(item => item.well == well),
+    )
+  }
+}
+
+fn printed_accounts(options: Str) -> List<Text> {
+  run_command("{options} in").stdout.split_text("\n\n").filter_map(paragraph => {
+    text = (paragraph.cut_text("--\n").1 else paragraph).trim_chars("\n")
+    if text.starts_with("Well ") { "{text}" } else { none }
+  })
+}
+
+test "a well's accounts read just as they do without --well, and no others are told" (seed: u64)
+    with scenarios {
+  checks = statements.make_up(seed)
+  scenarios.run(main, autostart: false, () => {
+    write_file("in", checks.map(check => check.text()).join(""))
+    for options in ["", "--check {checks[0].number}"] {
+      all = printed_accounts(options)
+      for well in wells_in(checks[..1]) {
+        own = all.filter(
+          text => text.starts_with("Well {well},") or text.starts_with("Well {well} (")
+        )
+        expect not own.is_empty() and printed_accounts("{options} --well {well}") == own
+      }
+    }
+  })
 }
