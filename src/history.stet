@@ -36,6 +36,9 @@ pub type History {
   // The standing is what the uncanceled bookings and the unmatched reversals come to.
   claim @standing == @lines.sum(line => line.standing())
 
+  // A canceled booking and its reversal come to nothing, so it's also the total of all the lines.
+  claim @standing == @lines.sum(line => line.entry.net())
+
   // The first payment and the adjustments add up to it.
   claim @standing == @steps.sum(step => step.amount())
 

@@ -106,7 +106,7 @@ pub fn Ledger.unmatched(self) -> List<Listing> {
   @months.flat_map(month => month.histories.flat_map(history => listings_of(history)))
 }
 
-spec fn lists_unmatched(listings: [Listing], history: History) -> Bool {
+pub spec fn lists_unmatched(listings: [Listing], history: History) -> Bool {
   every at, line in history.lines {
     if line.is_unmatched() { is_listed(listings, history, at) }
   }
