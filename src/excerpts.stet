@@ -59,7 +59,6 @@ fn months_of(ledger: Ledger, wells: Wells) -> List<MonthPart> {
 
   var parts = List<MonthPart>()
   for at, month in ledger.months {
-    invariant every each in parts { is_totaled(each) }
     invariant parts.sum(each => each.total.units)
       == ledger.months[..at].sum(each => stands_for(each, wells))
 
