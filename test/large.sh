@@ -80,6 +80,16 @@ timeout 60 "$PROGRAM" --check 60 wide > out
 expect_count 500 '+2.00  Volume rose from 100.00 to 102.00'
 expect_count 1 '^ *25,500.00  Amount of the check$'
 
+timeout 60 "$PROGRAM" --well 7 wide > out
+expect_count 120 '^Well '
+expect_count 2 '^Total  *6,119.00$'
+expect_count 119 ' 25,500.00  *51.00$'
+
+timeout 60 "$PROGRAM" --well 7 --check 60 wide > out
+expect_count 2 '^Well '
+expect_count 1 '^ *25,449.00  Other wells$'
+expect_count 1 '^ *25,500.00  Amount of the check$'
+
 # Writes the given number of checks, all of one day and for a single well with no name. Each has one
 # line, and they take turns through the given kinds.
 one_day() {
