@@ -35,17 +35,18 @@ a line under its figures says so. It changes no amount and no exit code.
 
     WARNING: volume x price x share is 700.00, not 70.00.
 
-## One owner, one check or one day
+## One owner, well, check or day
 
 | Option | What it does |
 |-|-|
 | `--owner CODE` | Keeps only that owner, compared as written. Alone, it prints that owner's report. |
+| `--well NUMBER` | Keeps only that well, compared whole and as written, with all of its products, interests and payors. Alone or with `--owner`, it prints the report for that well. |
 | `--check NUMBER` | Explains each check with that number, padded or not, in place of the report. |
 | `--date YYYY-MM-DD` | Does the same for each check of that date. |
 
-A check has to match all the options that are given. If none does, the only output is `no check matches`,
-on standard error. Still give it all the files, since a check's reversals are paired with earlier and
-later checks.
+A check has to match all the options that are given, and it matches `--well` if it has a line for that
+well. If none does, the only output is `no check matches`, on standard error. Still give it all the
+files, since a check's reversals are paired with earlier and later checks.
 
 An explanation has a summary by kind of amount, the check's unmatched reversals, and what the check did
 to each account. For `tmp/main --owner 70412 --check 1003 sample/*.txt`, that's:
@@ -90,6 +91,29 @@ check 1003 returns the 102.70 that check 1002's explanation gives as `Taken back
 
 Explaining takes about as long as the full report. A million one-line checks, all chosen at once, take
 about a quarter longer, since they come to three times the text.
+
+A well's report has only that well's accounts and unmatched reversals, and the months, checks and owners
+with a line for it. Where a check also pays for other wells, the well's part stands beside its amount.
+`tmp/main --well 42-301-00002 sample/*.txt` ends with:
+
+    Totals by check
+    ---------------
+    Date        Payor  Check   Amount  This well
+    2026-03-25  ACME   1001    937.45     102.70
+    2026-04-25  ACME   1002    785.30    -102.70
+    2026-05-25  ACME   1003   -712.78     121.97
+    Total                                 121.97
+
+With `--well`, an explanation tells only that well's accounts, but still adds up to the whole check. The
+rest of the money is given as `Other wells`, in the summary and under each month that has their lines.
+All of the check's unmatched reversals are listed, whichever well they're for. With `--check 1003`, that
+well's summary is:
+
+           +31.00  Share changes
+           -11.73  Tax and deduction changes
+          +102.70  Returned from an earlier check
+          -834.75  Other wells
+          -712.78  Amount of the check
 
 ## The detail file
 
@@ -174,9 +198,14 @@ Proved:
   share. Printing that under the right lines is only tested.
 - **Totals.** Each month's total is the sum of that month's lines, and the totals by month equal the
   totals by check.
+- **One well.** Its report has each of the well's accounts once, just as the full report has it, and no
+  others. It lists each of the well's unmatched reversals, and none of another well's. Each month has
+  some of the well's accounts, and their total. Each check's part is the sum of its lines for the well,
+  and the totals by month equal the totals by check. Which lines and checks `--well` matches is only
+  tested.
 - **Explanations.** Each of an owner's chosen checks gets one, in order. Its summary adds up to the
-  check's amount, and so do its months. It lists every unmatched reversal on that check, and no other
-  line.
+  check's amount, with or without `--well`, and so do its months. It lists every unmatched reversal on
+  that check, and no other line.
 - **Adjustments on two checks.** An account's first payments and adjustments are each made into one
   portion, or into two just when a replacement is on another check than its reversal. Those portions have
   the report's causes once, and what's returned cancels what's taken back. That the printed summaries
@@ -190,15 +219,17 @@ Only tested:
 - Printing: that every owner, account and unmatched reversal is in the report, with the right figures,
   dates, words and warnings.
 - Which checks the options choose. In an explanation, which summary line an amount goes to, each month's
-  own total, the standing after the check, the order and the printing.
+  own total, the standing after the check, which accounts `--well` keeps, the amounts for other wells,
+  the order and the printing.
 
 For those, one test makes up checks for several owners, payors, products, taxes and deductions, and
 compares every line of the report with a slow, separate version of the rules (src/clerk.tests). It also
 adds up the printed amounts again. Two more do the same for explanations, and compare an owner's
-summaries with the full report. Others make up corrections whose true replacements are known, and expect
-just those (src/stories.tests). The spacing is compared with sample/report.out, and with explanations
-that are written out in src/main.tests. Counts are tried on every file of up to five checks and `H` lines
-that count 0 to 2, and the other damaged files are examples written by hand.
+summaries with the full report. Three do it for single wells, and compare their accounts with and
+without `--well`. Others make up corrections whose true replacements are known, and expect just those
+(src/stories.tests). The spacing is compared with sample/report.out, and with explanations that are
+written out in src/main.tests. Counts are tried on every file of up to five checks and `H` lines that
+count 0 to 2, and the other damaged files are examples written by hand.
 
 ## Limits
 
