@@ -163,64 +163,64 @@ Its price and share stay as they were.
 
 ## What's proved, and what isn't
 
-The proofs start from the checks once they've been read, and stop before the report is put into text.
-They cover the runs that finish, and don't rule out a crash, as when memory runs out.
+Most of the proofs start from the checks once they've been read, and stop before the report is put into
+text. They cover the runs that finish, and don't rule out a crash, as when memory runs out. An *account*
+is an owner's lines for one production month, well, product, interest and payor.
 
 Proved:
 - **Checks.** A check's lines add up to its amount, and have its owner, payor, number and date. A check
-  that comes again is kept once if it's the same, and refused if it isn't. Unpadding a number drops all
-  the zeros and blanks in front and nothing else. (That no check keeps a padded one is checked wherever
-  a check is made.) Once a file has been refused, no report is printed and the exit code isn't 0.
-- **Counts.** A file is only accepted if each `H` line has as many checks under it as the count that was
-  read from it.
+  that comes again is kept once if it's the same, and refused if it isn't. Its number loses the zeros and
+  blanks in front, and nothing else. (That no padding is left is checked as each check is read.)
+- **Refused files.** A file is only accepted if each `H` line has as many checks under it as the count
+  that was read from it. Once a file has been refused, no report is printed and the exit code isn't 0.
 - **Sorting.** Each check goes to its own owner, once. An owner's checks go by date, payor and number.
-  Every line reaches the one account for its month, well, product, interest and payor, oldest first,
-  even if the account comes to 0.00. No owner, month or account comes twice.
+  Every line goes to its own account, oldest first, even if the account comes to 0.00. No owner or account
+  comes twice.
 - **Reversals.** A booking is reversed at most once, and only by a later reversal in its own account
   that mirrors it exactly. If any such booking is left, a reversal cancels the oldest. Taxes and
   deductions are compared by the total for each kind and name, however they were listed.
-- **Unmatched reversals.** Each one in an account is found once for the list, with a reason that's
-  true of that account, and counts in the standing.
+- **Unmatched reversals.** Each one is found, is given a true reason, and counts in the standing.
 - **Replacements.** A replacement is a booking in the same account, on no earlier date than its
   reversal, and newer than the booking that it replaces. It replaces only one. No reversal is left as
   not rebooked while a booking after it replaces nothing.
 - **Adjustments.** An adjustment goes from the figures that were reversed to those of its own
   replacement, or to nothing if there's none. An added booking goes from nothing to its own figures.
   The first payment and the adjustments add up to the current standing.
-- **Causes.** An adjustment's reasons add up to it, to the cent. Between a reversal and its chosen
-  replacement, volume, price, share and deductions each get exactly their own amount, by the order in
-  NOTES.md, beside words that begin with their own name. Each is named if it changed, and only then.
-  The payor's arithmetic gets nothing if both stated values are right. The taxes and deductions under a
-  reason are just those that changed, and add up to it.
-- **Withdrawn and added bookings.** Neither is ever put down to volume, price or share. Each has that
-  one cause for its whole net, unless its volume and value are both 0.00.
+- **Causes.** An adjustment's causes add up to it, to the cent. Between a reversal and its chosen
+  replacement, volume, price, share and deductions are each named just when they changed, and get exactly
+  the amount that NOTES.md's rule gives them. The payor's arithmetic gets nothing if both stated values
+  are right. The taxes and deductions that are listed are just those that changed, and add up to their
+  cause.
+- **Withdrawn and added bookings.** A canceled booking with no replacement, or a later booking that
+  replaces nothing, is never put down to volume, price or share. It has one cause for its whole net,
+  unless its volume and value are both 0.00. But a wrong guess at a replacement can make a withdrawn or
+  added booking look like a change of volume, price or share (see Limits).
 - **Warnings.** A value is found to need a warning just when it's over two cents from volume × price ×
-  share. Printing that under the right lines is only tested.
-- **Totals.** Each month's total is the sum of that month's lines, and the totals by month equal the
-  totals by check.
+  share. Only first payments and added bookings are looked at.
+- **Totals.** A month's heading has the total of the accounts under it, and no other month's account
+  is among them. The totals by month equal the totals by check. That goes for a well's report too.
 - **One well.** Its report has each of the well's accounts once, just as the full report has it, and no
-  others. It lists each of the well's unmatched reversals, and none of another well's. Each month has
-  some of the well's accounts, and their total. Each check's part is the sum of its lines for the well,
-  and the totals by month equal the totals by check. Which lines and checks `--well` matches is only
-  tested.
+  others. It lists each of the well's unmatched reversals, and none of another well's. The well's part of
+  a check is the sum of its lines on that check.
 - **Explanations.** Each of an owner's chosen checks gets one, in order. Its summary adds up to the
-  check's amount, with or without `--well`, and so do its months. It lists every unmatched reversal on
-  that check, and no other line.
-- **Adjustments on two checks.** An account's first payments and adjustments are each made into one
-  portion, or into two just when a replacement is on another check than its reversal. Those portions have
-  the report's causes once, and what's returned cancels what's taken back. That the printed summaries
-  then come to the report's total for each cause is only tested.
+  check's amount, with or without `--well`, and so do its months. Its list of unmatched reversals has all
+  of that check's, and nothing else.
+- **Adjustments on two checks.** An adjustment is divided between two checks just when its replacement is
+  on another check than its reversal. The report's causes go with the replacement, and what's returned
+  cancels what was taken back.
 
 Only tested:
 - Reading the fields, an `H` line's count among them, noticing other damage, accepting a sound file, and
   handing on every check that was read.
 - Which booking is the replacement, which of several reversals gets it, and finding one that's listed
   above its reversal. The files don't say, so it's a guess (see Limits).
-- Printing: that every owner, account and unmatched reversal is in the report, with the right figures,
-  dates, words and warnings.
-- Which checks the options choose. In an explanation, which summary line an amount goes to, each month's
-  own total, the standing after the check, which accounts `--well` keeps, the amounts for other wells,
-  the order and the printing.
+- Which owners, wells and checks the options choose, and that none is left out when there's no option.
+  The proofs take that choice as given.
+- Printing: that every owner, month, account, adjustment and unmatched reversal comes just once in a
+  report or explanation that should have it, with the right figures, dates, words and warnings.
+- In an explanation, which summary line an amount goes to, each month's own total, the standing after the
+  check, the amounts for other wells and the order.
+- That the summaries of all of an owner's checks come to the report's total for each cause.
 
 For those, one test makes up checks for several owners, payors, products, taxes and deductions, and
 compares every line of the report with a slow, separate version of the rules (src/clerk.tests). It also
@@ -241,7 +241,12 @@ known to be wrong where:
   reversal
 - two tracts have the same share, volume and price, their deductions change, and they're rebooked in
   another order
-- a share changes to one that an older reversal has, and that reversal was never rebooked.
+- a share changes to one that an older reversal has, and that reversal was never rebooked
+- a booking is withdrawn, and its account gets an unrelated one, such as a late deduction, on that check
+  or any later one
+- a share changes, and the same check has a late deduction at the old share
+- two tracts' shares both change, and they're rebooked in another order
+- a rebooking comes on an earlier check than its reversal.
 
 Some damage can't be noticed:
 - the loss of checks that have no `H` line above them
