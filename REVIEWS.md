@@ -55,3 +55,76 @@ These follow NOTES.md or README.md, but I saw each of them, and each could hurt 
 6. **Are the losses that can't be noticed still acceptable?** Without sample/2026-05.txt, Jones 2's 102.70
    "was withdrawn", with exit code 0. A file that's cut at `H 000` is accepted. A check that comes again
    from `Acme` in place of `ACME` counts twice, with no notice.
+
+## 2027-01-09, second review, of ad6b553
+One bug, in the causes given after a repeated reversal. No money was lost or failed to add up.
+
+Tried on the built program, where the review above didn't look:
+- Accounts whose first payment isn't in the files, bookings that are split or merged, reversals listed
+  first, reversals with the wrong signs, and lines of 0.00.
+- 20,000 random accounts, with each chosen replacement compared with my own model of NOTES.md. They differ
+  only by the bug below.
+- 80,000 files at once, odd file names, a file replaced or cut short while it's read, the report fed back
+  in, a reader and a writer that each pause for two minutes, and full or closed streams.
+- Byte-order marks, Latin-1, UTF-16, form feeds and padded lines. Each is read with the right amounts or
+  refused. Two files that each begin with a byte-order mark are accepted apart, but refused once joined.
+- A million well lines with five taxes and deductions each (10 s, 3 GB), a chain of 100,000 corrections on
+  one check (1 s), and 80,000 deductions under one line (4 s).
+- Sums of the largest figures. `--check` stops with an overflow on a check of 95,000 volume changes that are
+  each worth a trillion dollars. The layout allows that, but no real user has it, so I don't count it.
+
+### Bug: a repeated reversal takes another's replacement if the first payment isn't in the files
+    C ACME       ANN        2          2026-04-25         70.00
+    W R W1             2026-01 OIL  RI       -1000.00    70.0000 0.01000000       -700.00       -700.00
+    W B W1             2026-01 OIL  RI        1100.00    70.0000 0.01000000        770.00        770.00
+    E       2
+    C ACME       ANN        3          2026-05-25       -750.00
+    W R W1             2026-01 OIL  RI       -1000.00    70.0000 0.01000000       -700.00       -700.00
+    W R W1             2026-01 OIL  RI       -1100.00    70.0000 0.01000000       -770.00       -770.00
+    W B W1             2026-01 OIL  RI        1000.00    72.0000 0.01000000        720.00        720.00
+    E       3
+
+Check 3's item 1 repeats check 2's item 1, so 700.00 is taken twice. NOTES.md says that a booking goes
+"last" to "any that repeat an earlier reversal", so the 720.00 should replace item 2. The summary of
+`--check 3` should be this, and it is once the first payment of 700.00 is added on an earlier check:
+
+           -70.00  Volume changes
+           +20.00  Price changes
+          -700.00  Unmatched reversals not rebooked
+          -750.00  Amount of the check
+
+Without that payment, the program gives the 720.00 to the repeat, in the report too:
+
+           +20.00  Price changes
+          -770.00  Withdrawn bookings
+          -750.00  Amount of the check
+
+So the 700.00 that was taken twice reads as a gain of 20.00, and a booking that was rebooked "was withdrawn".
+The repeat is still listed as unmatched, but nothing says that it's a repeat, and it looks like any other
+correction of a month from before the files. SPEC.md's corrections reach back years, so such months will be
+common. README.md's Limits doesn't have this case.
+
+### Another case of the renamed well's bug
+A booking is named Old. The next check has its rebooking, named New, and below that its reversal, which
+repeats the name Old. The report says `Well W1 (Old)`, though New is the latest name and is in that very month.
+
+### For the owner to decide
+These follow NOTES.md, but I saw each of them, and each could hurt a user. README.md's Limits has none of
+them. The worst are first.
+
+1. **Should one booking be replaceable by several, or several by one?** Two tracts with shares of 0.01 and
+   0.02 are reversed, and rebooked as one line at 0.03. The pay is the same, but the report says "Share rose
+   from 0.01000000 to 0.03000000", for +1,400.00, and that 1,400.00 was withdrawn. The other way round, it
+   says that the share fell. A volume of 1,000 that's rebooked as 600 and 400 reads "Volume fell from
+   1,000.00 to 600.00", with 280.00 added.
+2. **Should "First paid" be said of a line that can't be a first payment?** A check of 2026 has a late
+   deduction of 12.00 for 2023-06, a month from before the files. The report says "-12.00 First paid" and
+   "Current standing, never adjusted", and the check's summary has it under "First payments". Unlike an old
+   month's reversal, it comes with no sign that the month's earlier checks are missing.
+3. **Should a reversal cancel a booking that's lower on its check, or on a later check of the same day?**
+   Both of these list a sound reversal as unmatched, which somebody would take up with the payor:
+   - A check corrects a month twice, and lists both reversals above both rebookings.
+   - Check 1001 pays 700.00, and check 57 of the same day corrects it. The report says "The files have no
+     earlier booking", and tells the 700.00 as added.
+4. **Should a production month after its check's date get a warning?** A check of 2026-03-25 that pays for
+   2062-01, a slip for 2026-01, is accepted without a word.
