@@ -17,10 +17,10 @@ fn Story.item(self, at: Int) -> Item { @postings[at].item }
 
 fn Story.is_unmatched(self, at: Int) -> Bool { @item(at).is_reversal and not @cancels.has(at) }
 
-// Returns the latest reversal that has already canceled what this unmatched one would.
-fn Story.twin_of(self, at: Int) -> Int? {
-  if not @is_unmatched(at) { return none }
-  @positions()[..at].last_where(each => @cancels.has(each) and is_same(@item(each), @item(at)))
+// Returns the earlier reversals with the same figures as this one, if it's unmatched.
+fn Story.twins_of(self, at: Int) -> List<Int> {
+  if not @is_unmatched(at) { return [] }
+  @positions()[..at].filter(each => is_same(@item(each), @item(at)))
 }
 
 fn Story.is_canceled(self, at: Int) -> Bool { @cancels.values().has(at) }
@@ -91,8 +91,8 @@ fn Story.new(postings: [Posting]) -> Story {
   for round in rounds {
     bookings = round.filter(at => not story.item(at).is_reversal)
     own = round.filter(at => story.cancels.has(at))
-      + round.filter(at => story.is_unmatched(at) and story.twin_of(at) is none)
-    repeats.append(round.filter(at => story.twin_of(at) is not none))
+      + round.filter(at => story.is_unmatched(at) and story.twins_of(at).is_empty())
+    repeats.append(round.filter(at => not story.twins_of(at).is_empty()))
     for needs_same_share in [true, false] {
       story.rebook(own, bookings, needs_same_share)
       story.rebook(earlier, bookings, needs_same_share)
@@ -258,8 +258,11 @@ fn Story.tell(self) -> List<Text> {
 fn Story.tell_unmatched(self, at: Int) -> List<Text> {
   Posting { place, item, .. } = @postings[at]
   earlier = @positions()[..at]
-  why = if @twin_of(at) is some(twin) {
+  twins = @twins_of(at)
+  why = if twins.last_where(each => @cancels.has(each)) is some(twin) {
     "Its booking was already reversed on {@postings[twin].place}."
+  } else if twins.first() is some(twin) {
+    "It has the same figures as the unmatched reversal on {@postings[twin].place}."
   } else if earlier.all(each => @item(each).is_reversal) {
     "The files have no earlier booking for that month, well, product, interest and payor."
   } else {

@@ -229,8 +229,7 @@ pub fn find(lines: [Line]) -> List<Replacement> {
     }
   }
 
-  repeated =
-    Set.of(unmatched.find(lines).filter(each => each.why is :repeats(_)).map(each => each.at))
+  repeated = Set.of(unmatched.find(lines).filter(each => each.why.is_repeat()).map(each => each.at))
   var found = List<Replacement>(), earlier = Waiting {}, repeats = Waiting {}, start: Size = 0
   while start < lines.size {
     // The claims above follow from this, once `start` has reached the end.

@@ -115,6 +115,11 @@ test "each reversal gets the booking that really replaced it" (seed: u64) {
   expect pairs(story.entries) == story.pairs.sorted()
 }
 
+test "it gets the same one if the first payments aren't in the files" (seed: u64) {
+  story = stories.make_up(seed).without_first_payments()
+  expect pairs(story.entries) == story.pairs.sorted()
+}
+
 test "a new price is all that's blamed, however the tracts are listed" (seed: u64) {
   story = stories.make_up_repricing(seed)
   expect pairs(story.entries) == story.pairs.sorted()

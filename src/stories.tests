@@ -8,6 +8,16 @@ import ./samples { booking, less, paid, reversal }
 // The entries are oldest first. Each pair has the positions of a reversal and its true replacement.
 pub data Story { entries: List<Entry> = [], pairs: List<(Int, Int)> = [] }
 
+// Returns the story as it's seen by an owner whose files begin after check 1. The same bookings
+// replace the same reversals.
+pub fn Story.without_first_payments(self) -> Story {
+  lost = @entries.count(entry => entry.check == "1")
+  Story {
+    entries: @entries[lost..],
+    pairs: @pairs.map(((reversed, rebooked)) => (reversed - lost, rebooked - lost)),
+  }
+}
+
 // `reversed_at` is the position of a reversal that isn't rebooked yet.
 data Tract { figures: Figures, reversed_at: Int? = none }
 

@@ -7,6 +7,8 @@ pub type Why =
   | differs
   | no_booking
 
+pub fn Why.is_repeat(self) -> Bool { self is :repeats(_) }
+
 pub data Unmatched { at: Size, why: Why }
 
 pub fn find(lines: [Line]) -> List<Unmatched> {
@@ -19,6 +21,9 @@ pub fn find(lines: [Line]) -> List<Unmatched> {
 
   claim result.strictly_sorted((a, b) => a.at < b.at)
   claim every found in result { is_true(found.why, lines, found.at) }
+
+  // Money that's taken again is always known for a repeat, whatever became of the first reversal.
+  claim every found in result { found.why.is_repeat() == comes_again(lines, found.at) }
 
   var found = List<Unmatched>(), matched = Map<Figures, Size>(), has_booking = false
   for at, line in lines {
@@ -53,6 +58,14 @@ spec fn is_true(why: Why, lines: [Line], at: Size) -> Bool {
   }
 }
 
+spec fn comes_again(lines: [Line], at: Size) -> Bool {
+  at < lines.size and any i in 0..at { is_reversal_of(lines[i], lines[at].entry.figures) }
+}
+
+spec fn is_reversal_of(line: Line, figures: Figures) -> Bool {
+  line.entry.kind == :reversal and line.entry.figures == figures
+}
+
 spec fn has_canceled(line: Line, figures: Figures) -> Bool {
-  line.entry.kind == :reversal and line.entry.figures == figures and line.partner is not none
+  is_reversal_of(line, figures) and line.partner is not none
 }
