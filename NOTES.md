@@ -64,7 +64,8 @@
 - An unmatched reversal with a replacement is explained from its own figures. Without one, it's its own
   cause. Either way it counts, so a month whose first payment isn't in the files stands at only what
   the files paid for it.
-- An unmatched reversal that repeats several earlier ones names the latest that canceled a booking.
+- An unmatched reversal is a repeat if any earlier reversal in its account, matched or not, has the same
+  figures. It names the latest of those that canceled a booking, or if none did, the first of them.
 - A check may be for nothing or for less than nothing, and prices may be below zero.
 - An `H` line may count 0 checks. A file with no checks at all is refused even so, since its transfer
   probably failed.

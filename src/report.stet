@@ -49,6 +49,8 @@ fn of_unmatched(listing: Listing) -> Text {
   entry = listing.entry()
   why = match listing.found.why {
     :repeats(first) => "Its booking was already reversed on {place(history.lines[first].entry)}."
+    :repeats_unmatched(first) =>
+      "It has the same figures as the unmatched reversal on {place(history.lines[first].entry)}."
     :differs =>
       "No earlier booking for that month, well, product, interest and payor has the same figures."
     :no_booking =>

@@ -15,3 +15,10 @@ test "each unmatched reversal gets its reason" {
     Unmatched { at: 4, why: :repeats(3) },
   ]
 }
+
+test "a repeat names the first unmatched reversal like it, until one cancels a booking" {
+  taken = reversal(1, paid(10))
+  lines = pairing.pair([taken, taken, taken, booking(1, paid(10)), taken, taken])
+  expect find(lines).map(found => found.why)
+    == [:no_booking, :repeats_unmatched(0), :repeats_unmatched(0), :repeats(4)]
+}

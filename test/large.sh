@@ -75,6 +75,7 @@ expect_crowd BR 'Not rebooked'
 expect_crowd RB 'Rebooked as'
 expect_crowd R 'The files have no earlier booking'
 expect_crowd BRR 'Its booking was already reversed'
+expect_crowd RR 'It has the same figures as the unmatched reversal'
 
 timeout 60 "$PROGRAM" --check 60 wide > out
 expect_count 500 '+2.00  Volume rose from 100.00 to 102.00'
