@@ -176,10 +176,17 @@ fn warnings(item: Item) -> List<Text> {
   ["WARNING: volume x price x share is {shown(due)}, not {shown(item.value)}."]
 }
 
+fn Story.is_first_payment(self, at: Int) -> Bool {
+  Posting { check, item, .. } = @postings[at]
+  if item.is_reversal or @is_replacement(at) { return false }
+  if has_only_charges(item) and item.net() != 0 { return false }
+  check == @postings[0].check
+}
+
 fn Story.tell_booking(self, at: Int) -> List<Text> {
-  Posting { check, place, item, .. } = @postings[at]
+  Posting { place, item, .. } = @postings[at]
   if @is_replacement(at) { return [] }
-  if check == @postings[0].check {
+  if @is_first_payment(at) {
     return ["{shown(item.net())} First paid on {place}.", workings(item)] + warnings(item)
   }
 
@@ -224,9 +231,7 @@ fn Story.tell_reversal(self, at: Int) -> List<Text> {
 
 fn Story.tell_standing(self) -> List<Text> {
   opening = "{shown(total(@postings))} Current standing"
-  if @postings.all(each => not each.item.is_reversal and each.check == @postings[0].check) {
-    return ["{opening}, never adjusted."]
-  }
+  if @positions().all(at => @is_first_payment(at)) { return ["{opening}, never adjusted."] }
 
   var parts = List<Text>()
   for at, Posting { place, item, .. } in @postings {

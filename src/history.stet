@@ -135,12 +135,14 @@ spec fn is_told_rightly(lines: [Line], steps: [Step]) -> Bool {
 // A step has the figures of its own line, and of that line's replacement.
 spec fn tells_line(step: Step, lines: [Line], at: Size) -> Bool {
   entry = lines[at].entry
-  is_on_first_check = entry.check == lines[0].entry.check
+
+  // Money that's all taxes and deductions pays for no production, whichever check it's on.
+  is_first = entry.check == lines[0].entry.check
+    and (entry.figures.volume != 0 or entry.figures.value != 0 or entry.net() == 0)
   match step {
-    :first_payment(figures) =>
-      entry.kind == :booking and is_on_first_check and figures == entry.figures
+    :first_payment(figures) => entry.kind == :booking and is_first and figures == entry.figures
     :replacement => entry.kind == :booking
-    :adjustment(added) if entry.kind == :booking => not is_on_first_check
+    :adjustment(added) if entry.kind == :booking => not is_first
       and added.replacement is none
       and added.before == entry.figures.emptied()
       and added.after == entry.figures
