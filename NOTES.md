@@ -59,6 +59,8 @@
 - A booking that's reversed and not rebooked "was withdrawn". One that comes after the account's first
   check and replaces nothing "was added". Either is the one cause, for the whole net. But a line whose
   volume and value are both 0.00 is explained by its taxes and deductions.
+- An account's first check is the first with any line for it, even one that's only a deduction. So a
+  payment on a later check than that "was added".
 - A value's warning stays even if its booking is later reversed. It isn't repeated under the current
   standing, and reversals and replacements get none.
 - An unmatched reversal with a replacement is explained from its own figures. Without one, it's its own

@@ -5,6 +5,10 @@ month. It pairs each reversal with the booking that it cancels, finds the replac
 much of the difference came from volume, price, share and deductions. A booking that's reversed and not
 rebooked is told as withdrawn, and a later one that replaces nothing as added.
 
+A booking whose volume and value are both 0.00, and whose net isn't, is never a first payment. If it
+replaces nothing, it's told as an added booking that changes the taxes and deductions. It's usually a late
+deduction, but a fee for an idle month reads the same.
+
     stet build
     tmp/main sample/*.txt
 
@@ -186,6 +190,8 @@ Proved:
 - **Adjustments.** An adjustment goes from the figures that were reversed to those of its own
   replacement, or to nothing if there's none. An added booking goes from nothing to its own figures.
   The first payment and the adjustments add up to the current standing.
+- **First payments.** A booking that replaces nothing is a first payment just when it's on its account's
+  first check, unless its volume and value are both 0.00 and its net isn't.
 - **Causes.** An adjustment's causes add up to it, to the cent. Between a reversal and its chosen
   replacement, volume, price, share and deductions are each named just when they changed, and get exactly
   the amount that NOTES.md's rule gives them. The payor's arithmetic gets nothing if both stated values

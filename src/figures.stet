@@ -134,6 +134,9 @@ pub fn Figures.net(self) -> Usd {
   @value - @charges.total
 }
 
+// Whether any money on the line is taxes and deductions, as on a late deduction or a fee.
+pub fn Figures.has_only_charges(self) -> Bool { @volume == 0 and @value == 0 }
+
 // Returns the figures that undo these ones.
 pub fn Figures.mirrored(self) -> Figures {
   claim result.price == @price and result.share == @share

@@ -4,7 +4,7 @@ import ./figures { Figures, Usd }
 import ./pairing { Line }
 import ./replacements { Replacement, can_replace, times_replaced, times_replacing }
 
-// A reversal with its replacement, a reversal alone, or a booking that was added later.
+// A reversal with its replacement, a reversal alone, or a booking that was added.
 pub data Adjustment { before: Figures, after: Figures, replacement: Size? = none }
 
 pub fn Adjustment.amount(self) -> Usd { @after.net() - @before.net() }
@@ -117,9 +117,10 @@ fn step_alone(entry: Entry, is_on_first_check: Bool) -> Step {
   claim result.amount() == entry.net()
 
   figures = entry.figures
+  is_charge = figures.has_only_charges() and figures.net() != 0
   match entry.kind {
     :reversal => :adjustment(Adjustment { before: figures.mirrored(), after: figures.emptied() })
-    :booking if is_on_first_check => :first_payment(figures)
+    :booking if is_on_first_check and not is_charge => :first_payment(figures)
     :booking => :adjustment(Adjustment { before: figures.emptied(), after: figures })
   }
 }

@@ -65,7 +65,7 @@ pub fn reasons_at(history: History, at: Size) -> List<Reason> {
 fn sole_cause(line: Line) -> Cause? {
   // It may be a repeat or a mistake, so any other cause would be made up.
   if line.is_unmatched() { return :unmatched }
-  if line.entry.figures.volume == 0 and line.entry.figures.value == 0 { return none }
+  if line.entry.figures.has_only_charges() { return none }
   match line.entry.kind {
     :reversal => :withdrawn
     :booking => :added
