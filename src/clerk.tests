@@ -170,7 +170,7 @@ fn workings(item: Item) -> Text {
     + "{shown(item.value)} less {shown(item.total_withheld())} withheld."
 }
 
-fn warnings(item: Item) -> List<Text> {
+pub fn warnings(item: Item) -> List<Text> {
   due = multiply(item.volume, item.price, item.share)
   if due - 0.02 <= item.value <= due + 0.02 { return [] }
   ["WARNING: volume x price x share is {shown(due)}, not {shown(item.value)}."]
@@ -205,27 +205,31 @@ fn Story.tell_booking(self, at: Int) -> List<Text> {
     + why
 }
 
+// Returns the lines that stand between a reversal's amount and its causes.
+fn Story.tell_pairing(self, at: Int) -> List<Text> {
+  reversed = if @cancels.get(at) is some(canceled) {
+    "Reverses the {shown(@item(canceled).net())} booked on {@postings[canceled].place}."
+  } else {
+    "UNMATCHED: reverses {shown(-@item(at).net())}, but cancels no booking."
+  }
+
+  Posting { place, item, .. } = @postings[@rebooked.get(at) else return [reversed, "Not rebooked."]]
+  [reversed, "Rebooked as {shown(item.net())} on {place}."] + warnings(item)
+}
+
 fn Story.tell_reversal(self, at: Int) -> List<Text> {
   before = @item(at).turned()
   after = if @rebooked.get(at) is some(booking) { @item(booking) } else { nothing_like(before) }
   amount = with_sign(after.net() - before.net())
-  var lines: List<Text> = ["{amount} Adjusted on {@postings[at].place}."]
-  if @cancels.get(at) is some(booking) {
-    lines.push("Reverses the {shown(@item(booking).net())} booked on {@postings[booking].place}.")
-  } else {
-    lines.push("UNMATCHED: reverses {shown(before.net())}, but cancels no booking.")
-  }
-
-  if @rebooked.get(at) is some(booking) {
-    lines
-      + ["Rebooked as {shown(after.net())} on {@postings[booking].place}."]
-      + causes(before, after)
+  lines = ["{amount} Adjusted on {@postings[at].place}."] + @tell_pairing(at)
+  if @rebooked.has(at) {
+    lines + causes(before, after)
   } else if @is_unmatched(at) {
-    lines + ["Not rebooked.", "{amount} The unmatched reversal itself."]
+    lines + ["{amount} The unmatched reversal itself."]
   } else if has_only_charges(before) {
-    lines + ["Not rebooked."] + causes(before, after)
+    lines + causes(before, after)
   } else {
-    lines + ["Not rebooked.", "{amount} The booking was withdrawn."]
+    lines + ["{amount} The booking was withdrawn."]
   }
 }
 
@@ -373,20 +377,14 @@ fn Story.tell_on(self, number: Str, at: Int) -> List<Text> {
 
   net = @item(at).net()
   adjusted = "Adjusted on {@postings[at].place}."
+  paired = @tell_pairing(at)
   if is_here {
-    [
-      "{with_sign(net)} {adjusted}",
-      told[1],
-      told[2],
-      "{with_sign(net)} Taken back until a later check.",
-    ]
+    ["{with_sign(net)} {adjusted}"] + paired + ["{with_sign(net)} Taken back until a later check."]
   } else if is_rebooked_here {
-    [
-      "{with_sign(@item(booking).net())} {adjusted}",
-      told[1],
-      told[2],
-      "{with_sign(-net)} Returned from an earlier check.",
-    ] + told[3..]
+    ["{with_sign(@item(booking).net())} {adjusted}"]
+      + paired
+      + ["{with_sign(-net)} Returned from an earlier check."]
+      + told[1 + paired.size..]
   } else {
     []
   }

@@ -1599,3 +1599,16 @@ test "a rebooking on a later check has its warning there" with scenarios {
             71.00  Standing after this check.
     """)
 }
+
+// This goes by the files' lines alone, so it holds whichever part a booking is found to play.
+test "a report warns once of each booking that doesn't multiply out, and of nothing else" (
+  seed: u64,
+) with scenarios {
+  checks = statements.make_up(seed)
+  bookings = checks.flat_map(check => check.items).filter(item => not item.is_reversal)
+  scenarios.run(main, autostart: false, () => {
+    printed = clerk.without_spacing(run_on(checks.map(check => check.text()).join("")).stdout)
+    expect printed.filter(line => line.starts_with("WARNING")).sorted()
+      == bookings.flat_map(clerk.warnings).sorted()
+  })
+}
