@@ -62,7 +62,8 @@
 - An account's first check is the first with any line for it, even one that's only a deduction. So a
   payment on a later check than that "was added".
 - A value's warning stays even if its booking is later reversed. It isn't repeated under the current
-  standing, and reversals and replacements get none.
+  standing, and reversals get none. A replacement's is under its "Rebooked as" line wherever that's
+  printed, so the explanation of the reversal's check has it too.
 - An unmatched reversal with a replacement is explained from its own figures. Without one, it's its own
   cause. Either way it counts, so a month whose first payment isn't in the files stands at only what
   the files paid for it.

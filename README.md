@@ -34,8 +34,8 @@ reversals, 1 for a file that's damaged or contradicts another, 2 for a bad comma
 can't be read or options that match no check, and 3 if output was lost. A million well lines for one
 owner take about 6 seconds and 2 GB.
 
-If a first payment or an added booking states a value that's over two cents from volume × price × share,
-a line under its figures says so. It changes no amount and no exit code.
+If a booking states a value that's over two cents from volume × price × share, a line under its figures
+says so, or for a replacement, under its `Rebooked as` line. It changes no amount and no exit code.
 
     WARNING: volume x price x share is 700.00, not 70.00.
 
@@ -202,7 +202,7 @@ Proved:
   unless its volume and value are both 0.00. But a wrong guess at a replacement can make a withdrawn or
   added booking look like a change of volume, price or share (see Limits).
 - **Warnings.** A value is found to need a warning just when it's over two cents from volume × price ×
-  share. Only first payments and added bookings are looked at.
+  share. That every booking is looked at, and no reversal, is only tested.
 - **Totals.** A month's heading has the total of the accounts under it, and no other month's account
   is among them. The totals by month equal the totals by check. That goes for a well's report too.
 - **One well.** Its report has each of the well's accounts once, just as the full report has it, and no

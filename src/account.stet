@@ -57,7 +57,7 @@ fn of_adjustment(history: History, at: Size, amount: Usd, reasons: [Reason]) -> 
     }
     :reversal => {
       out.add(row("", what_was_reversed(history.lines, at)))
-      out.add(row("", what_was_rebooked(history.lines, adjustment)))
+      out.add(of_rebooking(history.lines, adjustment))
     }
   }
 
@@ -73,8 +73,11 @@ fn of_adjustment(history: History, at: Size, amount: Usd, reasons: [Reason]) -> 
   out
 }
 
-fn checked_workings(figures: Figures) -> Text {
-  var out = row("", workings(figures))
+fn checked_workings(figures: Figures) -> Text { checked_row(workings(figures), figures) }
+
+// Writes a row about a booking, with any warning about its value under it.
+fn checked_row(text: Str, figures: Figures) -> Text {
+  var out = row("", text)
   if wording.warning(figures) is some(warning) { out.add(row("", warning)) }
   out
 }
@@ -85,9 +88,9 @@ fn what_was_reversed(lines: [Line], at: Size) -> Text {
   "Reverses the {amount} booked on {place(lines[booking].entry)}."
 }
 
-fn what_was_rebooked(lines: [Line], adjustment: Adjustment) -> Text {
-  entry = lines[adjustment.replacement else return "Not rebooked."].entry
-  "Rebooked as {number(entry.net())} on {place(entry)}."
+fn of_rebooking(lines: [Line], adjustment: Adjustment) -> Text {
+  entry = lines[adjustment.replacement else return row("", "Not rebooked.")].entry
+  checked_row("Rebooked as {number(entry.net())} on {place(entry)}.", entry.figures)
 }
 
 fn standing(history: History) -> Text {

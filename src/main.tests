@@ -545,6 +545,7 @@ test "a summary has each kind of amount that occurs, even one that comes to 0.00
            -75.00  Adjusted on check 2 (2026-04-25) item 3.
                    Reverses the 700.00 booked on check 1 (2026-03-25) item 2.
                    Rebooked as 625.00 on check 2 (2026-04-25) item 4.
+                   WARNING: volume x price x share is 630.00, not 625.00.
                        -70.00  Volume fell from 1,000.00 to 900.00.
                         -5.00  The payor's arithmetic: a stated value isn't volume x price x share.
            625.00  Standing after this check.
