@@ -1613,3 +1613,37 @@ test "a report warns once of each booking that doesn't multiply out, and of noth
       == bookings.flat_map(clerk.warnings).sorted()
   })
 }
+
+test "a well's report says that it's for that well only" with scenarios {
+  file = """
+    C ACME       ANN        1          2026-03-25          0.00
+    W B W1             2026-01 OIL  RI        1000.00    70.0000 0.01000000        700.00        700.00 Old
+    W R W2             2026-01 OIL  RI       -1000.00    70.0000 0.01000000       -700.00       -700.00
+    E       2
+    """
+  expect_printed("--well W1", file, """
+    Royalties of owner ANN from well W1 only
+    ========================================
+
+    There are no unmatched reversals for this well.
+
+    Production month 2026-01 stands at 700.00
+    -----------------------------------------
+    Well W1 (Old), OIL, RI interest, from ACME
+           700.00  First paid on check 1 (2026-03-25) item 1.
+                   Volume 1,000.00, price 70.0000, share 0.01000000: 700.00 less 0.00 withheld.
+           700.00  Current standing, never adjusted.
+
+    Totals by production month
+    --------------------------
+    Month    Standing
+    2026-01    700.00
+    Total      700.00
+
+    Totals by check
+    ---------------
+    Date        Payor  Check  Amount  This well
+    2026-03-25  ACME   1        0.00     700.00
+    Total                                700.00
+    """)
+}
