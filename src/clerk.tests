@@ -295,8 +295,10 @@ fn postings_of(checks: [Statement]) -> List<Posting> {
   postings
 }
 
-fn with_heading(unmatched: [List<Text>]) -> List<Text> {
+// Takes the well if the list is only of its reversals.
+fn with_heading(unmatched: [List<Text>], well: Text? = none) -> List<Text> {
   heading = match unmatched.size {
+    0 if well is not none => "There are no unmatched reversals for this well."
     0 => "There are no unmatched reversals."
     1 => "1 unmatched reversal"
     else => "{unmatched.size} unmatched reversals"
@@ -345,8 +347,9 @@ fn tell_owner(checks: [Statement], well: Text?) -> List<Text> {
   }
 
   all = "Total {shown(total(postings))}"
-  ["Royalties of owner {checks[0].owner}"]
-    + with_heading(unmatched)
+  scope = if well is some(number) { " from well {number} only" } else { "" }
+  ["Royalties of owner {checks[0].owner}{scope}"]
+    + with_heading(unmatched, well)
     + accounts
     + ["Totals by production month", "Month Standing"]
     + by_month

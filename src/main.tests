@@ -1647,3 +1647,22 @@ test "a well's report says that it's for that well only" with scenarios {
     Total                                700.00
     """)
 }
+
+test "a well's report claims nothing that the owner's full report belies" (seed: u64)
+    with scenarios {
+  checks = statements.make_up(seed)
+  scenarios.run(main, autostart: false, () => {
+    write_file("in", checks.map(check => check.text()).join(""))
+    full = run_command("--owner {checks[0].owner} in").stdout
+    for well in wells_in(checks[..1]) {
+      printed = run_command("--owner {checks[0].owner} --well {well} in").stdout
+      [title, underline, ..] = printed.lines() else panic("a report has a heading")
+      expect title.words().has(well) and underline == "=".repeat(title.size)
+
+      if printed.lines().first_where(line => line.starts_with("There are no")) is some(denial) {
+        covered = if denial.contains("this well") { printed } else { full }
+        expect not covered.contains("UNMATCHED")
+      }
+    }
+  })
+}
