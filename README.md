@@ -97,7 +97,9 @@ Explaining takes about as long as the full report. A million one-line checks, al
 about a quarter longer, since they come to three times the text.
 
 A well's report has only that well's accounts and unmatched reversals, and the months, checks and owners
-with a line for it. Where a check also pays for other wells, the well's part stands beside its amount.
+with a line for it. So it's headed `Royalties of owner 70412 from well 42-301-00002 only`, and may say
+`There are no unmatched reversals for this well.` Where a check also pays for other wells, the well's part
+stands beside its amount.
 `tmp/main --well 42-301-00002 sample/*.txt` ends with:
 
     Totals by check

@@ -14,6 +14,7 @@ pub data CheckPart { check: read Check, amount: Usd, has_other_wells: Bool }
 // The lists are in the ledger's order.
 pub type Excerpt {
   pub readonly owner: Str,
+  pub readonly wells: read Wells,
   pub readonly unmatched: List<Listing>,
   pub readonly months: List<MonthPart>,
   pub readonly checks: List<CheckPart>,
@@ -31,6 +32,8 @@ spec fn is_totaled(part: MonthPart) -> Bool {
 }
 
 pub fn Excerpt.new(ledger: Ledger, wells: Wells) -> Excerpt {
+  claim result.owner == ledger.owner and result.wells == wells
+
   // It has each of the kept wells' accounts once, just as it is in the ledger, and no others.
   claim identical(result.months.flat_map(part => part.histories), kept_in(ledger.months, wells))
 
@@ -49,7 +52,7 @@ pub fn Excerpt.new(ledger: Ledger, wells: Wells) -> Excerpt {
   var unmatched = ledger.unmatched()
   unmatched.retain(listing => wells.has(listing.history.subject))
   months = months_of(ledger, wells)
-  Excerpt { owner: ledger.owner, unmatched, months, checks: checks_of(ledger, wells) }
+  Excerpt { owner: ledger.owner, wells, unmatched, months, checks: checks_of(ledger, wells) }
 }
 
 fn months_of(ledger: Ledger, wells: Wells) -> List<MonthPart> {

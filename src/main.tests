@@ -889,10 +889,10 @@ const a_payor_for_each_well = """
 
 test "--well leaves out other wells' accounts, months and checks" with scenarios {
   expect_printed("--well 42-301-00001", a_payor_for_each_well, """
-    Royalties of owner 70412
-    ========================
+    Royalties of owner 70412 from well 42-301-00001 only
+    ====================================================
 
-    There are no unmatched reversals.
+    There are no unmatched reversals for this well.
 
     Production month 2026-01 stands at 858.60
     -----------------------------------------
@@ -960,10 +960,10 @@ const one_well_many_ways = """
 
 test "--well takes in every product, interest and payor, but no longer number" with scenarios {
   expect_printed("--well 42-301-00001", one_well_many_ways, """
-    Royalties of owner 70412
-    ========================
+    Royalties of owner 70412 from well 42-301-00001 only
+    ====================================================
 
-    There are no unmatched reversals.
+    There are no unmatched reversals for this well.
 
     Production month 2026-01 stands at 1,019.45
     -------------------------------------------
@@ -1004,8 +1004,8 @@ test "--well takes in every product, interest and payor, but no longer number" w
     Total                     1,781.46
 
 
-    Royalties of owner 70600
-    ========================
+    Royalties of owner 70600 from well 42-301-00001 only
+    ====================================================
 
     1 unmatched reversal
     --------------------
@@ -1044,8 +1044,8 @@ test "--well takes in every product, interest and payor, but no longer number" w
 
 test "--well goes with --owner, and the last one counts" with scenarios {
   expect_printed("--well 42-301-00002 --owner 70600 --well 42-301-00001", one_well_many_ways, """
-    Royalties of owner 70600
-    ========================
+    Royalties of owner 70600 from well 42-301-00001 only
+    ====================================================
 
     1 unmatched reversal
     --------------------
@@ -1101,10 +1101,10 @@ test "damage to another well's check is still refused" with scenarios {
 test "a check that also pays for other wells shows its amount beside the well's part"
     with scenarios {
   expect_printed("--well W2", three_checks, """
-    Royalties of owner 70412
-    ========================
+    Royalties of owner 70412 from well W2 only
+    ==========================================
 
-    There are no unmatched reversals.
+    There are no unmatched reversals for this well.
 
     Production month 2026-01 stands at 422.50
     -----------------------------------------

@@ -10,8 +10,9 @@ import ./wells { Wells }
 import ./wording { number, place, signed }
 
 pub fn of_excerpt(excerpt: Excerpt) -> Text {
-  var out = heading("Royalties of owner {excerpt.owner}", "=")
-  out.add(unmatched_reversals(excerpt.unmatched))
+  scope = if excerpt.wells is :only(well) { " from well {well} only" } else { "" }
+  var out = heading("Royalties of owner {excerpt.owner}{scope}", "=")
+  out.add(unmatched_reversals(excerpt.unmatched, excerpt.wells))
   for month in excerpt.months { out.add(of_month(month)) }
   out.add(totals_by_month(excerpt.months))
   out.add(totals_by_check(excerpt.checks))
@@ -31,15 +32,21 @@ pub fn of_explanation(explanation: Explanation, wells: Wells) -> Text {
   }
 
   out.add(row(number(check.amount), "Amount of the check"))
-  out.add(unmatched_reversals(explanation.unmatched))
+  out.add(unmatched_reversals(explanation.unmatched, :every_well))
   for month in explanation.months() { out.add(of_month_on_check(month, wells)) }
 
   out
 }
 
 // These come first, since they're what somebody has to take up with the payor.
-fn unmatched_reversals(listings: [Listing]) -> Text {
-  if listings.is_empty() { return "\nThere are no unmatched reversals.\n" }
+fn unmatched_reversals(listings: [Listing], searched: Wells) -> Text {
+  if listings.is_empty() {
+    return match searched {
+      :every_well => "\nThere are no unmatched reversals.\n"
+      :only(_) => "\nThere are no unmatched reversals for this well.\n"
+    }
+  }
+
   section(listings.size.with_noun("unmatched reversal", "unmatched reversals"))
     + listings.map(listing => of_unmatched(listing)).join("")
 }

@@ -19,7 +19,7 @@ test "the reason for an unmatched reversal is true of a booking in another accou
   if has_own_booking { entries.push(booking(2, paid(11))) }
 
   ledger = Ledger.new("ANN", entries.map(entry => check_of([entry])))
-  printed = unmatched_reversals(ledger.unmatched())
+  printed = unmatched_reversals(ledger.unmatched(), :every_well)
   reason = printed.lines().last() else panic("the reversal is listed")
   expect reason.contains("earlier booking") and reason.contains(difference)
 }
