@@ -1666,3 +1666,82 @@ test "a well's report claims nothing that the owner's full report belies" (seed:
     }
   })
 }
+
+test "a well has its latest booking's name in every month, for each payor" with scenarios {
+  file = """
+    C ACME       ANN        1          2026-03-25       1400.00
+    W B W1             2026-01 OIL  RI        1000.00    70.0000 0.01000000        700.00        700.00 Old
+    W B W1             2025-12 OIL  RI        1000.00    70.0000 0.01000000        700.00        700.00
+    E       2
+    C ACME       ANN        2          2026-04-25       -630.00
+    W B W1             2026-01 OIL  RI        1100.00    70.0000 0.01000000        770.00        770.00 New
+    W R W1             2026-01 OIL  RI       -1000.00    70.0000 0.01000000       -700.00       -700.00 Old
+    W R W2             2026-01 OIL  RI       -1000.00    70.0000 0.01000000       -700.00       -700.00 Jones 2
+    E       3
+    C BIG        ANN        9          2026-05-25        700.00
+    W B W1             2026-03 OIL  RI        1000.00    70.0000 0.01000000        700.00        700.00 Other
+    E       1
+    """
+  expect_printed("", file, """
+    Royalties of owner ANN
+    ======================
+
+    1 unmatched reversal
+    --------------------
+          -700.00  Production month 2026-01, on check 2 (2026-04-25) item 3.
+                   Well W2 (Jones 2), OIL, RI interest, from ACME.
+                   The files have no earlier booking for that month, well, product, interest and payor.
+
+    Production month 2025-12 stands at 700.00
+    -----------------------------------------
+    Well W1 (New), OIL, RI interest, from ACME
+           700.00  First paid on check 1 (2026-03-25) item 2.
+                   Volume 1,000.00, price 70.0000, share 0.01000000: 700.00 less 0.00 withheld.
+           700.00  Current standing, never adjusted.
+
+    Production month 2026-01 stands at 70.00
+    ----------------------------------------
+    Well W1 (New), OIL, RI interest, from ACME
+           700.00  First paid on check 1 (2026-03-25) item 1.
+                   Volume 1,000.00, price 70.0000, share 0.01000000: 700.00 less 0.00 withheld.
+           +70.00  Adjusted on check 2 (2026-04-25) item 2.
+                   Reverses the 700.00 booked on check 1 (2026-03-25) item 1.
+                   Rebooked as 770.00 on check 2 (2026-04-25) item 1.
+                       +70.00  Volume rose from 1,000.00 to 1,100.00.
+           770.00  Current standing, made up of:
+                       770.00  Booking on check 2 (2026-04-25) item 1.
+                               Volume 1,100.00, price 70.0000, share 0.01000000: 770.00 less 0.00 withheld.
+
+    Well W2 (Jones 2), OIL, RI interest, from ACME
+          -700.00  Adjusted on check 2 (2026-04-25) item 3.
+                   UNMATCHED: reverses 700.00, but cancels no booking.
+                   Not rebooked.
+                      -700.00  The unmatched reversal itself.
+          -700.00  Current standing, made up of:
+                      -700.00  UNMATCHED reversal on check 2 (2026-04-25) item 3.
+                               Volume -1,000.00, price 70.0000, share 0.01000000: -700.00 less 0.00 withheld.
+
+    Production month 2026-03 stands at 700.00
+    -----------------------------------------
+    Well W1 (Other), OIL, RI interest, from BIG
+           700.00  First paid on check 9 (2026-05-25) item 1.
+                   Volume 1,000.00, price 70.0000, share 0.01000000: 700.00 less 0.00 withheld.
+           700.00  Current standing, never adjusted.
+
+    Totals by production month
+    --------------------------
+    Month    Standing
+    2025-12    700.00
+    2026-01     70.00
+    2026-03    700.00
+    Total    1,470.00
+
+    Totals by check
+    ---------------
+    Date        Payor  Check    Amount
+    2026-03-25  ACME   1      1,400.00
+    2026-04-25  ACME   2       -630.00
+    2026-05-25  BIG    9        700.00
+    Total                     1,470.00
+    """)
+}
