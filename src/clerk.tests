@@ -11,7 +11,12 @@ fn Posting.subject(self) -> (Text, Text, Text, Text, Text) {
 }
 
 // One subject's postings. For each reversal, the booking that it cancels and its replacement.
-data Story { postings: List<Posting>, cancels: Map<Int, Int>, rebooked: Map<Int, Int> }
+data Story {
+  postings: List<Posting>,
+  well_name: Text?,
+  cancels: Map<Int, Int> = Map(),
+  rebooked: Map<Int, Int> = Map(),
+}
 
 fn Story.item(self, at: Int) -> Item { @postings[at].item }
 
@@ -73,8 +78,21 @@ fn Story.rebook(edit self, reversals: [Int], bookings: [Int], needs_same_share: 
   }
 }
 
-fn Story.new(postings: [Posting]) -> Story {
-  var story = Story { postings, cancels: Map(), rebooked: Map() }, rounds = List<List<Int>>()
+// Takes all of the owner's postings, and one for the well.
+fn name_of_well(all: [Posting], own: Posting) -> Text? {
+  named = all.filter(
+    each => each.item.well == own.item.well
+      and each.payor == own.payor
+      and each.item.well_name != ""
+  )
+  (named.last_where(each => not each.item.is_reversal) else named.last())?.item.well_name
+}
+
+// Takes all of the owner's postings.
+fn Story.new(all: [Posting], subject: (Text, Text, Text, Text, Text)) -> Story {
+  postings = all.filter(each => each.subject() == subject)
+  var story = Story { postings, well_name: name_of_well(all, postings[0]) }
+  var rounds = List<List<Int>>()
   for at, posting in postings {
     canceled = story.positions()[..at].first_where(
       each => not story.is_canceled(each) and is_same(story.item(each).turned(), posting.item)
@@ -250,11 +268,7 @@ fn Story.tell_standing(self) -> List<Text> {
 
 fn Story.title(self) -> Text {
   (_, well, product, interest, payor) = @postings[0].subject()
-  var name = ""
-  for each in @postings {
-    if each.item.well_name != "" { name = " ({each.item.well_name})" }
-  }
-
+  name = if @well_name is some(latest) { " ({latest})" } else { "" }
   "Well {well}{name}, {product}, {interest} interest, from {payor}"
 }
 
@@ -338,7 +352,7 @@ fn tell_owner(checks: [Statement], well: Text?) -> List<Text> {
     accounts.push("Production month {month} stands at {shown(total(in_month))}")
     by_month.push("{month} {shown(total(in_month))}")
     for subject in Set.of(in_month.map(each => each.subject())).keys().sorted() {
-      story = Story.new(in_month.filter(each => each.subject() == subject))
+      story = Story.new(postings, subject)
       accounts.append(story.tell())
       for at in story.positions() {
         if story.is_unmatched(at) { unmatched.push(story.tell_unmatched(at)) }
@@ -441,7 +455,7 @@ fn explain(checks: [Statement], position: Size, well: Text?) -> List<Text> {
     in_month = own.filter(each => each.item.month == month)
     accounts.push("Production month {month} has {shown(total(in_month))} on this check")
     for subject in Set.of(in_month.map(each => each.subject())).keys().sorted() {
-      story = Story.new(all.filter(each => each.subject() == subject))
+      story = Story.new(all, subject)
       for at in story.positions() {
         if story.is_unmatched(at) and story.postings[at].check == check.number {
           unmatched.push(story.tell_unmatched(at))

@@ -3,6 +3,7 @@ import time
 import ./checks { Check, Entry, Subject, is_on_check }
 import ./figures { Usd }
 import ./history { History }
+import ./names { latest_name }
 import ./unmatched { Unmatched }
 
 pub type Month {
@@ -41,6 +42,13 @@ pub type Ledger {
   claim every month in @months {
     not month.histories.is_empty()
       and every history in month.histories { has_own_lines(history, all_entries(@checks)) }
+  }
+
+  // A payor's well has one name, its latest, in every month and for every product and interest.
+  claim every month in @months {
+    every history in month.histories {
+      history.well_name == latest_name(all_entries(@checks), history.subject)
+    }
   }
 
 spec fn is_oldest_first(checks: [Check]) -> Bool {
