@@ -40,6 +40,8 @@
   So `01001` is `1001`, `0A12` is `A12` and `000` is `0`.
 - Other codes and names are compared as written, so owner `070412` isn't `70412`, and a new operator's
   reversal of the old operator's booking is unmatched.
+- A well's name is the one on the owner's latest booking for that well and payor that has one, whatever its
+  month, product or interest, and even if it was reversed. If none has, it's the latest reversal's that does.
 - Taxes and deductions are compared by kind and name. Their order, lines of 0.00 and splitting one over
   several lines don't matter.
 - A replacement is on its reversal's check, above or below it, or else on a later one. Each check's

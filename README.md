@@ -205,6 +205,8 @@ Proved:
   added booking look like a change of volume, price or share (see Limits).
 - **Warnings.** A value is found to need a warning just when it's over two cents from volume × price ×
   share. That every booking is looked at, and no reversal, is only tested.
+- **Names.** Each account has the name on the owner's latest booking for its well and payor that has one,
+  or failing that, on the latest such reversal.
 - **Totals.** A month's heading has the total of the accounts under it, and no other month's account
   is among them. The totals by month equal the totals by check. That goes for a well's report too.
 - **One well.** Its report has each of the well's accounts once, just as the full report has it, and no

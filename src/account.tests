@@ -57,8 +57,3 @@ test "a warning stays when its booking is reversed" {
   expect told[3] == "WARNING: volume x price x share is 7,000.00, not 700.00."
   expect told.count(line => line.contains("WARNING")) == 1
 }
-
-test "a well goes by its latest name" {
-  entries = ["Old", "New", ""].map(well_name => Entry { ..booking(1, paid(1)), well_name })
-  expect account_of(entries)[0] == "Well W1 (New), OIL, RI interest, from ACME"
-}

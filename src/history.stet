@@ -22,7 +22,7 @@ pub fn Step.amount(self) -> Usd {
 
 pub type History {
   pub readonly subject: Subject,
-  pub readonly well_name: Text,  // the latest, since wells get renamed, or empty if it has none
+  pub readonly well_name: Text,  // empty if it has none
   pub readonly lines: List<Line>,
   pub readonly steps: List<Step>,  // one for each line
   pub readonly standing: Usd,
@@ -43,13 +43,13 @@ pub type History {
   claim @standing == @steps.sum(step => step.amount())
 
 // Takes the subject's entries, oldest first.
-pub fn History.new(subject: Subject, entries: [Entry]) -> History {
-  claim result.subject == subject and result.lines.map(line => line.entry) == entries
+pub fn History.new(subject: Subject, entries: [Entry], well_name: Str = "") -> History {
+  claim result.subject == subject and result.well_name == well_name
+  claim result.lines.map(line => line.entry) == entries
   claim result.standing == entries.sum(entry => entry.net())
 
   lines = pairing.pair(entries)
   steps = steps_of(lines)
-  well_name = entries.last_where(entry => not entry.well_name.is_empty())?.well_name else ""
   History { subject, well_name, standing: lines.sum(line => line.standing()), lines, steps }
 }
 

@@ -3,7 +3,7 @@ import time
 import ./checks { Check, Entry, Subject, is_on_check }
 import ./figures { Usd }
 import ./history { History }
-import ./names { latest_name }
+import ./names { WellNames, latest_name }
 import ./unmatched { Unmatched }
 
 pub type Month {
@@ -149,6 +149,11 @@ fn months_of(entries: [Entry]) -> List<Month> {
       and every history in month.histories { has_own_lines(history, entries) }
   }
 
+  claim every month in result {
+    every history in month.histories { history.well_name == latest_name(entries, history.subject) }
+  }
+
+  names = WellNames.new(entries)
   groups = entries.group_by(entry => entry.subject.month)
   proof sum_by_groups(entries, entry => entry.subject.month, groups, entry => entry.net().units)
   var months = List<Month>()
@@ -158,7 +163,7 @@ fn months_of(entries: [Entry]) -> List<Month> {
         and every history in month.histories { has_own_lines(history, entries) }
     }
 
-    month = Month.new(produced, group)
+    month = Month.new(produced, group, names)
     prove has_history(month, group[0].subject)
     prove every history in month.histories { has_own_lines(history, entries) } by {
       month_has_whole_subject(entries, history.subject)
@@ -185,10 +190,11 @@ fn entries_of(checks: [Check]) -> List<Entry> {
   checks.flat_map(check => check.entries)
 }
 
-fn Month.new(month: time.YearMonth, entries: [Entry]) -> Month {
+fn Month.new(month: time.YearMonth, entries: [Entry], names: WellNames) -> Month {
   proved require every entry in entries { entry.subject.month == month }
   claim result.month == month and result.total == entries.sum(entry => entry.net())
   claim every entry in entries { has_history(result, entry.subject) }
+  claim every history in result.histories { history.well_name == names.of(history.subject) }
 
   // A reversal never meets a booking for another well, product, interest or payor.
   claim every history in result.histories { has_own_lines(history, entries) }
@@ -198,7 +204,10 @@ fn Month.new(month: time.YearMonth, entries: [Entry]) -> Month {
 
   // With a `map` in place of this loop, History's own claims are no longer proved.
   var histories = List<History>()
-  for subject, group in groups { histories.push(History.new(subject, group)) }
+  for subject, group in groups {
+    histories.push(History.new(subject, group, names.of(subject)))
+  }
+
   histories.sort_by(history => history.subject)
   Month { month, total: histories.sum(history => history.standing), histories }
 }

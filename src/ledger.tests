@@ -46,3 +46,29 @@ test "checks go by date, and on one day by number" {
   ])
   expect ledger.checks.map(check => check.id.number) == ["999", "1000", "5"]
 }
+
+// Returns the names of the accounts, if each entry is a check of its own.
+fn names_in(entries: [Entry]) -> List<Text> {
+  ledger = Ledger.new("ANN", entries.map(entry => check_of([entry])))
+  ledger.months.flat_map(month => month.histories.map(history => history.well_name))
+}
+
+fn named(well_name: Str, entry: Entry) -> Entry { Entry { ..entry, well_name } }
+
+test "a well goes by its latest booking that has a name, in whatever month" {
+  expect names_in([
+    booking(3, paid(1)),
+    named("New", booking(2, paid(1))),
+    named("Old", in_february(booking(1, paid(1)))),
+    named("Old", in_february(reversal(4, paid(1)))),
+  ]) == ["New", "New"]
+}
+
+test "if no booking has a name, the latest reversal's is used" {
+  expect names_in([
+    named("Old", reversal(1, paid(1))),
+    named("New", reversal(2, paid(1))),
+    reversal(3, paid(1)),
+    in_february(booking(4, paid(1))),
+  ]) == ["New", "New"]
+}

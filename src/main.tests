@@ -394,12 +394,12 @@ test "--check explains a check, with a reversal that a later one rebooks" with s
     1 unmatched reversal
     --------------------
           -132.00  Production month 2023-06, on check 1002 (2026-04-25) item 5.
-                   Well W1, OIL, RI interest, from ACME.
+                   Well W1 (Smith 1H), OIL, RI interest, from ACME.
                    The files have no earlier booking for that month, well, product, interest and payor.
 
     Production month 2023-06 has 1.60 on this check
     -----------------------------------------------
-    Well W1, OIL, RI interest, from ACME
+    Well W1 (Smith 1H), OIL, RI interest, from ACME
             +1.60  Adjusted on check 1002 (2026-04-25) item 5.
                    UNMATCHED: reverses 132.00, but cancels no booking.
                    Rebooked as 133.60 on check 1002 (2026-04-25) item 6.
@@ -427,7 +427,7 @@ test "--check explains a check, with a reversal that a later one rebooks" with s
 
     Production month 2026-02 has 630.00 on this check
     -------------------------------------------------
-    Well W1, OIL, RI interest, from ACME
+    Well W1 (Smith 1H), OIL, RI interest, from ACME
            630.00  First paid on check 1002 (2026-04-25) item 1.
                    Volume 900.00, price 70.0000, share 0.01000000: 630.00 less 0.00 withheld.
            630.00  Standing after this check.
@@ -1207,7 +1207,7 @@ test "under --well a check still adds up, and lists another well's unmatched rev
     1 unmatched reversal
     --------------------
           -132.00  Production month 2023-06, on check 1002 (2026-04-25) item 5.
-                   Well W1, OIL, RI interest, from ACME.
+                   Well W1 (Smith 1H), OIL, RI interest, from ACME.
                    The files have no earlier booking for that month, well, product, interest and payor.
 
     Production month 2023-06 has 1.60 on this check

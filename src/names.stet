@@ -1,8 +1,33 @@
 // Finds the name that each of an owner's wells goes by, since wells get renamed.
 import ./checks { Entry, Kind, Subject }
 
-// Takes all of the owner's entries, oldest first. A reversal may repeat its booking's old name, so
-// it only counts if no booking has one. The name is empty if no line has one.
+// The latest name for each well, payor and kind of line.
+pub type WellNames { latest: Map<(Str, Str, Kind), Str> }
+
+// Takes all of the owner's entries, oldest first.
+pub fn WellNames.new(entries: [Entry]) -> WellNames {
+  claim every subject: Subject { result.of(subject) == latest_name(entries, subject) }
+
+  var latest = Map<(Str, Str, Kind), Str>()
+  for at, entry in entries {
+    invariant every key: (Str, Str, Kind) {
+      latest.get(key) == last_name(entries[..at], key.0, key.1, key.2)
+    }
+
+    if entry.well_name.is_empty() { continue }
+    latest[(entry.subject.well[..], entry.subject.payor[..], entry.kind)] = entry.well_name
+  }
+
+  WellNames { latest }
+}
+
+// A reversal may repeat its booking's old name, so it only counts if no booking has one. The name
+// is empty if no line has one.
+pub fn WellNames.of(self, subject: Subject) -> Str {
+  (well, payor) = (subject.well[..], subject.payor[..])
+  @latest.get((well, payor, :booking)) else @latest.get((well, payor, :reversal)) else ""
+}
+
 pub spec fn latest_name(entries: [Entry], subject: Subject) -> Str {
   last_name(entries, subject.well, subject.payor, :booking)
     else last_name(entries, subject.well, subject.payor, :reversal)
