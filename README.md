@@ -207,8 +207,10 @@ Proved:
   share. That every booking is looked at, and no reversal, is only tested.
 - **Names.** Each account has the name on the owner's latest booking for its well and payor that has one,
   or failing that, on the latest such reversal.
-- **Totals.** A month's heading has the total of the accounts under it, and no other month's account
-  is among them. The totals by month equal the totals by check. That goes for a well's report too.
+- **Totals.** In what a report is printed from, each month that has a line comes once, in order, with the
+  total of all its lines on the owner's checks. That's also the total of the accounts under it, and no
+  other month's account is among them. The totals by month equal the totals by check. All of this goes
+  for a well's report too, of that well's lines.
 - **One well.** Its report has each of the well's accounts once, just as the full report has it, and no
   others. It lists each of the well's unmatched reversals, and none of another well's. The well's part of
   a check is the sum of its lines on that check.

@@ -22,6 +22,9 @@ pub type Excerpt {
   // The totals by production month equal the totals by check.
   claim @months.sum(part => part.total) == @checks.sum(part => part.amount)
 
+  // No month is listed twice.
+  claim @months.strictly_sorted((a, b) => a.month < b.month)
+
   // A month's total is that of the accounts under it, and it has some.
   claim every part in @months { is_totaled(part) }
 
@@ -36,6 +39,19 @@ pub fn Excerpt.new(ledger: Ledger, wells: Wells) -> Excerpt {
 
   // It has each of the kept wells' accounts once, just as it is in the ledger, and no others.
   claim identical(result.months.flat_map(part => part.histories), kept_in(ledger.months, wells))
+
+  // Each month that a kept line pays for is there, with the total of all such lines on the checks.
+  claim every check in ledger.checks {
+    every entry in check.entries {
+      if wells.has(entry.subject) { has_month(result.months, entry.subject.month) }
+    }
+  } by {
+    line_is_in_its_month(ledger, check, entry, wells)
+  }
+
+  claim every part in result.months {
+    part.total.units == paid_in(ledger.checks, part.month, wells)
+  }
 
   claim every listing in result.unmatched { wells.has(listing.history.subject) }
   claim every month in ledger.months {
@@ -58,13 +74,25 @@ pub fn Excerpt.new(ledger: Ledger, wells: Wells) -> Excerpt {
 fn months_of(ledger: Ledger, wells: Wells) -> List<MonthPart> {
   claim identical(result.flat_map(part => part.histories), kept_in(ledger.months, wells))
   claim every part in result { is_totaled(part) }
+  claim result.strictly_sorted((a, b) => a.month < b.month)
+  claim every part in result {
+    part.total.units == paid_in(ledger.checks, part.month, wells)
+  }
+
+  claim every month in ledger.months {
+    if is_kept(month, wells) { has_month(result, month.month) }
+  }
+
   claim result.sum(part => part.total.units) == ledger.months.sum(month => stands_for(month, wells))
 
   var parts = List<MonthPart>()
   for at, month in ledger.months {
     invariant parts.sum(each => each.total.units)
       == ledger.months[..at].sum(each => stands_for(each, wells))
+    invariant parts.strictly_sorted((a, b) => a.month < b.month)
+    invariant every each in parts { at > 0 and each.month <= ledger.months[at - 1].month }
 
+    proof month_equals_its_lines(ledger, month, wells)
     part = part_of_month(month, wells)
     if not part.histories.is_empty() { parts.push(part) }
   }
@@ -74,7 +102,7 @@ fn months_of(ledger: Ledger, wells: Wells) -> List<MonthPart> {
 
 fn part_of_month(month: Month, wells: Wells) -> MonthPart {
   claim identical(result.histories, month.histories.filter(history => wells.has(history.subject)))
-  claim result.total.units == stands_for(month, wells)
+  claim result.month == month.month and result.total.units == stands_for(month, wells)
   claim if result.histories.is_empty() { result.total == 0 } else { is_totaled(result) }
 
   var histories = List<read History>()
@@ -111,7 +139,15 @@ spec fn kept_in(months: [Month], wells: Wells) -> [History] {
   months.flat_map(month => month.histories.filter(history => wells.has(history.subject)))
 }
 
-// These three amounts are in cents, and count only the kept wells' lines.
+spec fn is_kept(month: Month, wells: Wells) -> Bool {
+  any history in month.histories { wells.has(history.subject) }
+}
+
+spec fn has_month(parts: [MonthPart], produced: time.YearMonth) -> Bool {
+  any part in parts { part.month == produced }
+}
+
+// These amounts are in cents, and count only the kept wells' lines.
 spec fn stands_for(month: Month, wells: Wells) -> Int {
   month.histories.sum(history => if wells.has(history.subject) {
     history.standing.units
@@ -126,6 +162,60 @@ spec fn paid_for(check: Check, wells: Wells) -> Int {
 
 spec fn net_for(entry: Entry, wells: Wells) -> Int {
   if wells.has(entry.subject) { entry.net().units } else { 0 }
+}
+
+spec fn paid_in(checks: [Check], produced: time.YearMonth, wells: Wells) -> Int {
+  checks.sum(check => check.entries.sum(entry => net_in(entry, produced, wells)))
+}
+
+spec fn net_in(entry: Entry, produced: time.YearMonth, wells: Wells) -> Int {
+  if entry.subject.month == produced { net_for(entry, wells) } else { 0 }
+}
+
+proof fn line_is_in_its_month(ledger: Ledger, check: Check, entry: Entry, wells: Wells) {
+  require ledger.checks.has(check), check.entries.has(entry)
+  claim if wells.has(entry.subject) {
+    any month in ledger.months { month.month == entry.subject.month and is_kept(month, wells) }
+  }
+
+  prove ledger.checks.flat_map(each => each.entries).has(entry)
+}
+
+proof fn month_equals_its_lines(ledger: Ledger, month: Month, wells: Wells) {
+  require ledger.months.has(month)
+  claim stands_for(month, wells) == paid_in(ledger.checks, month.month, wells)
+
+  histories_have_each_line(ledger, entry => net_in(entry, month.month, wells))
+  prove every other in ledger.months {
+    other.histories.sum(
+      history => history.lines.sum(line => net_in(line.entry, month.month, wells))
+    ) == if other.month == month.month { stands_for(other, wells) } else { 0 }
+  } by {
+    prove every history in other.histories {
+      every line in history.lines { line.entry.subject == history.subject }
+    }
+
+    is_in_one_month(other, month.month, wells)
+  }
+}
+
+proof fn is_in_one_month(month: Month, produced: time.YearMonth, wells: Wells) {
+  require every history in month.histories {
+    every line in history.lines { line.entry.subject == history.subject }
+  }
+
+  claim month.histories.sum(
+    history => history.lines.sum(line => net_in(line.entry, produced, wells))
+  ) == if month.month == produced { stands_for(month, wells) } else { 0 }
+
+  prove every history in month.histories {
+    history.lines.sum(line => net_in(line.entry, produced, wells))
+      == if month.month == produced and wells.has(history.subject) {
+        history.standing.units
+      } else {
+        0
+      }
+  }
 }
 
 proof fn months_equal_checks(ledger: Ledger, wells: Wells) {
