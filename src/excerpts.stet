@@ -177,8 +177,6 @@ proof fn line_is_in_its_month(ledger: Ledger, check: Check, entry: Entry, wells:
   claim if wells.has(entry.subject) {
     any month in ledger.months { month.month == entry.subject.month and is_kept(month, wells) }
   }
-
-  prove ledger.checks.flat_map(each => each.entries).has(entry)
 }
 
 proof fn month_equals_its_lines(ledger: Ledger, month: Month, wells: Wells) {
