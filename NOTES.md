@@ -1,12 +1,7 @@
 # Notes
 
 ## Open questions
-- What should `--well` show of a check that also pays for other wells? No case in its ticket has one, and
-  leaving those wells out altogether would break rules 6, 8 and 10. So their accounts aren't told, but
-  the check keeps its true amount, as the last lines below say.
-- Should a well's report mention other wells' unmatched reversals? Its ticket lists the well's, so the
-  rest are left out, like other owners' under `--owner`. "There are no unmatched reversals" is then true
-  of that well only.
+None.
 
 ## Rules that must always hold
 1. A booking is never reversed twice.
@@ -20,7 +15,8 @@
 6. The totals by production month equal the totals by check, in a well's report too.
 7. No check is counted in part, or twice, however its number is padded. A damaged file, such as one
    whose count of checks is wrong, gives an error and never a report. But the loss of checks with no
-   `H` line above them, or of a whole counted group or file, can't be noticed.
+   `H` line above them, or of a whole counted group or file, can't be noticed. Nor can a check that comes
+   again under another spelling of its payor.
 8. In the explanation of a check, the summary adds up to the check's amount, to the cent, and so do the
    months.
 9. Over the explanations of all of an owner's checks, each cause comes to just what it does in the full
@@ -88,6 +84,7 @@
   or the reversal is unmatched. The reversal's check has its net, as taken back. The replacement's has
   its own net, as that money returned and then the adjustment's causes.
 - Under `--well`, a check or a month is kept if it has a line for the well, even if those come to 0.00.
+- A well's report lists only that well's unmatched reversals, and says so if it has none.
 - In a well's report, the totals by check add up the well's part of each. If any of an owner's listed
   checks has another well's line, that part gets its own column, "This well", beside the check's amount.
 - Under `--well`, an explanation keeps the check's amount, and all of its months with their totals. Other

@@ -185,7 +185,8 @@ Proved:
 - **Reversals.** A booking is reversed at most once, and only by a later reversal in its own account
   that mirrors it exactly. If any such booking is left, a reversal cancels the oldest. Taxes and
   deductions are compared by the total for each kind and name, however they were listed.
-- **Unmatched reversals.** Each one is found, is given a true reason, and counts in the standing.
+- **Unmatched reversals.** Each one is found, is given a true reason, and counts in the standing. It's
+  called a repeat just when an earlier reversal in its account, matched or not, has the same figures.
 - **Replacements.** A replacement is a booking in the same account, on no earlier date than its
   reversal, and newer than the booking that it replaces. It replaces only one. No reversal is left as
   not rebooked while a booking after it replaces nothing.
@@ -224,8 +225,8 @@ Proved:
 Only tested:
 - Reading the fields, an `H` line's count among them, noticing other damage, accepting a sound file, and
   handing on every check that was read.
-- Which booking is the replacement, which of several reversals gets it, and finding one that's listed
-  above its reversal. The files don't say, so it's a guess (see Limits).
+- Which booking is the replacement, which of several reversals gets it, that repeats come last, and finding
+  one that's listed above its reversal. The files don't say, so it's a guess (see Limits).
 - Which owners, wells and checks the options choose, and that none is left out when there's no option.
   The proofs take that choice as given.
 - Printing: that every owner, month, account, adjustment and unmatched reversal comes just once in a
@@ -237,8 +238,9 @@ Only tested:
 For those, one test makes up checks for several owners, payors, products, taxes and deductions, and
 compares every line of the report with a slow, separate version of the rules (src/clerk.tests). It also
 adds up the printed amounts again. Two more do the same for explanations, and compare an owner's
-summaries with the full report. Three do it for single wells, and compare their accounts with and
-without `--well`. Others make up corrections whose true replacements are known, and expect just those
+summaries with the full report. Four do it for single wells, and compare their accounts and headings
+with and without `--well`. One expects a warning for just the bookings that are due one. Others make up
+corrections whose true replacements are known, and expect just those, with or without the first payments
 (src/stories.tests). The spacing is compared with sample/report.out, and with explanations that are
 written out in src/main.tests. Counts are tried on every file of up to five checks and `H` lines that
 count 0 to 2, and the other damaged files are examples written by hand.
@@ -258,7 +260,21 @@ known to be wrong where:
   or any later one
 - a share changes, and the same check has a late deduction at the old share
 - two tracts' shares both change, and they're rebooked in another order
-- a rebooking comes on an earlier check than its reversal.
+- a rebooking comes on an earlier check than its reversal
+- two tracts with the same figures are reversed, and their first payments aren't in the files. The second
+  reversal is taken for a repeat, so an older one that's still waiting can get its rebooking
+- a booking is split into several, or several are merged into one. They get wrong causes, such as a change
+  of share or volume beside an added or withdrawn booking, even if the pay is the same.
+
+A reversal that's ordered before its booking is unmatched. That happens if the booking is lower on the same
+check, or on a higher-numbered check of the same day.
+
+A production month after its check's date gets no warning.
+
+A check that's repeated under another spelling of the payor, such as `Acme` for `ACME`, counts twice.
+
+A well's printout can show other wells' money and names. It has each check's whole amount, and an
+explanation lists the check's unmatched reversals for every well.
 
 Some damage can't be noticed:
 - the loss of checks that have no `H` line above them
