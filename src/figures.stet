@@ -134,7 +134,7 @@ pub fn Figures.net(self) -> Usd {
   @value - @charges.total
 }
 
-// Whether any money on the line is taxes and deductions, as on a late deduction or a fee.
+// Whether the line has no money but taxes and deductions, like a late deduction or a fee.
 pub fn Figures.has_only_charges(self) -> Bool { @volume == 0 and @value == 0 }
 
 // Returns the figures that undo these ones.

@@ -28,6 +28,7 @@ pub fn WellNames.of(self, subject: Subject) -> Str {
   @latest.get((well, payor, :booking)) else @latest.get((well, payor, :reversal)) else ""
 }
 
+// The same name, found by searching back through all of the owner's entries.
 pub spec fn latest_name(entries: [Entry], subject: Subject) -> Str {
   last_name(entries, subject.well, subject.payor, :booking)
     else last_name(entries, subject.well, subject.payor, :reversal)
