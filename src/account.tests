@@ -1,9 +1,9 @@
 import ./checks { Entry }
 import ./figures { Figures }
-import ./samples { booking, less, paid, reversal }
+import ./samples { booking, history_of, less, paid, reversal }
 
 fn account_of(entries: [Entry]) -> List<Text> {
-  of_history(History.new(entries[0].subject, entries)).lines().map(line => Text(line.trim()))
+  of_history(history_of(entries)).lines().map(line => Text(line.trim()))
 }
 
 test "a booking that's taken back for good" {

@@ -1,10 +1,4 @@
-import ./checks { Entry }
-import ./samples { booking, check_of, for_well, paid, reversal }
-
-fn in_february(take entry: Entry) -> Entry {
-  entry.subject.month.month = 2
-  entry
-}
+import ./samples { booking, check_of, for_well, in_february, paid, reversal }
 
 fn two_wells() -> Ledger {
   Ledger.new("ANN", [

@@ -1,8 +1,4 @@
-import ./samples { booking, paid, reversal }
-
-fn ledger_of(entries: [Entry]) -> Ledger {
-  Ledger.new("ANN", entries.map(entry => samples.check_of([entry])))
-}
+import ./samples { booking, ledger_of, paid, reversal }
 
 fn amounts(explanation: Explanation) -> Text {
   "{explanation.check.id.number}: {explanation.portions.map(portion => portion.amount())}"

@@ -43,7 +43,7 @@ pub type History {
   claim @standing == @steps.sum(step => step.amount())
 
 // Takes the subject's entries, oldest first.
-pub fn History.new(subject: Subject, entries: [Entry], well_name: Str = "") -> History {
+pub fn History.new(subject: Subject, entries: [Entry], well_name: Str) -> History {
   claim result.subject == subject and result.well_name == well_name
   claim result.lines.map(line => line.entry) == entries
   claim result.standing == entries.sum(entry => entry.net())

@@ -1,6 +1,4 @@
-import ./samples { booking, paid, reversal }
-
-fn history_of(entries: [Entry]) -> History { History.new(entries[0].subject, entries) }
+import ./samples { booking, history_of, paid, reversal }
 
 test "a reversal and its replacement make one adjustment" {
   history = history_of([booking(1, paid(10)), reversal(2, paid(10)), booking(2, paid(12))])

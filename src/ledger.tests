@@ -1,9 +1,4 @@
-import ./samples { booking, check_of, paid, reversal }
-
-fn in_february(take entry: Entry) -> Entry {
-  entry.subject.month.month = 2
-  entry
-}
+import ./samples { booking, check_of, in_february, ledger_of, paid, reversal }
 
 test "a check's entries go to their own production months" {
   ledger = Ledger.new("ANN", [
@@ -49,8 +44,7 @@ test "checks go by date, and on one day by number" {
 
 // Returns the names of the accounts, if each entry is a check of its own.
 fn names_in(entries: [Entry]) -> List<Text> {
-  ledger = Ledger.new("ANN", entries.map(entry => check_of([entry])))
-  ledger.months.flat_map(month => month.histories.map(history => history.well_name))
+  ledger_of(entries).months.flat_map(month => month.histories.map(history => history.well_name))
 }
 
 fn named(well_name: Str, entry: Entry) -> Entry { Entry { ..entry, well_name } }

@@ -1,8 +1,8 @@
-import ./samples { booking, paid, reversal }
+import ./samples { booking, history_of, paid, reversal }
 
 // Gives each portion's check, amount and standing, and then its reasons.
 fn told(entries: [Entry]) -> List<Text> {
-  history = History.new(entries[0].subject, entries)
+  history = history_of(entries)
   of_history(history).flat_map(
     portion => ["check {portion.entry().check}: {portion.amount()} to {portion.standing}"]
       + portion.reasons().map(reason => "{reason.amount} {reason.cause.words()}")

@@ -1,7 +1,6 @@
 import time
 import ./checks { Entry, Subject }
-import ./ledger { Ledger }
-import ./samples { booking, check_of, paid, reversal }
+import ./samples { booking, ledger_of, paid, reversal }
 
 // The reason denies that there's a booking, so it has to name whatever sets this one apart.
 test "the reason for an unmatched reversal is true of a booking in another account" {
@@ -18,7 +17,7 @@ test "the reason for an unmatched reversal is true of a booking in another accou
   has_own_booking = each(false, true)
   if has_own_booking { entries.push(booking(2, paid(11))) }
 
-  ledger = Ledger.new("ANN", entries.map(entry => check_of([entry])))
+  ledger = ledger_of(entries)
   printed = unmatched_reversals(ledger.unmatched(), :every_well)
   reason = printed.lines().last() else panic("the reversal is listed")
   expect reason.contains("earlier booking") and reason.contains(difference)

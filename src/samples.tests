@@ -1,8 +1,10 @@
-// Short ways to write entries in tests.
+// Short ways to write entries, and what's made of them, in tests.
 import time
 import ./causes
 import ./checks { Check, CheckId, Entry, Subject }
 import ./figures { Amount, Figures, Label, Price, Share, Volume }
+import ./history { History }
+import ./ledger { Ledger }
 
 pub fn paid(volume: Volume, price: Price = 70, share: Share = 0.01) -> Figures {
   Figures { volume, price, share, value: causes.worth(volume, price, share) }
@@ -44,9 +46,22 @@ pub fn for_well(number: Str, take entry: Entry) -> Entry {
   entry
 }
 
+pub fn in_february(take entry: Entry) -> Entry {
+  entry.subject.month.month = 2
+  entry
+}
+
 // Makes a check of these entries, with the first one's number and date.
 pub fn check_of(entries: [Entry]) -> Check {
   first = entries[0]
   id = CheckId { payor: first.subject.payor, owner: first.subject.owner, number: first.check }
   Check.new(id, first.date, entries.sum(entry => entry.net()), entries)
+}
+
+// Takes the entries of one subject, oldest first. Its well has no name.
+pub fn history_of(entries: [Entry]) -> History { History.new(entries[0].subject, entries, "") }
+
+// Makes each entry a check of its own.
+pub fn ledger_of(entries: [Entry]) -> Ledger {
+  Ledger.new("ANN", entries.map(entry => check_of([entry])))
 }

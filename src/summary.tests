@@ -1,9 +1,8 @@
 import ./checks { Entry }
-import ./history { History }
-import ./samples { booking, paid, reversal }
+import ./samples { booking, history_of, paid, reversal }
 
 fn summary_of(number: Str, entries: [Entry]) -> List<Text> {
-  history = History.new(entries[0].subject, entries)
+  history = history_of(entries)
   on_check = portions.of_history(history).filter(portion => portion.entry().check == number)
   of_portions(on_check, :every_well).map(total => "{total.amount} {total.kind.title}")
 }
