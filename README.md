@@ -236,12 +236,12 @@ Only tested:
 - That the summaries of all of an owner's checks come to the report's total for each cause.
 
 For those, one test makes up checks for several owners, payors, products, taxes and deductions, and
-compares every line of the report with a slow, separate version of the rules (src/clerk.tests). It also
+compares every line of the report with a slow, separate version of the rules (src/testing/clerk.tests). It also
 adds up the printed amounts again. Two more do the same for explanations, and compare an owner's
 summaries with the full report. Four do it for single wells, and compare their accounts and headings
 with and without `--well`. One expects a warning for just the bookings that are due one. Others make up
 corrections whose true replacements are known, and expect just those, with or without the first payments
-(src/stories.tests). The spacing is compared with sample/report.out, and with explanations that are
+(src/testing/stories.tests). The spacing is compared with sample/report.out, and with explanations that are
 written out in src/main.tests. Counts are tried on every file of up to five checks and `H` lines that
 count 0 to 2, and the other damaged files are examples written by hand.
 

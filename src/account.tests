@@ -1,6 +1,6 @@
 import ./checks { Entry }
 import ./figures { Figures }
-import ./samples { booking, history_of, less, paid, reversal }
+import ./testing/samples { booking, history_of, less, paid, reversal }
 
 fn account_of(entries: [Entry]) -> List<Text> {
   of_history(history_of(entries)).lines().map(line => Text(line.trim()))

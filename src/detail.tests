@@ -1,4 +1,4 @@
-import ./statements { Item }
+import ./testing/statements { Item }
 
 const sample = """
   C ACME       ANN        1001       2026-03-25        824.75

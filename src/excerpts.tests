@@ -1,4 +1,4 @@
-import ./samples { booking, check_of, for_well, in_february, paid, reversal }
+import ./testing/samples { booking, check_of, for_well, in_february, paid, reversal }
 
 fn two_wells() -> Ledger {
   Ledger.new("ANN", [

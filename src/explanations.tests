@@ -1,4 +1,4 @@
-import ./samples { booking, ledger_of, paid, reversal }
+import ./testing/samples { booking, ledger_of, paid, reversal }
 
 fn amounts(explanation: Explanation) -> Text {
   "{explanation.check.id.number}: {explanation.portions.map(portion => portion.amount())}"

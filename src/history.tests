@@ -1,4 +1,4 @@
-import ./samples { booking, history_of, paid, reversal }
+import ./testing/samples { booking, history_of, paid, reversal }
 
 test "a reversal and its replacement make one adjustment" {
   history = history_of([booking(1, paid(10)), reversal(2, paid(10)), booking(2, paid(12))])

@@ -1,4 +1,4 @@
-import ./samples { booking, check_of, in_february, ledger_of, paid, reversal }
+import ./testing/samples { booking, check_of, in_february, ledger_of, paid, reversal }
 
 test "a check's entries go to their own production months" {
   ledger = Ledger.new("ANN", [

@@ -1,9 +1,9 @@
 // These tests run the real main on a simulated machine.
 import random
 import server/scenarios { CommandResult, run_command, write_file }
-import ./clerk
-import ./model { Draft }
-import ./statements { Item, Money, Statement, Withheld }
+import ./testing/clerk
+import ./testing/model { Draft }
+import ./testing/statements { Item, Money, Statement, Withheld }
 
 const march: [u8] = embed "../sample/2026-03.txt"
 const april: [u8] = embed "../sample/2026-04.txt"

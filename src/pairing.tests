@@ -1,5 +1,5 @@
 import ./figures { Charges, Label }
-import ./samples { booking, paid, reversal }
+import ./testing/samples { booking, paid, reversal }
 
 fn partners(entries: [Entry]) -> List<Size?> { pair(entries).map(line => line.partner) }
 

@@ -1,4 +1,4 @@
-import ./samples { booking, history_of, paid, reversal }
+import ./testing/samples { booking, history_of, paid, reversal }
 
 // Gives each portion's check, amount and standing, and then its reasons.
 fn told(entries: [Entry]) -> List<Text> {

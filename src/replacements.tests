@@ -1,7 +1,7 @@
 import ./checks { Entry }
 import ./pairing
-import ./samples { booking, less, paid, reversal }
-import ./stories
+import ./testing/samples { booking, less, paid, reversal }
+import ./testing/stories
 
 // Returns the positions of each reversal and its replacement.
 fn pairs(entries: [Entry]) -> List<(Int, Int)> {

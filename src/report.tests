@@ -1,6 +1,6 @@
 import time
 import ./checks { Entry, Subject }
-import ./samples { booking, ledger_of, paid, reversal }
+import ./testing/samples { booking, ledger_of, paid, reversal }
 
 // The reason denies that there's a booking, so it has to name whatever sets this one apart.
 test "the reason for an unmatched reversal is true of a booking in another account" {

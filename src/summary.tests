@@ -1,5 +1,5 @@
 import ./checks { Entry }
-import ./samples { booking, history_of, paid, reversal }
+import ./testing/samples { booking, history_of, paid, reversal }
 
 fn summary_of(number: Str, entries: [Entry]) -> List<Text> {
   history = history_of(entries)

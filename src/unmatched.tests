@@ -1,5 +1,5 @@
 import ./pairing
-import ./samples { booking, paid, reversal }
+import ./testing/samples { booking, paid, reversal }
 
 test "each unmatched reversal gets its reason" {
   lines = pairing.pair([

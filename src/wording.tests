@@ -1,5 +1,5 @@
 import ./figures { ChargeKind, Label }
-import ./samples { paid }
+import ./testing/samples { paid }
 
 fn lines(before: Figures, after: Figures) -> List<Text> {
   reasons(before, after).flat_map(

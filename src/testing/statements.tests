@@ -4,7 +4,7 @@ import random { Rng }
 
 pub type Money = Decimal(2)
 pub type UnitPrice = Decimal(4)
-pub type Portion = Decimal(8)
+pub type Share = Decimal(8)
 
 pub data Withheld { is_tax: Bool, name: Text, amount: Money }
 
@@ -18,7 +18,7 @@ pub data Item {
   well_name: Text,
   volume: Money,
   price: UnitPrice,
-  share: Portion,
+  share: Share,
   value: Money,
   withheld: List<Withheld>,
 }
@@ -63,7 +63,7 @@ pub fn Statement.padded(self, edit rng: Rng) -> Statement {
   Statement { ..self, padding }
 }
 
-pub fn multiply(volume: Money, price: UnitPrice, share: Portion) -> Money {
+pub fn multiply(volume: Money, price: UnitPrice, share: Share) -> Money {
   exact = i128(volume.units) * price.units * share.units
   cents = Int((exact.abs() + 500_000_000_000) / 1_000_000_000_000)
   Money.units(if exact < 0 { -cents } else { cents })
@@ -92,7 +92,7 @@ fn Maker.withheld(edit self) -> Withheld {
 fn Maker.booking(edit self) -> Item {
   volumes: List<Money> = [333.33, 1000, 1000, 0, Money.units(@rng.below(10_000_000) - 100_000)]
   prices: List<UnitPrice> = [70.01, 70.01, 68.5, -1.5, UnitPrice.units(@rng.below(2_000_000))]
-  shares: List<Portion> = [0.0125, 0.0125, 0.03333333, 1, Portion.units(@rng.below(100_000_000))]
+  shares: List<Share> = [0.0125, 0.0125, 0.03333333, 1, Share.units(@rng.below(100_000_000))]
   errors: List<Money> = [0, 0, 0, 0, 0, 0, 0.01, 0.02, -0.02, 0.03, -0.03, 72]
   (volume, price, share) = (@any_of(volumes), @any_of(prices), @any_of(shares))
   var withheld = List<Withheld>()

@@ -1,8 +1,8 @@
 // Makes up what really happened to an owner's tracts under one well in one month, so that the true
 // replacements are known without any rule for guessing them.
 import random { Rng }
-import ./checks { Entry }
-import ./figures { Amount, Figures, Price, Share, Volume }
+import ../checks { Entry }
+import ../figures { Amount, Figures, Price, Share, Volume }
 import ./samples { booking, less, paid, reversal }
 
 // The entries are oldest first. Each pair has the positions of a reversal and its true replacement.
