@@ -140,7 +140,7 @@ fn expect_as_written(entry: Entry, item: Item) {
 
 test "made-up checks read back as they were written" (seed: u64) {
   written = statements.make_up(seed)
-  found = read(written.map(statement => statement.text()).join(""))
+  found = read(statements.detail_file(written))
   expect found.size == written.size
   for at, check in found {
     statement = written[at]

@@ -1,9 +1,11 @@
 // These tests run the real main on a simulated machine.
 import random
 import server/scenarios { CommandResult, run_command, write_file }
+import ./testing/audits { audit_explanation, audit_report, expect_lines, expect_report }
 import ./testing/clerk
-import ./testing/model { Draft }
-import ./testing/statements { Item, Money, Statement, Withheld }
+import ./testing/drafts { Draft, checks_of }
+import ./testing/printout { amounts_before, without_spacing }
+import ./testing/statements { Item, Money, Statement, Withheld, detail_file }
 
 const march: [u8] = embed "../sample/2026-03.txt"
 const april: [u8] = embed "../sample/2026-04.txt"
@@ -115,10 +117,10 @@ test "a bad file gives an error and no report" with scenarios {
 test "whatever the checks hold, the printed report passes an audit" (drafts: List<Draft>)
     with scenarios {
   with_samples(() => {
-    write_file("in", model.detail_file(drafts))
+    write_file("in", detail_file(checks_of(drafts)))
     run = run_command("in")
     expect run.exit_code == 0 and run.stderr == ""
-    model.audit(run.stdout, drafts)
+    audit_report(run.stdout, drafts)
   })
 }
 
@@ -140,23 +142,9 @@ test "amounts that are wider than their column are printed whole" with scenarios
   first = Statement { payor: "ACME", owner: "ANN", number: "1", date: "2026-03-25", items: [large] }
   checks = [first, Statement { ..first, number: "2", items: [large.turned()] }]
   scenarios.run(main, autostart: false, () => {
-    write_file("in", checks[0].text() + checks[1].text())
+    write_file("in", detail_file(checks))
     expect_report(run_command("in").stdout, checks)
   })
-}
-
-fn expect_lines(printed: Str, wanted: [Text]) {
-  lines = clerk.without_spacing(printed)
-  for at in 0..max(lines.size, wanted.size) { expect lines.get(at) == wanted.get(at) }
-}
-
-fn expect_report(printed: Str, checks: [Statement]) {
-  expect_lines(printed, clerk.report(checks))
-
-  // The clerk follows the same rules as the program, so also add up what was printed.
-  for paragraph in printed.split_text("\n\n") {
-    if paragraph.contains("Current standing") { _ = model.audit_history(paragraph.lines()) }
-  }
 }
 
 test "for several owners and payors, every line of the report is what a clerk works out" (seed: u64)
@@ -166,8 +154,8 @@ test "for several owners and payors, every line of the report is what a clerk wo
     // The check in the middle is in both files, and each pads its number in its own way.
     var rng = random.new(seed)
     middle = checks.size / 2
-    write_file("a", checks[..middle + 1].map(check => check.text()).join(""))
-    write_file("b", checks[middle..].map(check => check.padded(edit rng).text()).join(""))
+    write_file("a", detail_file(checks[..middle + 1]))
+    write_file("b", detail_file(checks[middle..].map(check => check.padded(edit rng))))
     run = run_command("a b")
     copied = checks[middle]
     expect run.exit_code == 0
@@ -776,7 +764,7 @@ test "whatever is chosen, every line of the explanations is what a clerk works o
     with scenarios {
   checks = statements.make_up(seed)
   scenarios.run(main, autostart: false, () => {
-    write_file("in", checks.map(check => check.text()).join(""))
+    write_file("in", detail_file(checks))
     for Statement { owner, number, padding, date, .. } in checks {
       expect_lines(
         run_command("--check '{padding}{number}' in").stdout,
@@ -790,35 +778,13 @@ test "whatever is chosen, every line of the explanations is what a clerk works o
   })
 }
 
-// Adds up one printed explanation, and returns the lines of its summary.
-fn audit_explanation(printed: Str, amount: Money) -> List<Text> {
-  summary = clerk.without_spacing(printed.cut_text("\n\n").0)
-  var totals = clerk.amounts_before("", summary)
-  expect totals.pop() == amount and totals.sum() == amount
-
-  var months = List<Money>()
-  for month in printed.split_text("\nProduction month ").list()[1..] {
-    heading = month.lines()[0].words().list()
-    stated = Money.read(heading[2].replace(",", "")) else panic("a month has a total")
-    lines = clerk.without_spacing(month)
-    told = ["First paid ", "Adjusted ", "Other wells."].flat_map(
-      words => clerk.amounts_before(words, lines)
-    )
-    expect told.sum() == stated
-    months.push(stated)
-  }
-
-  expect months.sum() == amount
-  summary
-}
-
 // Takes options that keep the first check's owner, or one of its wells. It goes by the printed
 // text alone, so it doesn't share the clerk's reading of the rules.
 fn audit_explanations(checks: [Statement], options: Str, is_kept: fn(Statement) -> Bool) {
   scenarios.run(main, autostart: false, () => {
-    write_file("in", checks.map(check => check.text()).join(""))
-    report = clerk.without_spacing(run_command("--owner {checks[0].owner} in").stdout)
-    kept_report = clerk.without_spacing(run_command("{options} in").stdout)
+    write_file("in", detail_file(checks))
+    report = without_spacing(run_command("--owner {checks[0].owner} in").stdout)
+    kept_report = without_spacing(run_command("{options} in").stdout)
     var summaries = List<Text>()
     for check in checks.filter(check => check.owner == checks[0].owner and is_kept(check)) {
       name = "{check.number} ({check.date})"
@@ -836,16 +802,16 @@ fn audit_explanations(checks: [Statement], options: Str, is_kept: fn(Statement) 
         }
       }
 
-      expect clerk.without_spacing(own).join("\n").contains(listed.join("\n"))
+      expect without_spacing(own).join("\n").contains(listed.join("\n"))
     }
 
     var in_transit: Money = 0
     for (title, words) in clerk.summary_lines {
-      total = clerk.amounts_before(title, summaries).sum()
+      total = amounts_before(title, summaries).sum()
       if title.ends_with(" check") {
         in_transit += total
       } else if title != "Other wells" {
-        expect total == clerk.amounts_before(words, kept_report).sum()
+        expect total == amounts_before(words, kept_report).sum()
       }
     }
 
@@ -1240,7 +1206,7 @@ test "for each well, every line that's printed is what a clerk works out" (seed:
   checks = statements.make_up(seed)
   date = checks[0].date
   scenarios.run(main, autostart: false, () => {
-    write_file("in", checks.map(check => check.text()).join(""))
+    write_file("in", detail_file(checks))
     for well in wells_in(checks) {
       expect_lines(run_command("--well {well} in").stdout, clerk.report(checks, well))
       expect_lines(
@@ -1264,25 +1230,19 @@ test "a well's explanations add up, hide no unmatched reversal and agree with it
   }
 }
 
-fn printed_accounts(options: Str) -> List<Text> {
-  run_command("{options} in").stdout.split_text("\n\n").filter_map(paragraph => {
-    text = (paragraph.cut_text("--\n").1 else paragraph).trim_chars("\n")
-    if text.starts_with("Well ") { "{text}" } else { none }
-  })
-}
-
 test "a well's accounts read just as they do without --well, and no others are told" (seed: u64)
     with scenarios {
   checks = statements.make_up(seed)
   scenarios.run(main, autostart: false, () => {
-    write_file("in", checks.map(check => check.text()).join(""))
+    write_file("in", detail_file(checks))
     for options in ["", "--check {checks[0].number}"] {
-      all = printed_accounts(options)
+      all = printout.accounts_in(run_command("{options} in").stdout)
       for well in wells_in(checks[..1]) {
         own = all.filter(
           text => text.starts_with("Well {well},") or text.starts_with("Well {well} (")
         )
-        expect not own.is_empty() and printed_accounts("{options} --well {well}") == own
+        expect not own.is_empty()
+          and printout.accounts_in(run_command("{options} --well {well} in").stdout) == own
       }
     }
   })
@@ -1608,7 +1568,7 @@ test "a report warns once of each booking that doesn't multiply out, and of noth
   checks = statements.make_up(seed)
   bookings = checks.flat_map(check => check.items).filter(item => not item.is_reversal)
   scenarios.run(main, autostart: false, () => {
-    printed = clerk.without_spacing(run_on(checks.map(check => check.text()).join("")).stdout)
+    printed = without_spacing(run_on(detail_file(checks)).stdout)
     expect printed.filter(line => line.starts_with("WARNING")).sorted()
       == bookings.flat_map(clerk.warnings).sorted()
   })
@@ -1652,7 +1612,7 @@ test "a well's report claims nothing that the owner's full report belies" (seed:
     with scenarios {
   checks = statements.make_up(seed)
   scenarios.run(main, autostart: false, () => {
-    write_file("in", checks.map(check => check.text()).join(""))
+    write_file("in", detail_file(checks))
     full = run_command("--owner {checks[0].owner} in").stdout
     for well in wells_in(checks[..1]) {
       printed = run_command("--owner {checks[0].owner} --well {well} in").stdout

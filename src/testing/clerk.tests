@@ -1,6 +1,7 @@
 // Works out the whole report, or a check's explanation, the slow way, from the rules in NOTES.md.
 // It mustn't call the program's code, or a slip there would be made here too. It leaves the spacing
 // to sample/report.out.
+import ./printout { amounts_before }
 import ./statements { Item, Money, Statement, multiply }
 
 // A well line, with what's needed of its check.
@@ -424,15 +425,6 @@ pub const summary_lines: List<(Text, Text)> = [
   ("Other wells", "Other wells."),
 ]
 
-// Returns the amounts that begin a line and are followed by these words.
-pub fn amounts_before(words: Str, lines: [Text]) -> List<Money> {
-  lines.filter_map(line => {
-    (first, rest) = line.cut(' ')
-    if not (try rest).starts_with(words) { return none }
-    Money.read(first.replace(",", ""))
-  })
-}
-
 fn summarize(accounts: [Text]) -> List<Text> {
   var lines = List<Text>()
   for (title, words) in summary_lines {
@@ -498,11 +490,4 @@ pub fn explanations(
   }
 
   lines
-}
-
-// Drops blank lines and underlining, and leaves one blank between words.
-pub fn without_spacing(printed: Str) -> List<Text> {
-  printed.lines()
-    .filter(line => not line.bytes.all(byte => byte is '-' | '='))
-    .map(line => line.words().list().join(" "))
 }

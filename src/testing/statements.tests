@@ -195,3 +195,5 @@ pub fn Statement.text(self) -> Text {
     + @items.map(item => item.text()).join("")
     + "E {@items.size.zero_pad(7)}\n"
 }
+
+pub fn detail_file(checks: [Statement]) -> Text { checks.map(check => check.text()).join("") }

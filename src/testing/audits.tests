@@ -1,0 +1,115 @@
+// Checks what was printed, with none of the program's code. An audit adds up the text itself, so it
+// doesn't share the clerk's reading of the rules either.
+import ./clerk
+import ./drafts { Draft }
+import ./printout { amounts_before, money, without_spacing }
+import ./statements { Money, Statement }
+
+// Compares them a line at a time, so that a failure shows the first difference.
+pub fn expect_lines(printed: Str, wanted: [Text]) {
+  lines = without_spacing(printed)
+  for at in 0..max(lines.size, wanted.size) { expect lines.get(at) == wanted.get(at) }
+}
+
+pub fn expect_report(printed: Str, checks: [Statement]) {
+  expect_lines(printed, clerk.report(checks))
+
+  // The clerk follows the same rules as the program, so also add up what was printed.
+  for paragraph in printed.split_text("\n\n") {
+    if paragraph.contains("Current standing") { _ = audit_history(paragraph.lines()) }
+  }
+}
+
+// Returns a history's standing, having checked that its amounts add up.
+fn audit_history(lines: [Str]) -> Money {
+  var rows = List<(Money, List<Money>)>()
+  for line in lines {
+    word = line.words().first() else continue
+    amount = money(word) else continue
+
+    // An amount of ten million or more may be wider than the left column.
+    if line.starts_with(word.pad_start(13)) {
+      rows.push((amount, []))
+    } else {
+      expect line.starts_with(word.pad_start(25))
+      rows[rows.size - 1].1.push(amount)
+    }
+  }
+
+  for (amount, parts) in rows { expect parts.is_empty() or parts.sum() == amount }
+  (standing, _) = rows.pop() else panic("a history ends with its standing")
+  expect rows.sum(row => row.0) == standing
+  standing
+}
+
+fn count_unmatched(drafts: [Draft]) -> Int {
+  var standing = List<(Int, Int, Int)>(), unmatched = 0
+  for draft in drafts {
+    key = (Int(draft.month), Int(draft.well), Int(draft.version))
+    if not draft.is_reversal {
+      standing.push(key)
+    } else if standing.find(key) is some(at) {
+      _ = standing.remove(at)
+    } else {
+      unmatched += 1
+    }
+  }
+
+  unmatched
+}
+
+pub fn audit_report(report: Str, drafts: [Draft]) {
+  unmatched = count_unmatched(drafts)
+  expect report.count("  Production month ") == unmatched
+  expect report.count("UNMATCHED: reverses") == unmatched
+  expect report.count("UNMATCHED reversal on") == unmatched
+
+  // Every line of every check is told exactly once.
+  reversals = drafts.count(draft => draft.is_reversal)
+  expect report.count("Reverses the") == reversals - unmatched
+  expect report.count("First paid") + report.count("Rebooked as") + report.count("An added booking")
+    == drafts.size - reversals
+
+  var by_month = [Money(0); 3], month = 0
+  for paragraph in report.split_text("\n\n") {
+    lines = paragraph.lines()
+    if lines[0].strip_prefix("Production month 2026-0") is some(rest) { month = rest[0] - '0' }
+    title = lines.first_where(line => line.starts_with("Well WELL")) else continue
+    well = title[9] - '0'
+    standing = audit_history(lines)
+    expect standing == drafts
+      .filter(draft => draft.month == month and draft.well == well)
+      .sum(draft => draft.net())
+    by_month[month] += standing
+  }
+
+  totals = report.lines().filter(line => line.starts_with("Total "))
+  expect totals.size == 2
+  for line in totals { expect money(line[5..]) == drafts.sum(draft => draft.net()) }
+  for each in 1..=2 {
+    row = report.lines().first_where(line => line.starts_with("2026-0{each} "))
+    expect (row is not none) == drafts.any(draft => draft.month == each)
+    if row is some(line) { expect money(line[7..]) == by_month[each] }
+  }
+}
+
+// Adds up one printed explanation, and returns the lines of its summary.
+pub fn audit_explanation(printed: Str, amount: Money) -> List<Text> {
+  summary = without_spacing(printed.cut_text("\n\n").0)
+  var totals = amounts_before("", summary)
+  expect totals.pop() == amount and totals.sum() == amount
+
+  var months = List<Money>()
+  for month in printed.split_text("\nProduction month ").list()[1..] {
+    heading = month.lines()[0].words().list()
+    stated = money(heading[2]) else panic("a month has a total")
+    lines = without_spacing(month)
+    told =
+      ["First paid ", "Adjusted ", "Other wells."].flat_map(words => amounts_before(words, lines))
+    expect told.sum() == stated
+    months.push(stated)
+  }
+
+  expect months.sum() == amount
+  summary
+}
