@@ -10,15 +10,28 @@ import ./testing/statements { Item, Money, Statement, Withheld, detail_file }
 const march: [u8] = embed "../sample/2026-03.txt"
 const april: [u8] = embed "../sample/2026-04.txt"
 const may: [u8] = embed "../sample/2026-05.txt"
-const expected: [u8] = embed "../sample/report.out"
+const sample_report: [u8] = embed "../sample/report.out"
 
-fn with_samples(scene: fn()) {
+// Runs one command on a new machine, which has these files and any samples that the command names.
+fn run(arguments: Str, files: [(Str, [u8])] = []) -> CommandResult {
+  var ended = CommandResult {}
   scenarios.run(main, autostart: false, () => {
-    write_file("march", march)
-    write_file("april", april)
-    write_file("may", may)
-    scene()
+    for (name, bytes) in [("march", march), ("april", april), ("may", may)] {
+      if arguments.words().has(name) { write_file(name, bytes) }
+    }
+
+    for (name, bytes) in files { write_file(name, bytes) }
+    ended = run_command(arguments)
   })
+
+  ended
+}
+
+// Expects a run on this one file to succeed, and returns what it printed but for the last newline.
+fn output_of(options: Str, file: Str) -> Text {
+  ended = run("{options} in", [("in", file)])
+  expect ended == CommandResult { stdout: ended.stdout } and ended.stdout.ends_with("\n")
+  ended.stdout.trim_suffix("\n")
 }
 
 fn refusal(exit_code: u8, message: Str) -> CommandResult {
@@ -27,101 +40,78 @@ fn refusal(exit_code: u8, message: Str) -> CommandResult {
 
 test "the sample files give the sample report, in any order" with scenarios {
   files = each("march april may", "may march april")
-  with_samples(() => {
-    expect run_command(files) == CommandResult { stdout: expected.utf8_lossy() }
-  })
+  expect run(files) == CommandResult { stdout: sample_report.utf8_lossy() }
 }
 
 test "one file may hold many checks, with Windows line ends" with scenarios {
-  with_samples(() => {
-    write_file("all", concat([may, march, april]).replace("\n", "\r\n"))
-    expect run_command("all") == CommandResult { stdout: expected.utf8_lossy() }
-  })
+  all = concat([may, march, april]).replace("\n", "\r\n")
+  expect run("all", [("all", all)]) == CommandResult { stdout: sample_report.utf8_lossy() }
 }
 
 test "a check that's fed in twice counts once" with scenarios {
-  with_samples(() => {
-    expect run_command("march april may april") == CommandResult {
-      stdout: expected.utf8_lossy(),
-      stderr: "untangle: april: check 1002 from ACME to 70412 was already read, and is counted once\n",
-    }
-  })
+  expect run("march april may april") == CommandResult {
+    stdout: sample_report.utf8_lossy(),
+    stderr: "untangle: april: check 1002 from ACME to 70412 was already read, and is counted once\n",
+  }
 }
 
 test "two versions of one check are refused" with scenarios {
-  with_samples(() => {
-    write_file("other", march.replace("2026-03-25", "2026-03-26"))
-    expect run_command("march other")
-      == refusal(1, "other: check 1001 from ACME to 70412 was already read, with different details")
-  })
+  other = march.replace("2026-03-25", "2026-03-26")
+  expect run("march other", [("other", other)])
+    == refusal(1, "other: check 1001 from ACME to 70412 was already read, with different details")
 }
 
 test "a check that comes again with a padded number is the same check" with scenarios {
-  with_samples(() => {
-    padded = march.replace("1001 ", "01001")
-    write_file("copy", padded)
-    expect run_command("march april may copy") == CommandResult {
-      stdout: expected.utf8_lossy(),
-      stderr: "untangle: copy: check 1001 from ACME to 70412 was already read, and is counted once\n",
-    }
+  padded = march.replace("1001 ", "01001")
+  expect run("march april may copy", [("copy", padded)]) == CommandResult {
+    stdout: sample_report.utf8_lossy(),
+    stderr: "untangle: copy: check 1001 from ACME to 70412 was already read, and is counted once\n",
+  }
 
-    write_file("other", padded.replace("2026-03-25", "2026-03-26"))
-    expect run_command("march other")
-      == refusal(1, "other: check 1001 from ACME to 70412 was already read, with different details")
-  })
+  other = padded.replace("2026-03-25", "2026-03-26")
+  expect run("march other", [("other", other)])
+    == refusal(1, "other: check 1001 from ACME to 70412 was already read, with different details")
 }
 
 test "owners are kept apart" with scenarios {
-  with_samples(() => {
-    write_file("other", april.replace("70412", "10001"))
-    expect run_command("march other").stdout
-      == run_command("other").stdout + "\n\n" + run_command("march").stdout
-  })
+  other = april.replace("70412", "10001")
+  files: [(Str, [u8])] = [("other", other)]
+  expect run("march other", files).stdout
+    == run("other", files).stdout + "\n\n" + run("march").stdout
 }
 
 test "a reversal that's a cent off is listed as unmatched" with scenarios {
-  with_samples(() => {
-    expect run_command("march").stdout.contains("There are no unmatched reversals.")
+  expect run("march").stdout.contains("There are no unmatched reversals.")
 
-    write_file("other", april.replace("-9.30", "-9.31").replace("-12.00", "-11.99"))
-    expect run_command("march other").stdout.contains("""
-            -102.70  Production month 2026-01, on check 1002 (2026-04-25) item 6.
-                     Well 42-301-00002 (Jones 2), GAS, RI interest, from ACME.
-                     No earlier booking for that month, well, product, interest and payor has the same figures.
-      """)
-  })
+  other = april.replace("-9.30", "-9.31").replace("-12.00", "-11.99")
+  expect run("march other", [("other", other)]).stdout.contains("""
+          -102.70  Production month 2026-01, on check 1002 (2026-04-25) item 6.
+                   Well 42-301-00002 (Jones 2), GAS, RI interest, from ACME.
+                   No earlier booking for that month, well, product, interest and payor has the same figures.
+    """)
 }
 
 test "a new operator's reversal isn't said to have no booking for its month" with scenarios {
-  with_samples(() => {
-    write_file("other", may.replace("ACME  ", "ZENITH"))
-    printed = run_command("march other").stdout
-    expect printed.contains("834.75  First paid on check 1001")
-    expect printed.contains("""
-            -834.75  Production month 2026-01, on check 1003 (2026-05-25) item 2.
-                     Well 42-301-00001 (Smith 1H), OIL, RI interest, from ZENITH.
-                     The files have no earlier booking for that month, well, product, interest and payor.
-      """)
-  })
+  other = may.replace("ACME  ", "ZENITH")
+  printed = run("march other", [("other", other)]).stdout
+  expect printed.contains("834.75  First paid on check 1001")
+  expect printed.contains("""
+          -834.75  Production month 2026-01, on check 1003 (2026-05-25) item 2.
+                   Well 42-301-00001 (Smith 1H), OIL, RI interest, from ZENITH.
+                   The files have no earlier booking for that month, well, product, interest and payor.
+    """)
 }
 
 test "a bad file gives an error and no report" with scenarios {
-  with_samples(() => {
-    write_file("cut", april[..april.size - 10])
-    expect run_command("march cut") == refusal(1, "cut:1: check 1002 has no E line to end it")
-    expect run_command("march june") == refusal(2, "june: no such file or folder")
-    expect run_command("").exit_code == 2
-  })
+  cut = april[..april.size - 10]
+  expect run("march cut", [("cut", cut)]) == refusal(1, "cut:1: check 1002 has no E line to end it")
+  expect run("march june") == refusal(2, "june: no such file or folder")
+  expect run("").exit_code == 2
 }
 
 test "whatever the checks hold, the printed report passes an audit" (drafts: List<Draft>)
     with scenarios {
-  with_samples(() => {
-    write_file("in", detail_file(checks_of(drafts)))
-    run = run_command("in")
-    expect run.exit_code == 0 and run.stderr == ""
-    audit_report(run.stdout, drafts)
-  })
+  audit_report(output_of("", detail_file(checks_of(drafts))), drafts)
 }
 
 test "amounts that are wider than their column are printed whole" with scenarios {
@@ -141,28 +131,24 @@ test "amounts that are wider than their column are printed whole" with scenarios
 
   first = Statement { payor: "ACME", owner: "ANN", number: "1", date: "2026-03-25", items: [large] }
   checks = [first, Statement { ..first, number: "2", items: [large.turned()] }]
-  scenarios.run(main, autostart: false, () => {
-    write_file("in", detail_file(checks))
-    expect_report(run_command("in").stdout, checks)
-  })
+  expect_report(output_of("", detail_file(checks)), checks)
 }
 
 test "for several owners and payors, every line of the report is what a clerk works out" (seed: u64)
     with scenarios {
   checks = statements.make_up(seed)
-  scenarios.run(main, autostart: false, () => {
-    // The check in the middle is in both files, and each pads its number in its own way.
-    var rng = random.new(seed)
-    middle = checks.size / 2
-    write_file("a", detail_file(checks[..middle + 1]))
-    write_file("b", detail_file(checks[middle..].map(check => check.padded(edit rng))))
-    run = run_command("a b")
-    copied = checks[middle]
-    expect run.exit_code == 0
-    expect run.stderr
-      == "untangle: b: check {copied.number} from {copied.payor} to {copied.owner} was already read, and is counted once\n"
-    expect_report(run.stdout, checks)
-  })
+
+  // The check in the middle is in both files, and each pads its number in its own way.
+  var rng = random.new(seed)
+  middle = checks.size / 2
+  a = detail_file(checks[..middle + 1])
+  b = detail_file(checks[middle..].map(check => check.padded(edit rng)))
+  ended = run("a b", [("a", a), ("b", b)])
+  copied = checks[middle]
+  expect ended.exit_code == 0
+  expect ended.stderr
+    == "untangle: b: check {copied.number} from {copied.payor} to {copied.owner} was already read, and is counted once\n"
+  expect_report(ended.stdout, checks)
 }
 
 // A booking of 700.00 less 32.20.
@@ -188,39 +174,44 @@ fn check_text(number: Int, items: [Item]) -> Text {
   Statement { payor: "ACME", owner: "70412", number: "{number}", date, items }.text()
 }
 
-fn run_on(text: Str) -> CommandResult {
-  write_file("in", text)
-  run_command("in")
-}
-
-// Returns the accounts in the report of a file that has a single production month.
-fn accounts_in(text: Str) -> Text {
-  run = run_on(text)
-  expect run.exit_code == 0 and run.stderr == ""
-  from_accounts = run.stdout.cut_text("--\n").1 else panic("the month has a heading")
-  from_accounts.cut_text("\n\nTotals by").0
-}
-
 test "a booking that's moved to another interest was withdrawn" with scenarios {
   text =
     check_text(1001, [oil()]) + check_text(1002, [oil().turned(), Item { ..oil(), interest: "OR" }])
-  scenarios.run(main, autostart: false, () => {
-    expect accounts_in(text) == """
-      Well 42-301-00001, OIL, OR interest, from ACME
-             667.80  First paid on check 1002 (2026-04-25) item 2.
-                     Volume 1,000.00, price 70.0000, share 0.01000000: 700.00 less 32.20 withheld.
-             667.80  Current standing, never adjusted.
+  expect output_of("", text) == """
+    Royalties of owner 70412
+    ========================
 
-      Well 42-301-00001, OIL, RI interest, from ACME
-             667.80  First paid on check 1001 (2026-03-25) item 1.
-                     Volume 1,000.00, price 70.0000, share 0.01000000: 700.00 less 32.20 withheld.
-            -667.80  Adjusted on check 1002 (2026-04-25) item 1.
-                     Reverses the 667.80 booked on check 1001 (2026-03-25) item 1.
-                     Not rebooked.
-                        -667.80  The booking was withdrawn.
-               0.00  Current standing: every booking has been reversed.
-      """
-  })
+    There are no unmatched reversals.
+
+    Production month 2026-01 stands at 667.80
+    -----------------------------------------
+    Well 42-301-00001, OIL, OR interest, from ACME
+           667.80  First paid on check 1002 (2026-04-25) item 2.
+                   Volume 1,000.00, price 70.0000, share 0.01000000: 700.00 less 32.20 withheld.
+           667.80  Current standing, never adjusted.
+
+    Well 42-301-00001, OIL, RI interest, from ACME
+           667.80  First paid on check 1001 (2026-03-25) item 1.
+                   Volume 1,000.00, price 70.0000, share 0.01000000: 700.00 less 32.20 withheld.
+          -667.80  Adjusted on check 1002 (2026-04-25) item 1.
+                   Reverses the 667.80 booked on check 1001 (2026-03-25) item 1.
+                   Not rebooked.
+                      -667.80  The booking was withdrawn.
+             0.00  Current standing: every booking has been reversed.
+
+    Totals by production month
+    --------------------------
+    Month    Standing
+    2026-01    667.80
+    Total      667.80
+
+    Totals by check
+    ---------------
+    Date        Payor  Check  Amount
+    2026-03-25  ACME   1001   667.80
+    2026-04-25  ACME   1002     0.00
+    Total                     667.80
+    """
 }
 
 test "a second payment was added, but a late deduction is told as a deduction" with scenarios {
@@ -231,59 +222,76 @@ test "a second payment was added, but a late deduction is told as a deduction" w
     + check_text(1002, [oil()])
     + check_text(1003, [late, negative])
     + check_text(1004, [late.turned()])
-  scenarios.run(main, autostart: false, () => {
-    expect accounts_in(text) == """
-      Well 42-301-00001, OIL, RI interest, from ACME
-             667.80  First paid on check 1001 (2026-03-25) item 1.
-                     Volume 1,000.00, price 70.0000, share 0.01000000: 700.00 less 32.20 withheld.
-            +667.80  Adjusted on check 1002 (2026-04-25) item 1.
-                     An added booking, which replaces nothing.
-                     Volume 1,000.00, price 70.0000, share 0.01000000: 700.00 less 32.20 withheld.
-                        +667.80  The booking was added.
-             -12.00  Adjusted on check 1003 (2026-05-25) item 1.
-                     An added booking, which replaces nothing.
-                     Volume 0.00, price 0.0000, share 0.01000000: 0.00 less 12.00 withheld.
-                         -12.00  Taxes and deductions rose from 0.00 to 12.00.
-                                   GATHERING deduction rose from 0.00 to 12.00.
-             -35.00  Adjusted on check 1003 (2026-05-25) item 2.
-                     An added booking, which replaces nothing.
-                     Volume -50.00, price 70.0000, share 0.01000000: -35.00 less 0.00 withheld.
-                         -35.00  The booking was added.
-             +12.00  Adjusted on check 1004 (2026-06-25) item 1.
-                     Reverses the -12.00 booked on check 1003 (2026-05-25) item 1.
-                     Not rebooked.
-                         +12.00  Taxes and deductions fell from 12.00 to 0.00.
-                                   GATHERING deduction fell from 12.00 to 0.00.
-           1,300.60  Current standing, made up of:
-                         667.80  Booking on check 1001 (2026-03-25) item 1.
-                                 Volume 1,000.00, price 70.0000, share 0.01000000: 700.00 less 32.20 withheld.
-                         667.80  Booking on check 1002 (2026-04-25) item 1.
-                                 Volume 1,000.00, price 70.0000, share 0.01000000: 700.00 less 32.20 withheld.
-                         -35.00  Booking on check 1003 (2026-05-25) item 2.
-                                 Volume -50.00, price 70.0000, share 0.01000000: -35.00 less 0.00 withheld.
-      """
-  })
+  expect output_of("", text) == """
+    Royalties of owner 70412
+    ========================
+
+    There are no unmatched reversals.
+
+    Production month 2026-01 stands at 1,300.60
+    -------------------------------------------
+    Well 42-301-00001, OIL, RI interest, from ACME
+           667.80  First paid on check 1001 (2026-03-25) item 1.
+                   Volume 1,000.00, price 70.0000, share 0.01000000: 700.00 less 32.20 withheld.
+          +667.80  Adjusted on check 1002 (2026-04-25) item 1.
+                   An added booking, which replaces nothing.
+                   Volume 1,000.00, price 70.0000, share 0.01000000: 700.00 less 32.20 withheld.
+                      +667.80  The booking was added.
+           -12.00  Adjusted on check 1003 (2026-05-25) item 1.
+                   An added booking, which replaces nothing.
+                   Volume 0.00, price 0.0000, share 0.01000000: 0.00 less 12.00 withheld.
+                       -12.00  Taxes and deductions rose from 0.00 to 12.00.
+                                 GATHERING deduction rose from 0.00 to 12.00.
+           -35.00  Adjusted on check 1003 (2026-05-25) item 2.
+                   An added booking, which replaces nothing.
+                   Volume -50.00, price 70.0000, share 0.01000000: -35.00 less 0.00 withheld.
+                       -35.00  The booking was added.
+           +12.00  Adjusted on check 1004 (2026-06-25) item 1.
+                   Reverses the -12.00 booked on check 1003 (2026-05-25) item 1.
+                   Not rebooked.
+                       +12.00  Taxes and deductions fell from 12.00 to 0.00.
+                                 GATHERING deduction fell from 12.00 to 0.00.
+         1,300.60  Current standing, made up of:
+                       667.80  Booking on check 1001 (2026-03-25) item 1.
+                               Volume 1,000.00, price 70.0000, share 0.01000000: 700.00 less 32.20 withheld.
+                       667.80  Booking on check 1002 (2026-04-25) item 1.
+                               Volume 1,000.00, price 70.0000, share 0.01000000: 700.00 less 32.20 withheld.
+                       -35.00  Booking on check 1003 (2026-05-25) item 2.
+                               Volume -50.00, price 70.0000, share 0.01000000: -35.00 less 0.00 withheld.
+
+    Totals by production month
+    --------------------------
+    Month    Standing
+    2026-01  1,300.60
+    Total    1,300.60
+
+    Totals by check
+    ---------------
+    Date        Payor  Check    Amount
+    2026-03-25  ACME   1001     667.80
+    2026-04-25  ACME   1002     667.80
+    2026-05-25  ACME   1003     -47.00
+    2026-06-25  ACME   1004      12.00
+    Total                     1,300.60
+    """
 }
 
 test "a file that says how many checks it has is refused with fewer or more" with scenarios {
-  with_samples(() => {
-    write_file("cut", concat(["H       3\n", march, april]))
-    expect run_command("cut") == refusal(1, "cut:1: the H line counts 3 checks, but has 2 under it")
+  cut = concat(["H       3\n", march, april])
+  expect run("cut", [("cut", cut)])
+    == refusal(1, "cut:1: the H line counts 3 checks, but has 2 under it")
 
-    write_file("more", concat(["H       2\n", march, april, may]))
-    expect run_command("march more")
-      == refusal(1, "more:1: the H line counts 2 checks, but has 3 under it")
-  })
+  more = concat(["H       2\n", march, april, may])
+  expect run("march more", [("more", more)])
+    == refusal(1, "more:1: the H line counts 2 checks, but has 3 under it")
 }
 
 test "counted files can be joined, and a copy counts toward its H line" with scenarios {
-  with_samples(() => {
-    write_file("all", concat(["H       2\n", march, april, "H       2\n", april, may]))
-    expect run_command("all") == CommandResult {
-      stdout: expected.utf8_lossy(),
-      stderr: "untangle: all: check 1002 from ACME to 70412 was already read, and is counted once\n",
-    }
-  })
+  all = concat(["H       2\n", march, april, "H       2\n", april, may])
+  expect run("all", [("all", all)]) == CommandResult {
+    stdout: sample_report.utf8_lossy(),
+    stderr: "untangle: all: check 1002 from ACME to 70412 was already read, and is counted once\n",
+  }
 }
 
 test "a first payment or added booking that's over two cents off has a warning" with scenarios {
@@ -291,48 +299,63 @@ test "a first payment or added booking that's over two cents off has a warning" 
   second = Item { ..first, well: "42-301-00002", value: 700.02 }
   text = check_text(1001, [first, second])
     + check_text(1002, [Item { ..second, volume: 100, value: 70.03 }])
-  scenarios.run(main, autostart: false, () => {
-    expect accounts_in(text) == """
-      Well 42-301-00001, OIL, RI interest, from ACME
-              70.00  First paid on check 1001 (2026-03-25) item 1.
-                     Volume 1,000.00, price 70.0000, share 0.01000000: 70.00 less 0.00 withheld.
-                     WARNING: volume x price x share is 700.00, not 70.00.
-              70.00  Current standing, never adjusted.
+  expect output_of("", text) == """
+    Royalties of owner 70412
+    ========================
 
-      Well 42-301-00002, OIL, RI interest, from ACME
-             700.02  First paid on check 1001 (2026-03-25) item 2.
-                     Volume 1,000.00, price 70.0000, share 0.01000000: 700.02 less 0.00 withheld.
-             +70.03  Adjusted on check 1002 (2026-04-25) item 1.
-                     An added booking, which replaces nothing.
-                     Volume 100.00, price 70.0000, share 0.01000000: 70.03 less 0.00 withheld.
-                     WARNING: volume x price x share is 70.00, not 70.03.
-                         +70.03  The booking was added.
-             770.05  Current standing, made up of:
-                         700.02  Booking on check 1001 (2026-03-25) item 2.
-                                 Volume 1,000.00, price 70.0000, share 0.01000000: 700.02 less 0.00 withheld.
-                          70.03  Booking on check 1002 (2026-04-25) item 1.
-                                 Volume 100.00, price 70.0000, share 0.01000000: 70.03 less 0.00 withheld.
-      """
-  })
+    There are no unmatched reversals.
+
+    Production month 2026-01 stands at 840.05
+    -----------------------------------------
+    Well 42-301-00001, OIL, RI interest, from ACME
+            70.00  First paid on check 1001 (2026-03-25) item 1.
+                   Volume 1,000.00, price 70.0000, share 0.01000000: 70.00 less 0.00 withheld.
+                   WARNING: volume x price x share is 700.00, not 70.00.
+            70.00  Current standing, never adjusted.
+
+    Well 42-301-00002, OIL, RI interest, from ACME
+           700.02  First paid on check 1001 (2026-03-25) item 2.
+                   Volume 1,000.00, price 70.0000, share 0.01000000: 700.02 less 0.00 withheld.
+           +70.03  Adjusted on check 1002 (2026-04-25) item 1.
+                   An added booking, which replaces nothing.
+                   Volume 100.00, price 70.0000, share 0.01000000: 70.03 less 0.00 withheld.
+                   WARNING: volume x price x share is 70.00, not 70.03.
+                       +70.03  The booking was added.
+           770.05  Current standing, made up of:
+                       700.02  Booking on check 1001 (2026-03-25) item 2.
+                               Volume 1,000.00, price 70.0000, share 0.01000000: 700.02 less 0.00 withheld.
+                        70.03  Booking on check 1002 (2026-04-25) item 1.
+                               Volume 100.00, price 70.0000, share 0.01000000: 70.03 less 0.00 withheld.
+
+    Totals by production month
+    --------------------------
+    Month    Standing
+    2026-01    840.05
+    Total      840.05
+
+    Totals by check
+    ---------------
+    Date        Payor  Check  Amount
+    2026-03-25  ACME   1001   770.02
+    2026-04-25  ACME   1002    70.03
+    Total                     840.05
+    """
 }
 
 test "--owner prints that owner's report alone, going by the code as it's written" with scenarios {
-  with_samples(() => {
-    write_file("other", april.replace("70412 ", "070412"))
-    expect run_command("--owner 70412 march april may other")
-      == CommandResult { stdout: expected.utf8_lossy() }
-    expect run_command("--owner 070412 march other") == run_command("other")
-    expect run_command("--owner 0070412 march other") == refusal(2, "no check matches")
-    expect run_command("--owner 070412 --owner 70412 march other") == run_command("march")
-  })
+  other = april.replace("70412 ", "070412")
+  files: [(Str, [u8])] = [("other", other)]
+  expect run("--owner 70412 march april may other", files)
+    == CommandResult { stdout: sample_report.utf8_lossy() }
+  expect run("--owner 070412 march other", files) == run("other", files)
+  expect run("--owner 0070412 march other", files) == refusal(2, "no check matches")
+  expect run("--owner 070412 --owner 70412 march other", files) == run("march")
 }
 
 test "another owner's bad file is still refused" with scenarios {
-  with_samples(() => {
-    write_file("cut", april[..april.size - 10].replace("70412", "10001"))
-    expect run_command("--owner 70412 march cut")
-      == refusal(1, "cut:1: check 1002 has no E line to end it")
-  })
+  cut = april[..april.size - 10].replace("70412", "10001")
+  expect run("--owner 70412 march cut", [("cut", cut)])
+    == refusal(1, "cut:1: check 1002 has no E line to end it")
 }
 
 const three_checks = """
@@ -361,15 +384,8 @@ const three_checks = """
   E       2
   """
 
-fn expect_printed(options: Str, file: Str, wanted: Str) {
-  scenarios.run(main, autostart: false, () => {
-    write_file("in", file)
-    expect run_command("{options} in") == CommandResult { stdout: "{wanted}\n" }
-  })
-}
-
 test "--check explains a check, with a reversal that a later one rebooks" with scenarios {
-  expect_printed("--check 01002", three_checks, """
+  expect output_of("--check 01002", three_checks) == """
     Check 1002 (2026-04-25) from ACME to owner 70412
     ================================================
            630.00  First payments
@@ -419,39 +435,34 @@ test "--check explains a check, with a reversal that a later one rebooks" with s
            630.00  First paid on check 1002 (2026-04-25) item 1.
                    Volume 900.00, price 70.0000, share 0.01000000: 630.00 less 0.00 withheld.
            630.00  Standing after this check.
-    """)
+    """
 }
 
 test "a check's number may be padded, but a blank one isn't check 0" with scenarios {
-  with_samples(() => {
-    write_file("zero", march.replace("1001", "0000"))
-    explained = run_command("--check 0 zero")
-    expect explained.stdout.starts_with("Check 0 (2026-03-25) from ACME to owner 70412\n")
-    expect run_command("--check ' 0 00 ' zero") == explained
-    expect run_command("--check '' zero") == refusal(2, "no check matches")
-    expect run_command("--check ' ' zero") == refusal(2, "no check matches")
-  })
+  zero = march.replace("1001", "0000")
+  files: [(Str, [u8])] = [("zero", zero)]
+  explained = run("--check 0 zero", files)
+  expect explained.stdout.starts_with("Check 0 (2026-03-25) from ACME to owner 70412\n")
+  expect run("--check ' 0 00 ' zero", files) == explained
+  expect run("--check '' zero", files) == refusal(2, "no check matches")
+  expect run("--check ' ' zero", files) == refusal(2, "no check matches")
 }
 
 test "an impossible date is a bad command line" with scenarios {
   date = each("2026-02-29", "2026-13-01", "2026-3-25", "2026-03", "20260325", "''")
-  with_samples(() => {
-    run = run_command("--date {date} march")
-    expect run.exit_code == 2 and run.stdout == "" and run.stderr.contains("--date")
-  })
+  ended = run("--date {date} march")
+  expect ended.exit_code == 2 and ended.stdout == "" and ended.stderr.contains("--date")
 }
 
 test "--help gives the options" with scenarios {
-  with_samples(() => {
-    help = run_command("--help").stdout
-    for option in ["--owner CODE", "--well NUMBER", "--check NUMBER", "--date YYYY-MM-DD"] {
-      expect help.contains(option)
-    }
-  })
+  help = run("--help").stdout
+  for option in ["--owner CODE", "--well NUMBER", "--check NUMBER", "--date YYYY-MM-DD"] {
+    expect help.contains(option)
+  }
 }
 
 test "a replacement's check returns what an earlier one took back" with scenarios {
-  expect_printed("--check 1003", three_checks, """
+  expect output_of("--check 1003", three_checks) == """
     Check 1003 (2026-05-25) from ACME to owner 70412
     ================================================
            +87.50  Share changes
@@ -484,7 +495,7 @@ test "a replacement's check returns what an earlier one took back" with scenario
                         -3.00  Taxes and deductions rose from 12.00 to 15.00.
                                  GATHERING deduction rose from 12.00 to 15.00.
            422.50  Standing after this check.
-    """)
+    """
 }
 
 test "a summary has each kind of amount that occurs, even one that comes to 0.00" with scenarios {
@@ -506,7 +517,7 @@ test "a summary has each kind of amount that occurs, even one that comes to 0.00
     D GATHERING                    12.00
     E       7
     """
-  expect_printed("--check 2", file, """
+  expect output_of("--check 2", file) == """
     Check 2 (2026-04-25) from ACME to owner 70412
     =============================================
              0.00  Volume changes
@@ -557,7 +568,7 @@ test "a summary has each kind of amount that occurs, even one that comes to 0.00
                        -12.00  Taxes and deductions rose from 0.00 to 12.00.
                                  GATHERING deduction rose from 0.00 to 12.00.
            695.00  Standing after this check.
-    """)
+    """
 }
 
 test "--date explains two checks of one day, each with its own part of the money" with scenarios {
@@ -578,7 +589,7 @@ test "--date explains two checks of one day, each with its own part of the money
     W B W1             2026-01 OIL  RI        1000.00    70.0000 0.01000000        700.00        700.00
     E       1
     """
-  expect_printed("--date 2026-04-25", file, """
+  expect output_of("--date 2026-04-25", file) == """
     Check 10 (2026-04-25) from ACME to owner 70412
     ==============================================
           -832.00  Taken back until a later check
@@ -637,7 +648,7 @@ test "--date explains two checks of one day, each with its own part of the money
                       +132.00  Returned from an earlier check.
                         +1.60  Price rose from 66.0000 to 66.8000.
              1.60  Standing after this check.
-    """)
+    """
 }
 
 const three_owners = """
@@ -661,7 +672,7 @@ const three_owners = """
   """
 
 test "the checks that match every option are explained by owner, even an empty one" with scenarios {
-  expect_printed("--check 5 --date 2026-04-25", three_owners, """
+  expect output_of("--check 5 --date 2026-04-25", three_owners) == """
     Check 5 (2026-04-25) from ACME to owner 70412
     =============================================
              0.00  Amount of the check
@@ -697,11 +708,11 @@ test "the checks that match every option are explained by owner, even an empty o
            700.00  First paid on check 5 (2026-04-25) item 1.
                    Volume 1,000.00, price 70.0000, share 0.01000000: 700.00 less 0.00 withheld.
            700.00  Standing after this check.
-    """)
+    """
 }
 
 test "--owner alone explains no check" with scenarios {
-  expect_printed("--owner 8", three_owners, """
+  expect output_of("--owner 8", three_owners) == """
     Royalties of owner 8
     ====================
 
@@ -734,89 +745,80 @@ test "--owner alone explains no check" with scenarios {
     2026-04-25  ACME   5        700.00
     2026-04-25  ACME   6        667.80
     Total                     1,367.80
-    """)
+    """
 }
 
 test "nothing is explained if no check matches every option, or another is damaged" with scenarios {
-  scenarios.run(main, autostart: false, () => {
-    write_file("in", three_owners)
-    expect run_command("--owner 70412 --check 6 in") == refusal(2, "no check matches")
-    expect run_command("--check 6 --date 2026-03-25 in") == refusal(2, "no check matches")
+  files: [(Str, [u8])] = [("in", three_owners)]
+  expect run("--owner 70412 --check 6 in", files) == refusal(2, "no check matches")
+  expect run("--check 6 --date 2026-03-25 in", files) == refusal(2, "no check matches")
 
-    write_file(
-      "bad",
-      """
-        C ACME       8          5          2026-04-25        700.00
-        W B W1             2026-01 OIL  RI        1000.00    70.0000 0.01000000        700.00        700.00
-        E       1
-        C ACME       9          5          2026-03-25        667.81
-        W B W1             2026-01 OIL  RI        1000.00    70.0000 0.01000000        700.00        667.80
-        T SEVERANCE                    32.20
-        E       1
-        """,
-    )
-    expect run_command("--owner 8 --check 5 bad")
-      == refusal(1, "bad:4: check 5 is for 667.81, but its lines add up to 667.80")
-  })
+  bad = """
+    C ACME       8          5          2026-04-25        700.00
+    W B W1             2026-01 OIL  RI        1000.00    70.0000 0.01000000        700.00        700.00
+    E       1
+    C ACME       9          5          2026-03-25        667.81
+    W B W1             2026-01 OIL  RI        1000.00    70.0000 0.01000000        700.00        667.80
+    T SEVERANCE                    32.20
+    E       1
+    """
+  expect run("--owner 8 --check 5 bad", [("bad", bad)])
+    == refusal(1, "bad:4: check 5 is for 667.81, but its lines add up to 667.80")
 }
 
 test "whatever is chosen, every line of the explanations is what a clerk works out" (seed: u64)
     with scenarios {
   checks = statements.make_up(seed)
-  scenarios.run(main, autostart: false, () => {
-    write_file("in", detail_file(checks))
-    for Statement { owner, number, padding, date, .. } in checks {
-      expect_lines(
-        run_command("--check '{padding}{number}' in").stdout,
-        clerk.explanations(checks, check => check.number == number),
-      )
-      expect_lines(
-        run_command("--owner {owner} --date {date} in").stdout,
-        clerk.explanations(checks, check => check.owner == owner and check.date == date),
-      )
-    }
-  })
+  file = detail_file(checks)
+  for Statement { owner, number, padding, date, .. } in checks {
+    expect_lines(
+      output_of("--check '{padding}{number}'", file),
+      clerk.explanations(checks, check => check.number == number),
+    )
+    expect_lines(
+      output_of("--owner {owner} --date {date}", file),
+      clerk.explanations(checks, check => check.owner == owner and check.date == date),
+    )
+  }
 }
 
 // Takes options that keep the first check's owner, or one of its wells. It goes by the printed
 // text alone, so it doesn't share the clerk's reading of the rules.
 fn audit_explanations(checks: [Statement], options: Str, is_kept: fn(Statement) -> Bool) {
-  scenarios.run(main, autostart: false, () => {
-    write_file("in", detail_file(checks))
-    report = without_spacing(run_command("--owner {checks[0].owner} in").stdout)
-    kept_report = without_spacing(run_command("{options} in").stdout)
-    var summaries = List<Text>()
-    for check in checks.filter(check => check.owner == checks[0].owner and is_kept(check)) {
-      name = "{check.number} ({check.date})"
-      printed = run_command("{options} --check {check.number} in").stdout
-      own = printed.split_text("\n\n\n")
-          .first_where(each => each.starts_with("Check {name} from {check.payor} to"))
-        else panic("the check is explained")
-      summaries.append(audit_explanation(own, check.amount()))
+  file = detail_file(checks)
+  report = without_spacing(output_of("--owner {checks[0].owner}", file))
+  kept_report = without_spacing(output_of(options, file))
+  var summaries = List<Text>()
+  for check in checks.filter(check => check.owner == checks[0].owner and is_kept(check)) {
+    name = "{check.number} ({check.date})"
+    printed = output_of("{options} --check {check.number}", file)
+    own = printed.split_text("\n\n\n")
+        .first_where(each => each.starts_with("Check {name} from {check.payor} to"))
+      else panic("the check is explained")
+    summaries.append(audit_explanation(own, check.amount()))
 
-      // An unmatched reversal takes three lines, and the second ends with its payor.
-      var listed = List<Text>()
-      for at, line in report {
-        if line.contains(", on check {name} item") and report[at + 1].ends_with(" {check.payor}.") {
-          listed.extend(report[at..at + 3])
-        }
-      }
-
-      expect without_spacing(own).join("\n").contains(listed.join("\n"))
-    }
-
-    var in_transit: Money = 0
-    for (title, words) in clerk.summary_lines {
-      total = amounts_before(title, summaries).sum()
-      if title.ends_with(" check") {
-        in_transit += total
-      } else if title != "Other wells" {
-        expect total == amounts_before(words, kept_report).sum()
+    // An unmatched reversal takes three lines, and the second ends with its payor.
+    var listed = List<Text>()
+    for at, line in report {
+      if line.contains(", on check {name} item") and report[at + 1].ends_with(" {check.payor}.") {
+        listed.extend(report[at..at + 3])
       }
     }
 
-    expect in_transit == 0
-  })
+    expect without_spacing(own).join("\n").contains(listed.join("\n"))
+  }
+
+  var in_transit: Money = 0
+  for (title, words) in clerk.summary_lines {
+    total = amounts_before(title, summaries).sum()
+    if title.ends_with(" check") {
+      in_transit += total
+    } else if title != "Other wells" {
+      expect total == amounts_before(words, kept_report).sum()
+    }
+  }
+
+  expect in_transit == 0
 }
 
 test "an owner's explanations add up, and agree with the full report" (seed: u64) with scenarios {
@@ -854,7 +856,7 @@ const a_payor_for_each_well = """
   """
 
 test "--well leaves out other wells' accounts, months and checks" with scenarios {
-  expect_printed("--well 42-301-00001", a_payor_for_each_well, """
+  expect output_of("--well 42-301-00001", a_payor_for_each_well) == """
     Royalties of owner 70412 from well 42-301-00001 only
     ====================================================
 
@@ -895,7 +897,7 @@ test "--well leaves out other wells' accounts, months and checks" with scenarios
     2026-03-25  ACME   1001     834.75
     2026-04-25  ACME   1002     785.86
     Total                     1,620.61
-    """)
+    """
 }
 
 const one_well_many_ways = """
@@ -925,7 +927,7 @@ const one_well_many_ways = """
   """
 
 test "--well takes in every product, interest and payor, but no longer number" with scenarios {
-  expect_printed("--well 42-301-00001", one_well_many_ways, """
+  expect output_of("--well 42-301-00001", one_well_many_ways) == """
     Royalties of owner 70412 from well 42-301-00001 only
     ====================================================
 
@@ -1005,68 +1007,64 @@ test "--well takes in every product, interest and payor, but no longer number" w
     Date        Payor  Check  Amount
     2026-03-25  ACME   1003    23.85
     Total                      23.85
-    """)
+    """
 }
 
 test "--well goes with --owner, and the last one counts" with scenarios {
-  expect_printed("--well 42-301-00002 --owner 70600 --well 42-301-00001", one_well_many_ways, """
-    Royalties of owner 70600 from well 42-301-00001 only
-    ====================================================
+  expect output_of("--well 42-301-00002 --owner 70600 --well 42-301-00001", one_well_many_ways)
+    == """
+      Royalties of owner 70600 from well 42-301-00001 only
+      ====================================================
 
-    1 unmatched reversal
-    --------------------
-          -834.75  Production month 2023-06, on check 1003 (2026-03-25) item 1.
-                   Well 42-301-00001 (Smith 1H), OIL, RI interest, from ACME.
-                   The files have no earlier booking for that month, well, product, interest and payor.
+      1 unmatched reversal
+      --------------------
+            -834.75  Production month 2023-06, on check 1003 (2026-03-25) item 1.
+                     Well 42-301-00001 (Smith 1H), OIL, RI interest, from ACME.
+                     The files have no earlier booking for that month, well, product, interest and payor.
 
-    Production month 2023-06 stands at 23.85
-    ----------------------------------------
-    Well 42-301-00001 (Smith 1H), OIL, RI interest, from ACME
-           +23.85  Adjusted on check 1003 (2026-03-25) item 1.
-                   UNMATCHED: reverses 834.75, but cancels no booking.
-                   Rebooked as 858.60 on check 1003 (2026-03-25) item 2.
-                       +25.00  Price rose from 70.0000 to 72.0000.
-                        -1.15  Taxes and deductions rose from 40.25 to 41.40.
-                                 SEVERANCE tax rose from 40.25 to 41.40.
-            23.85  Current standing, made up of:
-                      -834.75  UNMATCHED reversal on check 1003 (2026-03-25) item 1.
-                               Volume -1,000.00, price 70.0000, share 0.01250000: -875.00 less -40.25 withheld.
-                       858.60  Booking on check 1003 (2026-03-25) item 2.
-                               Volume 1,000.00, price 72.0000, share 0.01250000: 900.00 less 41.40 withheld.
+      Production month 2023-06 stands at 23.85
+      ----------------------------------------
+      Well 42-301-00001 (Smith 1H), OIL, RI interest, from ACME
+             +23.85  Adjusted on check 1003 (2026-03-25) item 1.
+                     UNMATCHED: reverses 834.75, but cancels no booking.
+                     Rebooked as 858.60 on check 1003 (2026-03-25) item 2.
+                         +25.00  Price rose from 70.0000 to 72.0000.
+                          -1.15  Taxes and deductions rose from 40.25 to 41.40.
+                                   SEVERANCE tax rose from 40.25 to 41.40.
+              23.85  Current standing, made up of:
+                        -834.75  UNMATCHED reversal on check 1003 (2026-03-25) item 1.
+                                 Volume -1,000.00, price 70.0000, share 0.01250000: -875.00 less -40.25 withheld.
+                         858.60  Booking on check 1003 (2026-03-25) item 2.
+                                 Volume 1,000.00, price 72.0000, share 0.01250000: 900.00 less 41.40 withheld.
 
-    Totals by production month
-    --------------------------
-    Month    Standing
-    2023-06     23.85
-    Total       23.85
+      Totals by production month
+      --------------------------
+      Month    Standing
+      2023-06     23.85
+      Total       23.85
 
-    Totals by check
-    ---------------
-    Date        Payor  Check  Amount
-    2026-03-25  ACME   1003    23.85
-    Total                      23.85
-    """)
+      Totals by check
+      ---------------
+      Date        Payor  Check  Amount
+      2026-03-25  ACME   1003    23.85
+      Total                      23.85
+      """
 }
 
 test "--well goes by the whole number, as it's written" with scenarios {
   well = each("4230100001", "42-301-0000", "042-301-00001", "' 42-301-00001'", "''")
-  scenarios.run(main, autostart: false, () => {
-    write_file("in", a_payor_for_each_well)
-    expect run_command("--well {well} in") == refusal(2, "no check matches")
-  })
+  expect run("--well {well} in", [("in", a_payor_for_each_well)]) == refusal(2, "no check matches")
 }
 
 test "damage to another well's check is still refused" with scenarios {
-  scenarios.run(main, autostart: false, () => {
-    write_file("a.txt", a_payor_for_each_well.trim_suffix("E       1"))
-    expect run_command("--well 42-301-00001 a.txt")
-      == refusal(1, "a.txt:23: check 503 has no E line to end it")
-  })
+  cut = a_payor_for_each_well.trim_suffix("E       1")
+  expect run("--well 42-301-00001 a.txt", [("a.txt", cut)])
+    == refusal(1, "a.txt:23: check 503 has no E line to end it")
 }
 
 test "a check that also pays for other wells shows its amount beside the well's part"
     with scenarios {
-  expect_printed("--well W2", three_checks, """
+  expect output_of("--well W2", three_checks) == """
     Royalties of owner 70412 from well W2 only
     ==========================================
 
@@ -1100,11 +1098,11 @@ test "a check that also pays for other wells shows its amount beside the well's 
     2026-04-25  ACME   1002     344.64    -338.00
     2026-05-25  ACME   1003    -245.30     422.50
     Total                                  422.50
-    """)
+    """
 }
 
 test "--date with --well explains only the checks with a line for it" with scenarios {
-  expect_printed("--date 2026-04-25 --well 42-301-00002", a_payor_for_each_well, """
+  expect output_of("--date 2026-04-25 --well 42-301-00002", a_payor_for_each_well) == """
     Check 502 (2026-04-25) from BIGCO to owner 70412
     ================================================
           -114.70  Taken back until a later check
@@ -1120,11 +1118,11 @@ test "--date with --well explains only the checks with a line for it" with scena
                    Rebooked as 143.37 on check 503 (2026-05-25) item 1.
                       -114.70  Taken back until a later check.
              0.00  Standing after this check.
-    """)
+    """
 }
 
 test "--check with --well explains a check that's all for that well" with scenarios {
-  expect_printed("--well 42-301-00001 --check 001002", a_payor_for_each_well, """
+  expect output_of("--well 42-301-00001 --check 001002", a_payor_for_each_well) == """
     Check 1002 (2026-04-25) from ACME to owner 70412
     ================================================
            762.01  First payments
@@ -1151,19 +1149,17 @@ test "--check with --well explains a check that's all for that well" with scenar
            762.01  First paid on check 1002 (2026-04-25) item 3.
                    Volume 900.00, price 71.0000, share 0.01250000: 798.75 less 36.74 withheld.
            762.01  Standing after this check.
-    """)
+    """
 }
 
 test "a check with no line for the well doesn't match" with scenarios {
-  scenarios.run(main, autostart: false, () => {
-    write_file("in", a_payor_for_each_well)
-    expect run_command("--well 42-301-00001 --check 502 in") == refusal(2, "no check matches")
-  })
+  expect run("--well 42-301-00001 --check 502 in", [("in", a_payor_for_each_well)])
+    == refusal(2, "no check matches")
 }
 
 test "under --well a check still adds up, and lists another well's unmatched reversal"
     with scenarios {
-  expect_printed("--well W2 --check 1002", three_checks, """
+  expect output_of("--well W2 --check 1002", three_checks) == """
     Check 1002 (2026-04-25) from ACME to owner 70412
     ================================================
           -338.00  Taken back until a later check
@@ -1194,7 +1190,7 @@ test "under --well a check still adds up, and lists another well's unmatched rev
     Production month 2026-02 has 630.00 on this check
     -------------------------------------------------
            630.00  Other wells.
-    """)
+    """
 }
 
 fn wells_in(checks: [Statement]) -> List<Text> {
@@ -1205,16 +1201,16 @@ test "for each well, every line that's printed is what a clerk works out" (seed:
     with scenarios {
   checks = statements.make_up(seed)
   date = checks[0].date
-  scenarios.run(main, autostart: false, () => {
-    write_file("in", detail_file(checks))
-    for well in wells_in(checks) {
-      expect_lines(run_command("--well {well} in").stdout, clerk.report(checks, well))
-      expect_lines(
-        run_command("--well {well} --date {date} in").stdout,
-        clerk.explanations(checks, check => check.date == date, well),
-      )
-    }
-  })
+  file = detail_file(checks)
+  for well in wells_in(checks) {
+    expect_lines(output_of("--well {well}", file), clerk.report(checks, well))
+
+    // Nothing is printed if the well has no line on that day.
+    expect_lines(
+      run("--well {well} --date {date} in", [("in", file)]).stdout,
+      clerk.explanations(checks, check => check.date == date, well),
+    )
+  }
 }
 
 test "a well's explanations add up, hide no unmatched reversal and agree with its report" (
@@ -1233,19 +1229,17 @@ test "a well's explanations add up, hide no unmatched reversal and agree with it
 test "a well's accounts read just as they do without --well, and no others are told" (seed: u64)
     with scenarios {
   checks = statements.make_up(seed)
-  scenarios.run(main, autostart: false, () => {
-    write_file("in", detail_file(checks))
-    for options in ["", "--check {checks[0].number}"] {
-      all = printout.accounts_in(run_command("{options} in").stdout)
-      for well in wells_in(checks[..1]) {
-        own = all.filter(
-          text => text.starts_with("Well {well},") or text.starts_with("Well {well} (")
-        )
-        expect not own.is_empty()
-          and printout.accounts_in(run_command("{options} --well {well} in").stdout) == own
-      }
+  file = detail_file(checks)
+  for options in ["", "--check {checks[0].number}"] {
+    all = printout.accounts_in(output_of(options, file))
+    for well in wells_in(checks[..1]) {
+      own = all.filter(
+        text => text.starts_with("Well {well},") or text.starts_with("Well {well} (")
+      )
+      expect not own.is_empty()
+        and printout.accounts_in(output_of("{options} --well {well}", file)) == own
     }
-  })
+  }
 }
 
 test "a repeat comes last for a replacement, though the first payment isn't in the files"
@@ -1261,7 +1255,7 @@ test "a repeat comes last for a replacement, though the first payment isn't in t
     W B W1             2026-01 OIL  RI        1000.00    72.0000 0.01000000        720.00        720.00
     E       3
     """
-  expect_printed("--check 3", file, """
+  expect output_of("--check 3", file) == """
     Check 3 (2026-05-25) from ACME to owner ANN
     ===========================================
            -70.00  Volume changes
@@ -1288,7 +1282,7 @@ test "a repeat comes last for a replacement, though the first payment isn't in t
                        -70.00  Volume fell from 1,100.00 to 1,000.00.
                        +20.00  Price rose from 70.0000 to 72.0000.
           -680.00  Standing after this check.
-    """)
+    """
 }
 
 test "a repeat of unmatched reversals names the first of them" with scenarios {
@@ -1303,7 +1297,7 @@ test "a repeat of unmatched reversals names the first of them" with scenarios {
     W R W1             2026-01 OIL  RI       -1000.00    70.0000 0.01000000       -700.00       -700.00
     E       1
     """
-  expect_printed("", file, """
+  expect output_of("", file) == """
     Royalties of owner ANN
     ======================
 
@@ -1358,7 +1352,7 @@ test "a repeat of unmatched reversals names the first of them" with scenarios {
     2026-04-25  ACME   2        20.00
     2026-05-25  ACME   3      -700.00
     Total                     -680.00
-    """)
+    """
 }
 
 test "a late deduction for a month from before the files is no first payment" with scenarios {
@@ -1369,7 +1363,7 @@ test "a late deduction for a month from before the files is no first payment" wi
     D GATHERING                    12.00
     E       2
     """
-  expect_printed("--check 1", file, """
+  expect output_of("--check 1", file) == """
     Check 1 (2026-03-25) from ACME to owner ANN
     ===========================================
            700.00  First payments
@@ -1394,7 +1388,7 @@ test "a late deduction for a month from before the files is no first payment" wi
            700.00  First paid on check 1 (2026-03-25) item 1.
                    Volume 1,000.00, price 70.0000, share 0.01000000: 700.00 less 0.00 withheld.
            700.00  Standing after this check.
-    """)
+    """
 }
 
 test "a first check's refund or deduction is no first payment, but a line of 0.00 is"
@@ -1409,7 +1403,7 @@ test "a first check's refund or deduction is no first payment, but a line of 0.0
     W B W2             2026-01 OIL  RI           0.00     0.0000 0.01000000          0.00          0.00
     E       4
     """
-  expect_printed("", file, """
+  expect output_of("", file) == """
     Royalties of owner ANN
     ======================
 
@@ -1460,7 +1454,7 @@ test "a first check's refund or deduction is no first payment, but a line of 0.0
     Date        Payor  Check  Amount
     2026-03-25  ACME   1      693.00
     Total                     693.00
-    """)
+    """
 }
 
 test "a rebooking that's over two cents off has a warning, even if nothing changed" with scenarios {
@@ -1472,7 +1466,7 @@ test "a rebooking that's over two cents off has a warning, even if nothing chang
     W B W2             2026-01 OIL  RI        1000.00    71.0000 0.01000000        709.98        709.98
     E       4
     """
-  expect_printed("", file, """
+  expect output_of("", file) == """
     Royalties of owner ANN
     ======================
 
@@ -1522,7 +1516,7 @@ test "a rebooking that's over two cents off has a warning, even if nothing chang
     Date        Payor  Check  Amount
     2026-04-25  ACME   2        9.98
     Total                       9.98
-    """)
+    """
 }
 
 test "a rebooking on a later check has its warning there" with scenarios {
@@ -1537,7 +1531,7 @@ test "a rebooking on a later check has its warning there" with scenarios {
     W B W1             2026-01 OIL  RI        1000.00    71.0000 0.01000000         71.00         71.00
     E       1
     """
-  expect_printed("--check 3", file, """
+  expect output_of("--check 3", file) == """
     Check 3 (2026-05-25) from ACME to owner ANN
     ===========================================
            +10.00  Price changes
@@ -1558,7 +1552,7 @@ test "a rebooking on a later check has its warning there" with scenarios {
                        +10.00  Price rose from 70.0000 to 71.0000.
                       -639.00  The payor's arithmetic: a stated value isn't volume x price x share.
             71.00  Standing after this check.
-    """)
+    """
 }
 
 // This goes by the files' lines alone, so it holds whichever part a booking is found to play.
@@ -1567,11 +1561,9 @@ test "a report warns once of each booking that doesn't multiply out, and of noth
 ) with scenarios {
   checks = statements.make_up(seed)
   bookings = checks.flat_map(check => check.items).filter(item => not item.is_reversal)
-  scenarios.run(main, autostart: false, () => {
-    printed = without_spacing(run_on(detail_file(checks)).stdout)
-    expect printed.filter(line => line.starts_with("WARNING")).sorted()
-      == bookings.flat_map(clerk.warnings).sorted()
-  })
+  printed = without_spacing(output_of("", detail_file(checks)))
+  expect printed.filter(line => line.starts_with("WARNING")).sorted()
+    == bookings.flat_map(clerk.warnings).sorted()
 }
 
 test "a well's report says that it's for that well only" with scenarios {
@@ -1581,7 +1573,7 @@ test "a well's report says that it's for that well only" with scenarios {
     W R W2             2026-01 OIL  RI       -1000.00    70.0000 0.01000000       -700.00       -700.00
     E       2
     """
-  expect_printed("--well W1", file, """
+  expect output_of("--well W1", file) == """
     Royalties of owner ANN from well W1 only
     ========================================
 
@@ -1605,26 +1597,24 @@ test "a well's report says that it's for that well only" with scenarios {
     Date        Payor  Check  Amount  This well
     2026-03-25  ACME   1        0.00     700.00
     Total                                700.00
-    """)
+    """
 }
 
 test "a well's report claims nothing that the owner's full report belies" (seed: u64)
     with scenarios {
   checks = statements.make_up(seed)
-  scenarios.run(main, autostart: false, () => {
-    write_file("in", detail_file(checks))
-    full = run_command("--owner {checks[0].owner} in").stdout
-    for well in wells_in(checks[..1]) {
-      printed = run_command("--owner {checks[0].owner} --well {well} in").stdout
-      [title, underline, ..] = printed.lines() else panic("a report has a heading")
-      expect title.words().has(well) and underline == "=".repeat(title.size)
+  file = detail_file(checks)
+  full = output_of("--owner {checks[0].owner}", file)
+  for well in wells_in(checks[..1]) {
+    printed = output_of("--owner {checks[0].owner} --well {well}", file)
+    [title, underline, ..] = printed.lines() else panic("a report has a heading")
+    expect title.words().has(well) and underline == "=".repeat(title.size)
 
-      if printed.lines().first_where(line => line.starts_with("There are no")) is some(denial) {
-        covered = if denial.contains("this well") { printed } else { full }
-        expect not covered.contains("UNMATCHED")
-      }
+    if printed.lines().first_where(line => line.starts_with("There are no")) is some(denial) {
+      covered = if denial.contains("this well") { printed } else { full }
+      expect not covered.contains("UNMATCHED")
     }
-  })
+  }
 }
 
 test "a well has its latest booking's name in every month, for each payor" with scenarios {
@@ -1642,7 +1632,7 @@ test "a well has its latest booking's name in every month, for each payor" with 
     W B W1             2026-03 OIL  RI        1000.00    70.0000 0.01000000        700.00        700.00 Other
     E       1
     """
-  expect_printed("", file, """
+  expect output_of("", file) == """
     Royalties of owner ANN
     ======================
 
@@ -1703,5 +1693,5 @@ test "a well has its latest booking's name in every month, for each payor" with 
     2026-04-25  ACME   2       -630.00
     2026-05-25  BIG    9        700.00
     Total                     1,470.00
-    """)
+    """
 }
