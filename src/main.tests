@@ -1,19 +1,17 @@
 // These tests run the real main on a simulated machine.
 import random
 import server/scenarios { CommandResult, run_command, write_file }
-import ./testing/audits { audit_explanation, audit_report, expect_lines, expect_report }
+import ./testing/audits { audit_explanations, audit_report, expect_lines, expect_report }
 import ./testing/clerk
 import ./testing/drafts { Draft, checks_of }
-import ./testing/printout { amounts_before, without_spacing }
-import ./testing/statements { Item, Money, Statement, Withheld, detail_file }
-
-const march: [u8] = embed "../sample/2026-03.txt"
-const april: [u8] = embed "../sample/2026-04.txt"
-const may: [u8] = embed "../sample/2026-05.txt"
-const sample_report: [u8] = embed "../sample/report.out"
+import ./testing/fixtures {
+  a_payor_for_each_well, april, check_text, march, may, oil, sample_report, three_checks,
+}
+import ./testing/printout { without_spacing }
+import ./testing/statements { Item, Statement, Withheld, detail_file, wells_in }
 
 // Runs one command on a new machine, which has these files and any samples that the command names.
-fn run(arguments: Str, files: [(Str, [u8])] = []) -> CommandResult {
+pub fn run(arguments: Str, files: [(Str, [u8])] = []) -> CommandResult {
   var ended = CommandResult {}
   scenarios.run(main, autostart: false, () => {
     for (name, bytes) in [("march", march), ("april", april), ("may", may)] {
@@ -28,13 +26,13 @@ fn run(arguments: Str, files: [(Str, [u8])] = []) -> CommandResult {
 }
 
 // Expects a run on this one file to succeed, and returns what it printed but for the last newline.
-fn output_of(options: Str, file: Str) -> Text {
+pub fn output_of(options: Str, file: Str) -> Text {
   ended = run("{options} in", [("in", file)])
   expect ended == CommandResult { stdout: ended.stdout } and ended.stdout.ends_with("\n")
   ended.stdout.trim_suffix("\n")
 }
 
-fn refusal(exit_code: u8, message: Str) -> CommandResult {
+pub fn refusal(exit_code: u8, message: Str) -> CommandResult {
   CommandResult { exit_code, stderr: "untangle: {message}\n" }
 }
 
@@ -149,29 +147,6 @@ test "for several owners and payors, every line of the report is what a clerk wo
   expect ended.stderr
     == "untangle: b: check {copied.number} from {copied.payor} to {copied.owner} was already read, and is counted once\n"
   expect_report(ended.stdout, checks)
-}
-
-// A booking of 700.00 less 32.20.
-fn oil() -> Item {
-  Item {
-    is_reversal: false,
-    month: "2026-01",
-    well: "42-301-00001",
-    product: "OIL",
-    interest: "RI",
-    well_name: "",
-    volume: 1000,
-    price: 70,
-    share: 0.01,
-    value: 700,
-    withheld: [Withheld { is_tax: true, name: "SEVERANCE", amount: 32.20 }],
-  }
-}
-
-// Check 1001 is from March, 1002 from April, and so on.
-fn check_text(number: Int, items: [Item]) -> Text {
-  date = "2026-0{number - 998}-25"
-  Statement { payor: "ACME", owner: "70412", number: "{number}", date, items }.text()
 }
 
 test "a booking that's moved to another interest was withdrawn" with scenarios {
@@ -357,32 +332,6 @@ test "another owner's bad file is still refused" with scenarios {
   expect run("--owner 70412 march cut", [("cut", cut)])
     == refusal(1, "cut:1: check 1002 has no E line to end it")
 }
-
-const three_checks = """
-  C ACME       70412      1001       2026-03-25       1005.80
-  W B W1             2026-01 OIL  RI        1000.00    70.0000 0.01000000        700.00        667.80 Smith 1H
-  T SEVERANCE                    32.20
-  W B W2             2026-01 OIL  RI         500.00    70.0000 0.01000000        350.00        338.00
-  D GATHERING                    12.00
-  E       2
-  C ACME       70412      1002       2026-04-25        344.64
-  W B W1             2026-02 OIL  RI         900.00    70.0000 0.01000000        630.00        630.00
-  W R W1             2026-01 OIL  RI       -1000.00    70.0000 0.01000000       -700.00       -667.80
-  T SEVERANCE                   -32.20
-  W B W1             2026-01 OIL  RI        1100.00    68.5000 0.01000000        753.50        718.84
-  T SEVERANCE                    34.66
-  W R W2             2026-01 OIL  RI        -500.00    70.0000 0.01000000       -350.00       -338.00
-  D GATHERING                   -12.00
-  W R W1             2023-06 OIL  RI        -200.00    66.0000 0.01000000       -132.00       -132.00
-  W B W1             2023-06 OIL  RI         200.00    66.8000 0.01000000        133.60        133.60
-  E       6
-  C ACME       70412      1003       2026-05-25       -245.30
-  W B W2             2026-01 OIL  RI         500.00    70.0000 0.01250000        437.50        422.50
-  D GATHERING                    15.00
-  W R W1             2026-01 OIL  RI       -1000.00    70.0000 0.01000000       -700.00       -667.80
-  T SEVERANCE                   -32.20
-  E       2
-  """
 
 test "--check explains a check, with a reversal that a later one rebooks" with scenarios {
   expect output_of("--check 01002", three_checks) == """
@@ -782,78 +731,10 @@ test "whatever is chosen, every line of the explanations is what a clerk works o
   }
 }
 
-// Takes options that keep the first check's owner, or one of its wells. It goes by the printed
-// text alone, so it doesn't share the clerk's reading of the rules.
-fn audit_explanations(checks: [Statement], options: Str, is_kept: fn(Statement) -> Bool) {
-  file = detail_file(checks)
-  report = without_spacing(output_of("--owner {checks[0].owner}", file))
-  kept_report = without_spacing(output_of(options, file))
-  var summaries = List<Text>()
-  for check in checks.filter(check => check.owner == checks[0].owner and is_kept(check)) {
-    name = "{check.number} ({check.date})"
-    printed = output_of("{options} --check {check.number}", file)
-    own = printed.split_text("\n\n\n")
-        .first_where(each => each.starts_with("Check {name} from {check.payor} to"))
-      else panic("the check is explained")
-    summaries.append(audit_explanation(own, check.amount()))
-
-    // An unmatched reversal takes three lines, and the second ends with its payor.
-    var listed = List<Text>()
-    for at, line in report {
-      if line.contains(", on check {name} item") and report[at + 1].ends_with(" {check.payor}.") {
-        listed.extend(report[at..at + 3])
-      }
-    }
-
-    expect without_spacing(own).join("\n").contains(listed.join("\n"))
-  }
-
-  var in_transit: Money = 0
-  for (title, words) in clerk.summary_lines {
-    total = amounts_before(title, summaries).sum()
-    if title.ends_with(" check") {
-      in_transit += total
-    } else if title != "Other wells" {
-      expect total == amounts_before(words, kept_report).sum()
-    }
-  }
-
-  expect in_transit == 0
-}
-
 test "an owner's explanations add up, and agree with the full report" (seed: u64) with scenarios {
   checks = statements.make_up(seed)
   audit_explanations(checks, "--owner {checks[0].owner}", _ => true)
 }
-
-const a_payor_for_each_well = """
-  C ACME       70412      1001       2026-03-25        834.75
-  W B 42-301-00001   2026-01 OIL  RI        1000.00    70.0000 0.01250000        875.00        834.75 Smith 1H
-  T SEVERANCE                    40.25
-  E       1
-  C BIGCO      70412      501        2026-03-25        229.40
-  W B 42-301-00002   2025-12 GAS  RI        8000.00     3.1000 0.00500000        124.00        114.70 Jones 2
-  T SEVERANCE                     9.30
-  W B 42-301-00002   2026-01 GAS  RI        8000.00     3.1000 0.00500000        124.00        114.70 Jones 2
-  T SEVERANCE                     9.30
-  E       2
-  C ACME       70412      1002       2026-04-25        785.86
-  W R 42-301-00001   2026-01 OIL  RI       -1000.00    70.0000 0.01250000       -875.00       -834.75 Smith 1H
-  T SEVERANCE                   -40.25
-  W B 42-301-00001   2026-01 OIL  RI        1000.00    72.0000 0.01250000        900.00        858.60 Smith 1H
-  T SEVERANCE                    41.40
-  W B 42-301-00001   2026-02 OIL  RI         900.00    71.0000 0.01250000        798.75        762.01 Smith 1H
-  T SEVERANCE                    36.74
-  E       3
-  C BIGCO      70412      502        2026-04-25       -114.70
-  W R 42-301-00002   2026-01 GAS  RI       -8000.00     3.1000 0.00500000       -124.00       -114.70 Jones 2
-  T SEVERANCE                    -9.30
-  E       1
-  C BIGCO      70412      503        2026-05-25        143.37
-  W B 42-301-00002   2026-01 GAS  RI        8000.00     3.1000 0.00625000        155.00        143.37 Jones 2
-  T SEVERANCE                    11.63
-  E       1
-  """
 
 test "--well leaves out other wells' accounts, months and checks" with scenarios {
   expect output_of("--well 42-301-00001", a_payor_for_each_well) == """
@@ -1191,10 +1072,6 @@ test "under --well a check still adds up, and lists another well's unmatched rev
     -------------------------------------------------
            630.00  Other wells.
     """
-}
-
-fn wells_in(checks: [Statement]) -> List<Text> {
-  Set.of(checks.flat_map(check => check.items.map(item => item.well))).keys()
 }
 
 test "for each well, every line that's printed is what a clerk works out" (seed: u64)

@@ -1,9 +1,10 @@
-// Checks what was printed, with none of the program's code. An audit adds up the text itself, so it
+// Checks what the program prints, with none of its code. An audit adds up the text itself, so it
 // doesn't share the clerk's reading of the rules either.
+import ../main { output_of }
 import ./clerk
 import ./drafts { Draft }
 import ./printout { amounts_before, money, without_spacing }
-import ./statements { Money, Statement }
+import ./statements { Money, Statement, detail_file }
 
 // Compares them a line at a time, so that a failure shows the first difference.
 pub fn expect_lines(printed: Str, wanted: [Text]) {
@@ -94,7 +95,7 @@ pub fn audit_report(report: Str, drafts: [Draft]) {
 }
 
 // Adds up one printed explanation, and returns the lines of its summary.
-pub fn audit_explanation(printed: Str, amount: Money) -> List<Text> {
+fn audit_explanation(printed: Str, amount: Money) -> List<Text> {
   summary = without_spacing(printed.cut_text("\n\n").0)
   var totals = amounts_before("", summary)
   expect totals.pop() == amount and totals.sum() == amount
@@ -112,4 +113,42 @@ pub fn audit_explanation(printed: Str, amount: Money) -> List<Text> {
 
   expect months.sum() == amount
   summary
+}
+
+// Takes options that keep the first check's owner, or one of its wells.
+pub fn audit_explanations(checks: [Statement], options: Str, is_kept: fn(Statement) -> Bool) {
+  file = detail_file(checks)
+  report = without_spacing(output_of("--owner {checks[0].owner}", file))
+  kept_report = without_spacing(output_of(options, file))
+  var summaries = List<Text>()
+  for check in checks.filter(check => check.owner == checks[0].owner and is_kept(check)) {
+    name = "{check.number} ({check.date})"
+    printed = output_of("{options} --check {check.number}", file)
+    own = printed.split_text("\n\n\n")
+        .first_where(each => each.starts_with("Check {name} from {check.payor} to"))
+      else panic("the check is explained")
+    summaries.append(audit_explanation(own, check.amount()))
+
+    // An unmatched reversal takes three lines, and the second ends with its payor.
+    var listed = List<Text>()
+    for at, line in report {
+      if line.contains(", on check {name} item") and report[at + 1].ends_with(" {check.payor}.") {
+        listed.extend(report[at..at + 3])
+      }
+    }
+
+    expect without_spacing(own).join("\n").contains(listed.join("\n"))
+  }
+
+  var in_transit: Money = 0
+  for (title, words) in clerk.summary_lines {
+    total = amounts_before(title, summaries).sum()
+    if title.ends_with(" check") {
+      in_transit += total
+    } else if title != "Other wells" {
+      expect total == amounts_before(words, kept_report).sum()
+    }
+  }
+
+  expect in_transit == 0
 }

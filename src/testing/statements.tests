@@ -53,6 +53,10 @@ pub fn Item.turned(self) -> Item {
 
 pub fn Statement.amount(self) -> Money { @items.sum(item => item.net()) }
 
+pub fn wells_in(checks: [Statement]) -> List<Text> {
+  Set.of(checks.flat_map(check => check.items.map(item => item.well))).keys()
+}
+
 // Returns the same check, with any zeros and blanks that fit in front of its number.
 pub fn Statement.padded(self, edit rng: Rng) -> Statement {
   var padding = ""
