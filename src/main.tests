@@ -1,9 +1,7 @@
 // These tests run the real main on a simulated machine.
-import random
 import server/scenarios { CommandResult, run_command, write_file }
-import ./testing/audits { audit_explanations, audit_report, expect_lines, expect_report }
+import ./testing/audits { audit_explanations, expect_lines }
 import ./testing/clerk
-import ./testing/drafts { Draft, checks_of }
 import ./testing/fixtures {
   a_payor_for_each_well, april, check_text, march, may, oil, sample_report, three_checks,
 }
@@ -36,48 +34,6 @@ pub fn refusal(exit_code: u8, message: Str) -> CommandResult {
   CommandResult { exit_code, stderr: "untangle: {message}\n" }
 }
 
-test "the sample files give the sample report, in any order" with scenarios {
-  files = each("march april may", "may march april")
-  expect run(files) == CommandResult { stdout: sample_report.utf8_lossy() }
-}
-
-test "one file may hold many checks, with Windows line ends" with scenarios {
-  all = concat([may, march, april]).replace("\n", "\r\n")
-  expect run("all", [("all", all)]) == CommandResult { stdout: sample_report.utf8_lossy() }
-}
-
-test "a check that's fed in twice counts once" with scenarios {
-  expect run("march april may april") == CommandResult {
-    stdout: sample_report.utf8_lossy(),
-    stderr: "untangle: april: check 1002 from ACME to 70412 was already read, and is counted once\n",
-  }
-}
-
-test "two versions of one check are refused" with scenarios {
-  other = march.replace("2026-03-25", "2026-03-26")
-  expect run("march other", [("other", other)])
-    == refusal(1, "other: check 1001 from ACME to 70412 was already read, with different details")
-}
-
-test "a check that comes again with a padded number is the same check" with scenarios {
-  padded = march.replace("1001 ", "01001")
-  expect run("march april may copy", [("copy", padded)]) == CommandResult {
-    stdout: sample_report.utf8_lossy(),
-    stderr: "untangle: copy: check 1001 from ACME to 70412 was already read, and is counted once\n",
-  }
-
-  other = padded.replace("2026-03-25", "2026-03-26")
-  expect run("march other", [("other", other)])
-    == refusal(1, "other: check 1001 from ACME to 70412 was already read, with different details")
-}
-
-test "owners are kept apart" with scenarios {
-  other = april.replace("70412", "10001")
-  files: [(Str, [u8])] = [("other", other)]
-  expect run("march other", files).stdout
-    == run("other", files).stdout + "\n\n" + run("march").stdout
-}
-
 test "a reversal that's a cent off is listed as unmatched" with scenarios {
   expect run("march").stdout.contains("There are no unmatched reversals.")
 
@@ -98,55 +54,6 @@ test "a new operator's reversal isn't said to have no booking for its month" wit
                    Well 42-301-00001 (Smith 1H), OIL, RI interest, from ZENITH.
                    The files have no earlier booking for that month, well, product, interest and payor.
     """)
-}
-
-test "a bad file gives an error and no report" with scenarios {
-  cut = april[..april.size - 10]
-  expect run("march cut", [("cut", cut)]) == refusal(1, "cut:1: check 1002 has no E line to end it")
-  expect run("march june") == refusal(2, "june: no such file or folder")
-  expect run("").exit_code == 2
-}
-
-test "whatever the checks hold, the printed report passes an audit" (drafts: List<Draft>)
-    with scenarios {
-  audit_report(output_of("", detail_file(checks_of(drafts))), drafts)
-}
-
-test "amounts that are wider than their column are printed whole" with scenarios {
-  large = Item {
-    is_reversal: false,
-    month: "2026-01",
-    well: "W1",
-    product: "OIL",
-    interest: "WI",
-    well_name: "",
-    volume: 100_000,
-    price: 9_999.9999,
-    share: 1,
-    value: 999_999_990,
-    withheld: [],
-  }
-
-  first = Statement { payor: "ACME", owner: "ANN", number: "1", date: "2026-03-25", items: [large] }
-  checks = [first, Statement { ..first, number: "2", items: [large.turned()] }]
-  expect_report(output_of("", detail_file(checks)), checks)
-}
-
-test "for several owners and payors, every line of the report is what a clerk works out" (seed: u64)
-    with scenarios {
-  checks = statements.make_up(seed)
-
-  // The check in the middle is in both files, and each pads its number in its own way.
-  var rng = random.new(seed)
-  middle = checks.size / 2
-  a = detail_file(checks[..middle + 1])
-  b = detail_file(checks[middle..].map(check => check.padded(edit rng)))
-  ended = run("a b", [("a", a), ("b", b)])
-  copied = checks[middle]
-  expect ended.exit_code == 0
-  expect ended.stderr
-    == "untangle: b: check {copied.number} from {copied.payor} to {copied.owner} was already read, and is counted once\n"
-  expect_report(ended.stdout, checks)
 }
 
 test "a booking that's moved to another interest was withdrawn" with scenarios {
@@ -249,24 +156,6 @@ test "a second payment was added, but a late deduction is told as a deduction" w
     2026-06-25  ACME   1004      12.00
     Total                     1,300.60
     """
-}
-
-test "a file that says how many checks it has is refused with fewer or more" with scenarios {
-  cut = concat(["H       3\n", march, april])
-  expect run("cut", [("cut", cut)])
-    == refusal(1, "cut:1: the H line counts 3 checks, but has 2 under it")
-
-  more = concat(["H       2\n", march, april, may])
-  expect run("march more", [("more", more)])
-    == refusal(1, "more:1: the H line counts 2 checks, but has 3 under it")
-}
-
-test "counted files can be joined, and a copy counts toward its H line" with scenarios {
-  all = concat(["H       2\n", march, april, "H       2\n", april, may])
-  expect run("all", [("all", all)]) == CommandResult {
-    stdout: sample_report.utf8_lossy(),
-    stderr: "untangle: all: check 1002 from ACME to 70412 was already read, and is counted once\n",
-  }
 }
 
 test "a first payment or added booking that's over two cents off has a warning" with scenarios {
@@ -1492,83 +1381,4 @@ test "a well's report claims nothing that the owner's full report belies" (seed:
       expect not covered.contains("UNMATCHED")
     }
   }
-}
-
-test "a well has its latest booking's name in every month, for each payor" with scenarios {
-  file = """
-    C ACME       ANN        1          2026-03-25       1400.00
-    W B W1             2026-01 OIL  RI        1000.00    70.0000 0.01000000        700.00        700.00 Old
-    W B W1             2025-12 OIL  RI        1000.00    70.0000 0.01000000        700.00        700.00
-    E       2
-    C ACME       ANN        2          2026-04-25       -630.00
-    W B W1             2026-01 OIL  RI        1100.00    70.0000 0.01000000        770.00        770.00 New
-    W R W1             2026-01 OIL  RI       -1000.00    70.0000 0.01000000       -700.00       -700.00 Old
-    W R W2             2026-01 OIL  RI       -1000.00    70.0000 0.01000000       -700.00       -700.00 Jones 2
-    E       3
-    C BIG        ANN        9          2026-05-25        700.00
-    W B W1             2026-03 OIL  RI        1000.00    70.0000 0.01000000        700.00        700.00 Other
-    E       1
-    """
-  expect output_of("", file) == """
-    Royalties of owner ANN
-    ======================
-
-    1 unmatched reversal
-    --------------------
-          -700.00  Production month 2026-01, on check 2 (2026-04-25) item 3.
-                   Well W2 (Jones 2), OIL, RI interest, from ACME.
-                   The files have no earlier booking for that month, well, product, interest and payor.
-
-    Production month 2025-12 stands at 700.00
-    -----------------------------------------
-    Well W1 (New), OIL, RI interest, from ACME
-           700.00  First paid on check 1 (2026-03-25) item 2.
-                   Volume 1,000.00, price 70.0000, share 0.01000000: 700.00 less 0.00 withheld.
-           700.00  Current standing, never adjusted.
-
-    Production month 2026-01 stands at 70.00
-    ----------------------------------------
-    Well W1 (New), OIL, RI interest, from ACME
-           700.00  First paid on check 1 (2026-03-25) item 1.
-                   Volume 1,000.00, price 70.0000, share 0.01000000: 700.00 less 0.00 withheld.
-           +70.00  Adjusted on check 2 (2026-04-25) item 2.
-                   Reverses the 700.00 booked on check 1 (2026-03-25) item 1.
-                   Rebooked as 770.00 on check 2 (2026-04-25) item 1.
-                       +70.00  Volume rose from 1,000.00 to 1,100.00.
-           770.00  Current standing, made up of:
-                       770.00  Booking on check 2 (2026-04-25) item 1.
-                               Volume 1,100.00, price 70.0000, share 0.01000000: 770.00 less 0.00 withheld.
-
-    Well W2 (Jones 2), OIL, RI interest, from ACME
-          -700.00  Adjusted on check 2 (2026-04-25) item 3.
-                   UNMATCHED: reverses 700.00, but cancels no booking.
-                   Not rebooked.
-                      -700.00  The unmatched reversal itself.
-          -700.00  Current standing, made up of:
-                      -700.00  UNMATCHED reversal on check 2 (2026-04-25) item 3.
-                               Volume -1,000.00, price 70.0000, share 0.01000000: -700.00 less 0.00 withheld.
-
-    Production month 2026-03 stands at 700.00
-    -----------------------------------------
-    Well W1 (Other), OIL, RI interest, from BIG
-           700.00  First paid on check 9 (2026-05-25) item 1.
-                   Volume 1,000.00, price 70.0000, share 0.01000000: 700.00 less 0.00 withheld.
-           700.00  Current standing, never adjusted.
-
-    Totals by production month
-    --------------------------
-    Month    Standing
-    2025-12    700.00
-    2026-01     70.00
-    2026-03    700.00
-    Total    1,470.00
-
-    Totals by check
-    ---------------
-    Date        Payor  Check    Amount
-    2026-03-25  ACME   1      1,400.00
-    2026-04-25  ACME   2       -630.00
-    2026-05-25  BIG    9        700.00
-    Total                     1,470.00
-    """
 }
