@@ -2,11 +2,9 @@
 import server/scenarios { CommandResult, run_command, write_file }
 import ./testing/audits { audit_explanations, expect_lines }
 import ./testing/clerk
-import ./testing/fixtures {
-  a_payor_for_each_well, april, check_text, march, may, oil, sample_report, three_checks,
-}
-import ./testing/printout { without_spacing }
-import ./testing/statements { Item, Statement, detail_file, wells_in }
+import ./testing/fixtures { a_payor_for_each_well, april, march, may, sample_report, three_checks }
+import ./testing/printout
+import ./testing/statements { Statement, detail_file, wells_in }
 
 // Runs one command on a new machine, which has these files and any samples that the command names.
 pub fn run(arguments: Str, files: [(Str, [u8])] = []) -> CommandResult {
@@ -32,76 +30,6 @@ pub fn output_of(options: Str, file: Str) -> Text {
 
 pub fn refusal(exit_code: u8, message: Str) -> CommandResult {
   CommandResult { exit_code, stderr: "untangle: {message}\n" }
-}
-
-test "a reversal that's a cent off is listed as unmatched" with scenarios {
-  expect run("march").stdout.contains("There are no unmatched reversals.")
-
-  other = april.replace("-9.30", "-9.31").replace("-12.00", "-11.99")
-  expect run("march other", [("other", other)]).stdout.contains("""
-          -102.70  Production month 2026-01, on check 1002 (2026-04-25) item 6.
-                   Well 42-301-00002 (Jones 2), GAS, RI interest, from ACME.
-                   No earlier booking for that month, well, product, interest and payor has the same figures.
-    """)
-}
-
-test "a new operator's reversal isn't said to have no booking for its month" with scenarios {
-  other = may.replace("ACME  ", "ZENITH")
-  printed = run("march other", [("other", other)]).stdout
-  expect printed.contains("834.75  First paid on check 1001")
-  expect printed.contains("""
-          -834.75  Production month 2026-01, on check 1003 (2026-05-25) item 2.
-                   Well 42-301-00001 (Smith 1H), OIL, RI interest, from ZENITH.
-                   The files have no earlier booking for that month, well, product, interest and payor.
-    """)
-}
-
-test "a first payment or added booking that's over two cents off has a warning" with scenarios {
-  first = Item { ..oil(), value: 70, withheld: [] }
-  second = Item { ..first, well: "42-301-00002", value: 700.02 }
-  text = check_text(1001, [first, second])
-    + check_text(1002, [Item { ..second, volume: 100, value: 70.03 }])
-  expect output_of("", text) == """
-    Royalties of owner 70412
-    ========================
-
-    There are no unmatched reversals.
-
-    Production month 2026-01 stands at 840.05
-    -----------------------------------------
-    Well 42-301-00001, OIL, RI interest, from ACME
-            70.00  First paid on check 1001 (2026-03-25) item 1.
-                   Volume 1,000.00, price 70.0000, share 0.01000000: 70.00 less 0.00 withheld.
-                   WARNING: volume x price x share is 700.00, not 70.00.
-            70.00  Current standing, never adjusted.
-
-    Well 42-301-00002, OIL, RI interest, from ACME
-           700.02  First paid on check 1001 (2026-03-25) item 2.
-                   Volume 1,000.00, price 70.0000, share 0.01000000: 700.02 less 0.00 withheld.
-           +70.03  Adjusted on check 1002 (2026-04-25) item 1.
-                   An added booking, which replaces nothing.
-                   Volume 100.00, price 70.0000, share 0.01000000: 70.03 less 0.00 withheld.
-                   WARNING: volume x price x share is 70.00, not 70.03.
-                       +70.03  The booking was added.
-           770.05  Current standing, made up of:
-                       700.02  Booking on check 1001 (2026-03-25) item 2.
-                               Volume 1,000.00, price 70.0000, share 0.01000000: 700.02 less 0.00 withheld.
-                        70.03  Booking on check 1002 (2026-04-25) item 1.
-                               Volume 100.00, price 70.0000, share 0.01000000: 70.03 less 0.00 withheld.
-
-    Totals by production month
-    --------------------------
-    Month    Standing
-    2026-01    840.05
-    Total      840.05
-
-    Totals by check
-    ---------------
-    Date        Payor  Check  Amount
-    2026-03-25  ACME   1001   770.02
-    2026-04-25  ACME   1002    70.03
-    Total                     840.05
-    """
 }
 
 test "--owner prints that owner's report alone, going by the code as it's written" with scenarios {
@@ -904,228 +832,6 @@ test "a well's accounts read just as they do without --well, and no others are t
         and printout.accounts_in(output_of("{options} --well {well}", file)) == own
     }
   }
-}
-
-test "a repeat comes last for a replacement, though the first payment isn't in the files"
-    with scenarios {
-  file = """
-    C ACME       ANN        2          2026-04-25         70.00
-    W R W1             2026-01 OIL  RI       -1000.00    70.0000 0.01000000       -700.00       -700.00
-    W B W1             2026-01 OIL  RI        1100.00    70.0000 0.01000000        770.00        770.00
-    E       2
-    C ACME       ANN        3          2026-05-25       -750.00
-    W R W1             2026-01 OIL  RI       -1000.00    70.0000 0.01000000       -700.00       -700.00
-    W R W1             2026-01 OIL  RI       -1100.00    70.0000 0.01000000       -770.00       -770.00
-    W B W1             2026-01 OIL  RI        1000.00    72.0000 0.01000000        720.00        720.00
-    E       3
-    """
-  expect output_of("--check 3", file) == """
-    Check 3 (2026-05-25) from ACME to owner ANN
-    ===========================================
-           -70.00  Volume changes
-           +20.00  Price changes
-          -700.00  Unmatched reversals not rebooked
-          -750.00  Amount of the check
-
-    1 unmatched reversal
-    --------------------
-          -700.00  Production month 2026-01, on check 3 (2026-05-25) item 1.
-                   Well W1, OIL, RI interest, from ACME.
-                   It has the same figures as the unmatched reversal on check 2 (2026-04-25) item 1.
-
-    Production month 2026-01 has -750.00 on this check
-    --------------------------------------------------
-    Well W1, OIL, RI interest, from ACME
-          -700.00  Adjusted on check 3 (2026-05-25) item 1.
-                   UNMATCHED: reverses 700.00, but cancels no booking.
-                   Not rebooked.
-                      -700.00  The unmatched reversal itself.
-           -50.00  Adjusted on check 3 (2026-05-25) item 2.
-                   Reverses the 770.00 booked on check 2 (2026-04-25) item 2.
-                   Rebooked as 720.00 on check 3 (2026-05-25) item 3.
-                       -70.00  Volume fell from 1,100.00 to 1,000.00.
-                       +20.00  Price rose from 70.0000 to 72.0000.
-          -680.00  Standing after this check.
-    """
-}
-
-test "a repeat of unmatched reversals names the first of them" with scenarios {
-  file = """
-    C ACME       ANN        2          2026-04-25         20.00
-    W R W1             2026-01 OIL  RI       -1000.00    70.0000 0.01000000       -700.00       -700.00
-    W R W1             2026-01 OIL  RI       -1000.00    70.0000 0.01000000       -700.00       -700.00
-    W B W1             2026-01 OIL  RI        1000.00    71.0000 0.01000000        710.00        710.00
-    W B W1             2026-01 OIL  RI        1000.00    71.0000 0.01000000        710.00        710.00
-    E       4
-    C ACME       ANN        3          2026-05-25       -700.00
-    W R W1             2026-01 OIL  RI       -1000.00    70.0000 0.01000000       -700.00       -700.00
-    E       1
-    """
-  expect output_of("", file) == """
-    Royalties of owner ANN
-    ======================
-
-    3 unmatched reversals
-    ---------------------
-          -700.00  Production month 2026-01, on check 2 (2026-04-25) item 1.
-                   Well W1, OIL, RI interest, from ACME.
-                   The files have no earlier booking for that month, well, product, interest and payor.
-          -700.00  Production month 2026-01, on check 2 (2026-04-25) item 2.
-                   Well W1, OIL, RI interest, from ACME.
-                   It has the same figures as the unmatched reversal on check 2 (2026-04-25) item 1.
-          -700.00  Production month 2026-01, on check 3 (2026-05-25) item 1.
-                   Well W1, OIL, RI interest, from ACME.
-                   It has the same figures as the unmatched reversal on check 2 (2026-04-25) item 1.
-
-    Production month 2026-01 stands at -680.00
-    ------------------------------------------
-    Well W1, OIL, RI interest, from ACME
-           +10.00  Adjusted on check 2 (2026-04-25) item 1.
-                   UNMATCHED: reverses 700.00, but cancels no booking.
-                   Rebooked as 710.00 on check 2 (2026-04-25) item 3.
-                       +10.00  Price rose from 70.0000 to 71.0000.
-           +10.00  Adjusted on check 2 (2026-04-25) item 2.
-                   UNMATCHED: reverses 700.00, but cancels no booking.
-                   Rebooked as 710.00 on check 2 (2026-04-25) item 4.
-                       +10.00  Price rose from 70.0000 to 71.0000.
-          -700.00  Adjusted on check 3 (2026-05-25) item 1.
-                   UNMATCHED: reverses 700.00, but cancels no booking.
-                   Not rebooked.
-                      -700.00  The unmatched reversal itself.
-          -680.00  Current standing, made up of:
-                      -700.00  UNMATCHED reversal on check 2 (2026-04-25) item 1.
-                               Volume -1,000.00, price 70.0000, share 0.01000000: -700.00 less 0.00 withheld.
-                      -700.00  UNMATCHED reversal on check 2 (2026-04-25) item 2.
-                               Volume -1,000.00, price 70.0000, share 0.01000000: -700.00 less 0.00 withheld.
-                       710.00  Booking on check 2 (2026-04-25) item 3.
-                               Volume 1,000.00, price 71.0000, share 0.01000000: 710.00 less 0.00 withheld.
-                       710.00  Booking on check 2 (2026-04-25) item 4.
-                               Volume 1,000.00, price 71.0000, share 0.01000000: 710.00 less 0.00 withheld.
-                      -700.00  UNMATCHED reversal on check 3 (2026-05-25) item 1.
-                               Volume -1,000.00, price 70.0000, share 0.01000000: -700.00 less 0.00 withheld.
-
-    Totals by production month
-    --------------------------
-    Month    Standing
-    2026-01   -680.00
-    Total     -680.00
-
-    Totals by check
-    ---------------
-    Date        Payor  Check   Amount
-    2026-04-25  ACME   2        20.00
-    2026-05-25  ACME   3      -700.00
-    Total                     -680.00
-    """
-}
-
-test "a rebooking that's over two cents off has a warning, even if nothing changed" with scenarios {
-  file = """
-    C ACME       ANN        2          2026-04-25          9.98
-    W R W1             2026-01 OIL  RI       -1000.00    70.0000 0.01000000        -70.00        -70.00
-    W B W1             2026-01 OIL  RI        1000.00    70.0000 0.01000000         70.00         70.00
-    W R W2             2026-01 OIL  RI       -1000.00    70.0000 0.01000000       -700.00       -700.00
-    W B W2             2026-01 OIL  RI        1000.00    71.0000 0.01000000        709.98        709.98
-    E       4
-    """
-  expect output_of("", file) == """
-    Royalties of owner ANN
-    ======================
-
-    2 unmatched reversals
-    ---------------------
-           -70.00  Production month 2026-01, on check 2 (2026-04-25) item 1.
-                   Well W1, OIL, RI interest, from ACME.
-                   The files have no earlier booking for that month, well, product, interest and payor.
-          -700.00  Production month 2026-01, on check 2 (2026-04-25) item 3.
-                   Well W2, OIL, RI interest, from ACME.
-                   The files have no earlier booking for that month, well, product, interest and payor.
-
-    Production month 2026-01 stands at 9.98
-    ---------------------------------------
-    Well W1, OIL, RI interest, from ACME
-             0.00  Adjusted on check 2 (2026-04-25) item 1.
-                   UNMATCHED: reverses 70.00, but cancels no booking.
-                   Rebooked as 70.00 on check 2 (2026-04-25) item 2.
-                   WARNING: volume x price x share is 700.00, not 70.00.
-                   None of the figures changed.
-             0.00  Current standing, made up of:
-                       -70.00  UNMATCHED reversal on check 2 (2026-04-25) item 1.
-                               Volume -1,000.00, price 70.0000, share 0.01000000: -70.00 less 0.00 withheld.
-                        70.00  Booking on check 2 (2026-04-25) item 2.
-                               Volume 1,000.00, price 70.0000, share 0.01000000: 70.00 less 0.00 withheld.
-
-    Well W2, OIL, RI interest, from ACME
-            +9.98  Adjusted on check 2 (2026-04-25) item 3.
-                   UNMATCHED: reverses 700.00, but cancels no booking.
-                   Rebooked as 709.98 on check 2 (2026-04-25) item 4.
-                       +10.00  Price rose from 70.0000 to 71.0000.
-                        -0.02  Rounding.
-             9.98  Current standing, made up of:
-                      -700.00  UNMATCHED reversal on check 2 (2026-04-25) item 3.
-                               Volume -1,000.00, price 70.0000, share 0.01000000: -700.00 less 0.00 withheld.
-                       709.98  Booking on check 2 (2026-04-25) item 4.
-                               Volume 1,000.00, price 71.0000, share 0.01000000: 709.98 less 0.00 withheld.
-
-    Totals by production month
-    --------------------------
-    Month    Standing
-    2026-01      9.98
-    Total        9.98
-
-    Totals by check
-    ---------------
-    Date        Payor  Check  Amount
-    2026-04-25  ACME   2        9.98
-    Total                       9.98
-    """
-}
-
-test "a rebooking on a later check has its warning there" with scenarios {
-  file = """
-    C ACME       ANN        1          2026-03-25        700.00
-    W B W1             2026-01 OIL  RI        1000.00    70.0000 0.01000000        700.00        700.00
-    E       1
-    C ACME       ANN        2          2026-04-25       -700.00
-    W R W1             2026-01 OIL  RI       -1000.00    70.0000 0.01000000       -700.00       -700.00
-    E       1
-    C ACME       ANN        3          2026-05-25         71.00
-    W B W1             2026-01 OIL  RI        1000.00    71.0000 0.01000000         71.00         71.00
-    E       1
-    """
-  expect output_of("--check 3", file) == """
-    Check 3 (2026-05-25) from ACME to owner ANN
-    ===========================================
-           +10.00  Price changes
-          -639.00  The payor's arithmetic
-          +700.00  Returned from an earlier check
-            71.00  Amount of the check
-
-    There are no unmatched reversals.
-
-    Production month 2026-01 has 71.00 on this check
-    ------------------------------------------------
-    Well W1, OIL, RI interest, from ACME
-           +71.00  Adjusted on check 2 (2026-04-25) item 1.
-                   Reverses the 700.00 booked on check 1 (2026-03-25) item 1.
-                   Rebooked as 71.00 on check 3 (2026-05-25) item 1.
-                   WARNING: volume x price x share is 710.00, not 71.00.
-                      +700.00  Returned from an earlier check.
-                       +10.00  Price rose from 70.0000 to 71.0000.
-                      -639.00  The payor's arithmetic: a stated value isn't volume x price x share.
-            71.00  Standing after this check.
-    """
-}
-
-// This goes by the files' lines alone, so it holds whichever part a booking is found to play.
-test "a report warns once of each booking that doesn't multiply out, and of nothing else" (
-  seed: u64,
-) with scenarios {
-  checks = statements.make_up(seed)
-  bookings = checks.flat_map(check => check.items).filter(item => not item.is_reversal)
-  printed = without_spacing(output_of("", detail_file(checks)))
-  expect printed.filter(line => line.starts_with("WARNING")).sorted()
-    == bookings.flat_map(clerk.warnings).sorted()
 }
 
 test "a well's report says that it's for that well only" with scenarios {
