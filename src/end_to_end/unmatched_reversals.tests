@@ -25,6 +25,72 @@ test "a new operator's reversal isn't said to have no booking for its month" wit
     """)
 }
 
+test "a reversal that's a cent off, or from a new operator, still counts in the totals"
+    with scenarios {
+  file = """
+    C ACME       ANN        1          2026-03-25        700.00
+    W B W1             2026-01 OIL  RI        1000.00    70.0000 0.01000000        700.00        700.00
+    E       1
+    C ACME       ANN        2          2026-04-25       -700.01
+    W R W1             2026-01 OIL  RI       -1000.00    70.0000 0.01000000       -700.01       -700.01
+    E       1
+    C ZENITH     ANN        7          2026-05-25       -700.00
+    W R W1             2026-01 OIL  RI       -1000.00    70.0000 0.01000000       -700.00       -700.00
+    E       1
+    """
+  expect output_of("", file) == """
+    Royalties of owner ANN
+    ======================
+
+    2 unmatched reversals
+    ---------------------
+          -700.01  Production month 2026-01, on check 2 (2026-04-25) item 1.
+                   Well W1, OIL, RI interest, from ACME.
+                   No earlier booking for that month, well, product, interest and payor has the same figures.
+          -700.00  Production month 2026-01, on check 7 (2026-05-25) item 1.
+                   Well W1, OIL, RI interest, from ZENITH.
+                   The files have no earlier booking for that month, well, product, interest and payor.
+
+    Production month 2026-01 stands at -700.01
+    ------------------------------------------
+    Well W1, OIL, RI interest, from ACME
+           700.00  First paid on check 1 (2026-03-25) item 1.
+                   Volume 1,000.00, price 70.0000, share 0.01000000: 700.00 less 0.00 withheld.
+          -700.01  Adjusted on check 2 (2026-04-25) item 1.
+                   UNMATCHED: reverses 700.01, but cancels no booking.
+                   Not rebooked.
+                      -700.01  The unmatched reversal itself.
+            -0.01  Current standing, made up of:
+                       700.00  Booking on check 1 (2026-03-25) item 1.
+                               Volume 1,000.00, price 70.0000, share 0.01000000: 700.00 less 0.00 withheld.
+                      -700.01  UNMATCHED reversal on check 2 (2026-04-25) item 1.
+                               Volume -1,000.00, price 70.0000, share 0.01000000: -700.01 less 0.00 withheld.
+
+    Well W1, OIL, RI interest, from ZENITH
+          -700.00  Adjusted on check 7 (2026-05-25) item 1.
+                   UNMATCHED: reverses 700.00, but cancels no booking.
+                   Not rebooked.
+                      -700.00  The unmatched reversal itself.
+          -700.00  Current standing, made up of:
+                      -700.00  UNMATCHED reversal on check 7 (2026-05-25) item 1.
+                               Volume -1,000.00, price 70.0000, share 0.01000000: -700.00 less 0.00 withheld.
+
+    Totals by production month
+    --------------------------
+    Month    Standing
+    2026-01   -700.01
+    Total     -700.01
+
+    Totals by check
+    ---------------
+    Date        Payor   Check   Amount
+    2026-03-25  ACME    1       700.00
+    2026-04-25  ACME    2      -700.01
+    2026-05-25  ZENITH  7      -700.00
+    Total                      -700.01
+    """
+}
+
 test "a repeat comes last for a replacement, though the first payment isn't in the files"
     with scenarios {
   file = """

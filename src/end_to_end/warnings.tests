@@ -116,7 +116,8 @@ test "a rebooking that's over two cents off has a warning, even if nothing chang
     """
 }
 
-test "a rebooking on a later check has its warning there" with scenarios {
+test "a rebooking on a later check has its warning there, and on its reversal's check"
+    with scenarios {
   file = """
     C ACME       ANN        1          2026-03-25        700.00
     W B W1             2026-01 OIL  RI        1000.00    70.0000 0.01000000        700.00        700.00
@@ -127,6 +128,24 @@ test "a rebooking on a later check has its warning there" with scenarios {
     C ACME       ANN        3          2026-05-25         71.00
     W B W1             2026-01 OIL  RI        1000.00    71.0000 0.01000000         71.00         71.00
     E       1
+    """
+  expect output_of("--check 2", file) == """
+    Check 2 (2026-04-25) from ACME to owner ANN
+    ===========================================
+          -700.00  Taken back until a later check
+          -700.00  Amount of the check
+
+    There are no unmatched reversals.
+
+    Production month 2026-01 has -700.00 on this check
+    --------------------------------------------------
+    Well W1, OIL, RI interest, from ACME
+          -700.00  Adjusted on check 2 (2026-04-25) item 1.
+                   Reverses the 700.00 booked on check 1 (2026-03-25) item 1.
+                   Rebooked as 71.00 on check 3 (2026-05-25) item 1.
+                   WARNING: volume x price x share is 710.00, not 71.00.
+                      -700.00  Taken back until a later check.
+             0.00  Standing after this check.
     """
   expect output_of("--check 3", file) == """
     Check 3 (2026-05-25) from ACME to owner ANN
