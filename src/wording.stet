@@ -1,5 +1,5 @@
 // Puts an adjustment's causes into plain words.
-import ./causes
+import ./effects
 import ./changes { Change }
 import ./checks { Entry }
 import ./figures { Amount, Figures, Price, Share, Usd, Volume }
@@ -77,7 +77,7 @@ fn reasons(before: Figures, after: Figures) -> List<Reason> {
   claim result.sum(reason => reason.amount) == after.net() - before.net()
 
   // Each reason has its own figures and its own amount, and none is given for what didn't change.
-  spec split = causes.explain(before, after)
+  spec split = effects.between(before, after)
   claim every reason in result {
     match reason.cause {
       :volume(from, to) => from == before.volume
@@ -115,31 +115,31 @@ fn reasons(before: Figures, after: Figures) -> List<Reason> {
     }
   }
 
-  effects = causes.explain(before, after)
+  worth = effects.between(before, after)
   var reasons = List<Reason>()
   if before.volume != after.volume {
-    reasons.push(Reason { cause: :volume(before.volume, after.volume), amount: effects.volume })
+    reasons.push(Reason { cause: :volume(before.volume, after.volume), amount: worth.volume })
   }
 
   if before.price != after.price {
-    reasons.push(Reason { cause: :price(before.price, after.price), amount: effects.price })
+    reasons.push(Reason { cause: :price(before.price, after.price), amount: worth.price })
   }
 
   if before.share != after.share {
-    reasons.push(Reason { cause: :share(before.share, after.share), amount: effects.share })
+    reasons.push(Reason { cause: :share(before.share, after.share), amount: worth.share })
   }
 
   if before.charges != after.charges {
     reasons.push(Reason {
       cause: :charges(before.charges.total, after.charges.total),
-      amount: effects.deductions,
+      amount: worth.deductions,
       details: changes.between(before.charges, after.charges),
     })
   }
 
-  if effects.arithmetic != 0 {
-    cause: Cause = if effects.arithmetic.abs() <= max_rounding { :rounding } else { :arithmetic }
-    reasons.push(Reason { cause, amount: effects.arithmetic })
+  if worth.arithmetic != 0 {
+    cause: Cause = if worth.arithmetic.abs() <= max_rounding { :rounding } else { :arithmetic }
+    reasons.push(Reason { cause, amount: worth.arithmetic })
   }
 
   reasons
@@ -192,10 +192,10 @@ pub fn workings(figures: Figures) -> Text {
 
 // Warns of a stated value that's further from its own figures than rounding would explain.
 pub fn warning(figures: Figures) -> Text? {
-  spec due = causes.worth(figures.volume, figures.price, figures.share).units
+  spec due = effects.worth(figures.volume, figures.price, figures.share).units
   claim (result is none) == (due - 2 <= figures.value.units <= due + 2)
 
-  worth = causes.worth(figures.volume, figures.price, figures.share)
+  worth = effects.worth(figures.volume, figures.price, figures.share)
   if (worth - figures.value).abs() <= max_rounding { return none }
   "WARNING: volume x price x share is {number(worth)}, not {number(figures.value)}."
 }

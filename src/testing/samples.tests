@@ -1,13 +1,13 @@
 // Short ways to write entries, and what's made of them, in tests.
 import time
-import ../causes
+import ../effects
 import ../checks { Check, CheckId, Entry, Subject }
 import ../figures { Amount, Figures, Label, Price, Share, Volume }
 import ../history { History }
 import ../ledger { Ledger }
 
 pub fn paid(volume: Volume, price: Price = 70, share: Share = 0.01) -> Figures {
-  Figures { volume, price, share, value: causes.worth(volume, price, share) }
+  Figures { volume, price, share, value: effects.worth(volume, price, share) }
 }
 
 // Returns the figures with a deduction.

@@ -1,8 +1,8 @@
-// Splits the difference between two sets of figures into its causes.
+// Works out how much of the difference between two sets of figures each change is worth.
 import ./figures { Figures, Price, Share, Usd, Volume }
 
-// What each cause added to the owner's pay.
-pub data Causes {
+// What each change added to the owner's pay.
+pub data Effects {
   volume: Usd = 0,
   price: Usd = 0,
   share: Usd = 0,
@@ -28,7 +28,7 @@ pub fn worth(volume: Volume, price: Price, share: Share) -> Usd {
 }
 
 // Changes the volume, then the price and then the share, and gives each the difference it makes.
-pub fn explain(before: Figures, after: Figures) -> Causes {
+pub fn between(before: Figures, after: Figures) -> Effects {
   // The causes add up to the adjustment.
   claim result.volume + result.price + result.share + result.deductions + result.arithmetic
     == after.net() - before.net()
@@ -79,7 +79,7 @@ pub fn explain(before: Figures, after: Figures) -> Causes {
   with_volume = worth(after.volume, before.price, before.share)
   with_price = worth(after.volume, after.price, before.share)
   with_share = worth(after.volume, after.price, after.share)
-  Causes {
+  Effects {
     volume: with_volume - at_start,
     price: with_price - with_volume,
     share: with_share - with_price,

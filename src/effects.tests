@@ -11,28 +11,29 @@ fn first() -> Figures {
 }
 
 test "a single change gets the whole difference" {
-  expect explain(first(), first()) == Causes {}
-  expect explain(first(), Figures { ..first(), volume: 1100, value: 962.50 })
-    == Causes { volume: 87.50 }
-  expect explain(first(), Figures { ..first(), price: 68, value: 850 }) == Causes { price: -25 }
-  expect explain(first(), Figures { ..first(), share: 0.025, value: 1750 }) == Causes { share: 875 }
-  expect explain(first(), Figures { ..first(), charges: severance(50) })
-    == Causes { deductions: -9.75 }
+  expect between(first(), first()) == Effects {}
+  expect between(first(), Figures { ..first(), volume: 1100, value: 962.50 })
+    == Effects { volume: 87.50 }
+  expect between(first(), Figures { ..first(), price: 68, value: 850 }) == Effects { price: -25 }
+  expect between(first(), Figures { ..first(), share: 0.025, value: 1750 })
+    == Effects { share: 875 }
+  expect between(first(), Figures { ..first(), charges: severance(50) })
+    == Effects { deductions: -9.75 }
 }
 
 test "volume is valued at the old price and share, and price at the new volume" {
   after = Figures { volume: 1100, price: 72, share: 0.01, value: 792, charges: severance(36.43) }
-  expect explain(first(), after)
-    == Causes { volume: 87.50, price: 27.50, share: -198, deductions: 3.82 }
+  expect between(first(), after)
+    == Effects { volume: 87.50, price: 27.50, share: -198, deductions: 3.82 }
 }
 
 test "a value that changed for no stated reason is the payor's arithmetic" {
-  expect explain(first(), Figures { ..first(), value: 857 }) == Causes { arithmetic: -18 }
+  expect between(first(), Figures { ..first(), value: 857 }) == Effects { arithmetic: -18 }
 }
 
 test "more volume at a price below zero is a loss" {
   before = Figures { volume: 100, price: -2, share: 0.5, value: -100 }
-  expect explain(before, Figures { ..before, volume: 150, value: -150 }) == Causes { volume: -50 }
+  expect between(before, Figures { ..before, volume: 150, value: -150 }) == Effects { volume: -50 }
 }
 
 test "half a cent rounds away from zero" {
@@ -42,8 +43,8 @@ test "half a cent rounds away from zero" {
 
 test "the largest figures don't overflow" {
   high = Figures { volume: 99_999_999.99, price: 9_999.9999, share: 1, value: 0 }
-  expect explain(high, high.mirrored())
-    == Causes { volume: -1_999_999_979_800, arithmetic: 1_999_999_979_800 }
+  expect between(high, high.mirrored())
+    == Effects { volume: -1_999_999_979_800, arithmetic: 1_999_999_979_800 }
 }
 
 test "mirroring twice gives the same figures" (stated: Figures) {
