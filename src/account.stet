@@ -1,11 +1,13 @@
 // Writes the account of one history. The amounts at the left add up to its standing, and the
 // indented ones to the amount above them.
+import ./causes { Reason }
 import ./checks { Entry }
 import ./figures { Figures, Usd }
 import ./history { Adjustment, History }
+import ./layout { inner_row, number, row, signed }
 import ./pairing { Line }
 import ./portions { Portion }
-import ./wording { Reason, number, place, signed, workings }
+import ./wording { place, workings }
 
 pub fn of_history(history: History) -> Text {
   var out = "{title(history)}\n"
@@ -13,7 +15,7 @@ pub fn of_history(history: History) -> Text {
     match step {
       :first_payment(_) => out.add(of_first_payment(history.lines[at].entry))
       :adjustment(_) =>
-        out.add(of_adjustment(history, at, step.amount(), wording.reasons_at(history, at)))
+        out.add(of_adjustment(history, at, step.amount(), causes.reasons_at(history, at)))
       :replacement => {}  // It's told with its reversal.
     }
   }
@@ -62,7 +64,7 @@ fn of_adjustment(history: History, at: Size, amount: Usd, reasons: [Reason]) -> 
   }
 
   for reason in reasons {
-    out.add(inner_row(signed(reason.amount), reason.cause.words()))
+    out.add(inner_row(signed(reason.amount), wording.of_cause(reason.cause)))
     for change in reason.details { out.add(inner_row("", "  {wording.of_change(change)}")) }
   }
 
@@ -78,7 +80,10 @@ fn checked_workings(figures: Figures) -> Text { checked_row(workings(figures), f
 // Writes a row about a booking, with any warning about its value under it.
 fn checked_row(text: Str, figures: Figures) -> Text {
   var out = row("", text)
-  if wording.warning(figures) is some(warning) { out.add(row("", warning)) }
+  if causes.corrected_value(figures) is some(due) {
+    out.add(row("", wording.warning(due, figures.value)))
+  }
+
   out
 }
 
@@ -113,7 +118,3 @@ fn standing(history: History) -> Text {
 
   out
 }
-
-pub fn row(amount: Str, text: Str) -> Text { "{amount.pad_start(13)}  {text}\n" }
-
-fn inner_row(amount: Str, text: Str) -> Text { "{amount.pad_start(25)}  {text}\n" }

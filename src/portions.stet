@@ -1,9 +1,9 @@
 // Divides a history's first payments and adjustments among the checks that carried their money.
+import ./causes { Reason }
 import ./checks { CheckNumber, Entry }
 import ./figures { Usd }
 import ./history { History, Step }
 import ./pairing { Line }
-import ./wording { Reason }
 
 // An adjustment whose replacement is on a later check has a portion on each of the two.
 pub type Side = whole | taken_back | returned
@@ -48,20 +48,20 @@ pub fn Portion.reasons(self) -> List<Reason> {
   // The report's causes are told whole, or with what's returned, which cancels what was taken back.
   spec taken = @history.lines[@at].entry.net()
   claim @is_first_payment() or match @side {
-    :whole => result == wording.reasons_at(@history, @at)
+    :whole => result == causes.reasons_at(@history, @at)
     :taken_back => result == [Reason { cause: :taken_back, amount: taken }]
     :returned => result.size > 0
       and result[0].cause == :returned
       and result[0].amount + taken == 0
-      and result[1..] == wording.reasons_at(@history, @at)
+      and result[1..] == causes.reasons_at(@history, @at)
   }
 
   if @is_first_payment() { return [] }
   net = @history.lines[@at].entry.net()
   match @side {
-    :whole => wording.reasons_at(@history, @at)
+    :whole => causes.reasons_at(@history, @at)
     :taken_back => [Reason { cause: :taken_back, amount: net }]
-    :returned => [Reason { cause: :returned, amount: -net }] + wording.reasons_at(@history, @at)
+    :returned => [Reason { cause: :returned, amount: -net }] + causes.reasons_at(@history, @at)
   }
 }
 

@@ -1,11 +1,12 @@
 import ./testing/samples { booking, history_of, paid, reversal }
+import ./wording
 
 // Gives each portion's check, amount and standing, and then its reasons.
 fn told(entries: [Entry]) -> List<Text> {
   history = history_of(entries)
   of_history(history).flat_map(
     portion => ["check {portion.entry().check}: {portion.amount()} to {portion.standing}"]
-      + portion.reasons().map(reason => "{reason.amount} {reason.cause.words()}")
+      + portion.reasons().map(reason => "{reason.amount} {wording.of_cause(reason.cause)}")
   )
 }
 

@@ -1,13 +1,14 @@
 // Writes an excerpt of an owner's ledger, or the explanation of a check, for people to read.
 import unicode
-import ./account { row }
+import ./account
 import ./excerpts { CheckPart, Excerpt, MonthPart }
 import ./explanations { Explanation }
 import ./figures { Usd }
+import ./layout { heading, number, row, section, signed }
 import ./ledger { Listing }
 import ./portions { Portion }
 import ./wells { Wells }
-import ./wording { number, place, signed }
+import ./wording { place }
 
 pub fn of_excerpt(excerpt: Excerpt) -> Text {
   scope = if excerpt.wells is :only(well) { " from well {well} only" } else { "" }
@@ -116,7 +117,3 @@ fn totals_by_check(parts: [CheckPart]) -> Text {
   rows.push(total)
   section("Totals by check") + unicode.format_table(rows, [:left, :left, :left, :right, :right])
 }
-
-fn heading(title: Str, rule: Str) -> Text { "{title}\n{rule.repeat(title.size)}\n" }
-
-fn section(title: Str) -> Text { "\n" + heading(title, "-") }

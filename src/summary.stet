@@ -1,8 +1,8 @@
 // Totals a check's portions by their kind of amount.
+import ./causes { Cause }
 import ./figures { Usd }
 import ./portions { Portion }
 import ./wells { Wells }
-import ./wording { Cause }
 
 // In the order that they're shown.
 pub table Kind   | title: Str {

@@ -1,9 +1,11 @@
 import ./figures { ChargeKind, Label }
+import ./layout { signed }
 import ./testing/samples { paid }
+import ./wording { of_cause, of_change }
 
 fn lines(before: Figures, after: Figures) -> List<Text> {
   reasons(before, after).flat_map(
-    reason => ["{signed(reason.amount)} {reason.cause.words()}"] + reason.details.map(of_change)
+    reason => ["{signed(reason.amount)} {of_cause(reason.cause)}"] + reason.details.map(of_change)
   )
 }
 
