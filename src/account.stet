@@ -64,7 +64,8 @@ fn of_adjustment(history: History, at: Size, amount: Usd, reasons: [Reason]) -> 
   }
 
   for reason in reasons {
-    out.add(inner_row(signed(reason.amount), wording.of_cause(reason.cause)))
+    words = wording.of_cause(reason.cause, adjustment.before, adjustment.after)
+    out.add(inner_row(signed(reason.amount), words))
     for change in reason.details { out.add(inner_row("", "  {wording.of_change(change)}")) }
   }
 

@@ -1,16 +1,16 @@
 // Chooses the causes that an adjustment is put down to, and what each of them comes to.
 import ./changes { Change }
 import ./effects
-import ./figures { Amount, Figures, Price, Share, Usd, Volume }
+import ./figures { Figures, Usd }
 import ./history { History }
 import ./pairing { Line }
 
-// What changed, from what to what.
+// In the order that a check's summary lists them.
 pub type Cause =
-  | volume(Volume, Volume)
-  | price(Price, Price)
-  | share(Share, Share)
-  | charges(Amount, Amount)  // their totals
+  | volume
+  | price
+  | share
+  | charges
   | rounding
   | arithmetic
   | withdrawn
@@ -31,9 +31,7 @@ pub fn reasons_at(history: History, at: Size) -> List<Reason> {
 
   // With no replacement to compare, nothing shows that the volume, price or share changed.
   claim if history.steps[at].replaced_by() is none {
-    every reason in result {
-      reason.cause is not :volume(_, _) | :price(_, _) | :share(_, _)
-    }
+    every reason in result { reason.cause is not :volume | :price | :share }
   }
 
   // A withdrawn or added booking has that one reason, for its whole net. A rebooking, or a line
@@ -75,22 +73,15 @@ fn sole_cause(line: Line) -> Cause? {
 fn reasons(before: Figures, after: Figures) -> List<Reason> {
   claim result.sum(reason => reason.amount) == after.net() - before.net()
 
-  // Each reason has its own figures and its own amount, and none is given for what didn't change.
+  // Each reason has its own amount, and none is given for what didn't change.
   spec split = effects.between(before, after)
   claim every reason in result {
     match reason.cause {
-      :volume(from, to) => from == before.volume
-        and to == after.volume
-        and from != to
-        and reason.amount == split.volume
-      :price(from, to) =>
-        from == before.price and to == after.price and from != to and reason.amount == split.price
-      :share(from, to) =>
-        from == before.share and to == after.share and from != to and reason.amount == split.share
-      :charges(from, to) => from == before.charges.total
-        and to == after.charges.total
-        and before.charges != after.charges
-        and reason.amount == from - to
+      :volume => before.volume != after.volume and reason.amount == split.volume
+      :price => before.price != after.price and reason.amount == split.price
+      :share => before.share != after.share and reason.amount == split.share
+      :charges => before.charges != after.charges
+        and reason.amount == before.charges.total - after.charges.total
       :rounding => reason.amount == split.arithmetic and 1 <= reason.amount.units.abs() <= 2
       :arithmetic => reason.amount == split.arithmetic and reason.amount.units.abs() > 2
       :withdrawn | :added | :unmatched | :taken_back | :returned => false
@@ -98,15 +89,14 @@ fn reasons(before: Figures, after: Figures) -> List<Reason> {
   }
 
   // Whatever changed is named once.
-  claim before.volume == after.volume or result.count(reason => reason.cause is :volume(_, _)) == 1
-  claim before.price == after.price or result.count(reason => reason.cause is :price(_, _)) == 1
-  claim before.share == after.share or result.count(reason => reason.cause is :share(_, _)) == 1
-  claim before.charges == after.charges
-    or result.count(reason => reason.cause is :charges(_, _)) == 1
+  claim before.volume == after.volume or result.count(reason => reason.cause is :volume) == 1
+  claim before.price == after.price or result.count(reason => reason.cause is :price) == 1
+  claim before.share == after.share or result.count(reason => reason.cause is :share) == 1
+  claim before.charges == after.charges or result.count(reason => reason.cause is :charges) == 1
 
   // The taxes and deductions that are listed under a reason add up to it.
   claim every reason in result {
-    if reason.cause is :charges(_, _) {
+    if reason.cause is :charges {
       reason.details == changes.between(before.charges, after.charges)
         and reason.details.sum(change => change.from.units - change.to.units) == reason.amount.units
     } else {
@@ -117,20 +107,16 @@ fn reasons(before: Figures, after: Figures) -> List<Reason> {
   worth = effects.between(before, after)
   var reasons = List<Reason>()
   if before.volume != after.volume {
-    reasons.push(Reason { cause: :volume(before.volume, after.volume), amount: worth.volume })
+    reasons.push(Reason { cause: :volume, amount: worth.volume })
   }
 
-  if before.price != after.price {
-    reasons.push(Reason { cause: :price(before.price, after.price), amount: worth.price })
-  }
+  if before.price != after.price { reasons.push(Reason { cause: :price, amount: worth.price }) }
 
-  if before.share != after.share {
-    reasons.push(Reason { cause: :share(before.share, after.share), amount: worth.share })
-  }
+  if before.share != after.share { reasons.push(Reason { cause: :share, amount: worth.share }) }
 
   if before.charges != after.charges {
     reasons.push(Reason {
-      cause: :charges(before.charges.total, after.charges.total),
+      cause: :charges,
       amount: worth.deductions,
       details: changes.between(before.charges, after.charges),
     })

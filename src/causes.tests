@@ -1,11 +1,12 @@
-import ./figures { ChargeKind, Label }
+import ./figures { Amount, ChargeKind, Label }
 import ./layout { signed }
 import ./testing/samples { paid }
 import ./wording { of_cause, of_change }
 
 fn lines(before: Figures, after: Figures) -> List<Text> {
   reasons(before, after).flat_map(
-    reason => ["{signed(reason.amount)} {of_cause(reason.cause)}"] + reason.details.map(of_change)
+    reason => ["{signed(reason.amount)} {of_cause(reason.cause, before, after)}"]
+      + reason.details.map(of_change)
   )
 }
 

@@ -6,8 +6,15 @@ fn told(entries: [Entry]) -> List<Text> {
   history = history_of(entries)
   of_history(history).flat_map(
     portion => ["check {portion.entry().check}: {portion.amount()} to {portion.standing}"]
-      + portion.reasons().map(reason => "{reason.amount} {wording.of_cause(reason.cause)}")
+      + reasons_for(portion)
   )
+}
+
+fn reasons_for(portion: Portion) -> List<Text> {
+  portion.reasons().map(reason => {
+    :adjustment(made) = portion.history.steps[portion.at] else panic("a payment has no reasons")
+    "{reason.amount} {wording.of_cause(reason.cause, made.before, made.after)}"
+  })
 }
 
 test "a reversal and its replacement on one check stay whole" {

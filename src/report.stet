@@ -27,9 +27,8 @@ pub fn of_explanation(explanation: Explanation, wells: Wells) -> Text {
   title = "Check {check.id.number} ({check.date}) from {check.id.payor} to owner {check.id.owner}"
   var out = heading(title, "=")
   for total in explanation.summary(wells) {
-    is_change = total.kind is not :first_payments | :other_wells
-    amount = if is_change { signed(total.amount) } else { number(total.amount) }
-    out.add(row(amount, total.kind.title))
+    amount = if total.kind.is_change() { signed(total.amount) } else { number(total.amount) }
+    out.add(row(amount, wording.of_kind(total.kind)))
   }
 
   out.add(row(number(check.amount), "Amount of the check"))

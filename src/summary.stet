@@ -4,21 +4,17 @@ import ./figures { Usd }
 import ./portions { Portion }
 import ./wells { Wells }
 
-// In the order that they're shown.
-pub table Kind   | title: Str {
-  first_payments | "First payments"
-  volume         | "Volume changes"
-  price          | "Price changes"
-  share          | "Share changes"
-  charges        | "Tax and deduction changes"
-  rounding       | "Rounding"
-  arithmetic     | "The payor's arithmetic"
-  withdrawn      | "Withdrawn bookings"
-  added          | "Added bookings"
-  unmatched      | "Unmatched reversals not rebooked"
-  taken_back     | "Taken back until a later check"
-  returned       | "Returned from an earlier check"
-  other_wells    | "Other wells"
+pub type Kind = first_payments | cause(Cause) | other_wells
+
+// Whether it's a change in what was paid, and not a payment. A change is shown with its sign.
+pub fn Kind.is_change(self) -> Bool { self is :cause(_) }
+
+fn Kind.order(self) -> (Int, Int) {
+  match self {
+    :first_payments => (0, 0)
+    :cause(cause) => (1, Int(cause))
+    :other_wells => (2, 0)
+  }
 }
 
 pub data Total { kind: Kind, amount: Usd }
@@ -32,7 +28,7 @@ pub fn of_portions(portions: [Portion], wells: Wells) -> List<Total> {
     for part in parts_of(portion, wells) { add(edit totals, part) }
   }
 
-  totals.sort_by(total => Int(total.kind))
+  totals.sort_by(total => total.kind.order())
   totals
 }
 
@@ -55,21 +51,5 @@ fn parts_of(portion: Portion, wells: Wells) -> List<Total> {
     return [Total { kind: :first_payments, amount: portion.amount() }]
   }
 
-  portion.reasons().map(reason => Total { kind: kind_of(reason.cause), amount: reason.amount })
-}
-
-fn kind_of(cause: Cause) -> Kind {
-  match cause {
-    :volume(_, _) => :volume
-    :price(_, _) => :price
-    :share(_, _) => :share
-    :charges(_, _) => :charges
-    :rounding => :rounding
-    :arithmetic => :arithmetic
-    :withdrawn => :withdrawn
-    :added => :added
-    :unmatched => :unmatched
-    :taken_back => :taken_back
-    :returned => :returned
-  }
+  portion.reasons().map(reason => Total { kind: :cause(reason.cause), amount: reason.amount })
 }

@@ -1,10 +1,11 @@
 import ./checks { Entry }
 import ./testing/samples { booking, history_of, paid, reversal }
+import ./wording
 
 fn summary_of(number: Str, entries: [Entry]) -> List<Text> {
   history = history_of(entries)
   on_check = portions.of_history(history).filter(portion => portion.entry().check == number)
-  of_portions(on_check, :every_well).map(total => "{total.amount} {total.kind.title}")
+  of_portions(on_check, :every_well).map(total => "{total.amount} {wording.of_kind(total.kind)}")
 }
 
 test "a kind that occurs is shown, even if it comes to nothing" {

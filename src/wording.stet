@@ -4,18 +4,28 @@ import ./changes { Change }
 import ./checks { Entry }
 import ./figures { Figures, Usd }
 import ./layout { number }
+import ./summary { Kind }
 
-pub fn of_cause(cause: Cause) -> Text {
-  claim result.starts_with("Volume ") == (cause is :volume(_, _))
-  claim result.starts_with("Price ") == (cause is :price(_, _))
-  claim result.starts_with("Share ") == (cause is :share(_, _))
-  claim result.starts_with("Taxes and deductions ") == (cause is :charges(_, _))
+// Takes the figures from before and after the adjustment.
+pub fn of_cause(cause: Cause, before: Figures, after: Figures) -> Text {
+  claim result.starts_with("Volume ") == (cause == :volume)
+  claim result.starts_with("Price ") == (cause == :price)
+  claim result.starts_with("Share ") == (cause == :share)
+  claim result.starts_with("Taxes and deductions ") == (cause == :charges)
+
+  // Each cause is told with its own figures, the old one first.
+  claim if cause == :volume { result == moved("Volume", before.volume, after.volume) }
+  claim if cause == :price { result == moved("Price", before.price, after.price) }
+  claim if cause == :share { result == moved("Share", before.share, after.share) }
+  claim if cause == :charges {
+    result == moved("Taxes and deductions", before.charges.total, after.charges.total)
+  }
 
   match cause {
-    :volume(from, to) => moved("Volume", from, to)
-    :price(from, to) => moved("Price", from, to)
-    :share(from, to) => moved("Share", from, to)
-    :charges(from, to) => moved("Taxes and deductions", from, to)
+    :volume => moved("Volume", before.volume, after.volume)
+    :price => moved("Price", before.price, after.price)
+    :share => moved("Share", before.share, after.share)
+    :charges => moved("Taxes and deductions", before.charges.total, after.charges.total)
     :rounding => "Rounding."
     :arithmetic => "The payor's arithmetic: a stated value isn't volume x price x share."
     :withdrawn => "The booking was withdrawn."
@@ -24,6 +34,23 @@ pub fn of_cause(cause: Cause) -> Text {
     :taken_back => "Taken back until a later check."
     :returned => "Returned from an earlier check."
   }
+}
+
+// Returns the title of a line of a check's summary.
+pub table of_kind(kind: Kind) -> Str {
+  :first_payments     => "First payments"
+  :cause(:volume)     => "Volume changes"
+  :cause(:price)      => "Price changes"
+  :cause(:share)      => "Share changes"
+  :cause(:charges)    => "Tax and deduction changes"
+  :cause(:rounding)   => "Rounding"
+  :cause(:arithmetic) => "The payor's arithmetic"
+  :cause(:withdrawn)  => "Withdrawn bookings"
+  :cause(:added)      => "Added bookings"
+  :cause(:unmatched)  => "Unmatched reversals not rebooked"
+  :cause(:taken_back) => "Taken back until a later check"
+  :cause(:returned)   => "Returned from an earlier check"
+  :other_wells        => "Other wells"
 }
 
 pub fn of_change(change: Change) -> Text {
