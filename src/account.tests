@@ -37,6 +37,12 @@ test "either a volume or a value makes it a booking that's added or withdrawn" {
   expect told[10] == "+{net}  The booking was withdrawn."
 }
 
+test "a line of 0.00 can be a first payment, but is never said to be added or withdrawn" {
+  told = account_of([booking(1, paid(0)), booking(2, paid(0)), reversal(3, paid(0))])
+  expect told[1] == "0.00  First paid on check 1 (2026-03-01) item 1."
+  expect told[6] == "None of the figures changed." and told[10] == told[6]
+}
+
 test "no cause is made up for an unmatched reversal that isn't rebooked" {
   expect account_of([reversal(1, paid(10))])[2..6] == [
     "UNMATCHED: reverses 7.00, but cancels no booking.",

@@ -62,6 +62,9 @@ pub fn reasons_at(history: History, at: Size) -> List<Reason> {
 fn sole_cause(line: Line) -> Cause? {
   // It may be a repeat or a mistake, so any other cause would be made up.
   if line.is_unmatched() { return :unmatched }
+
+  // The net doesn't matter here, as it does in telling a first payment. Even at 0.00, such a line
+  // has no production that could be added or withdrawn.
   if line.entry.figures.has_only_charges() { return none }
   match line.entry.kind {
     :reversal => :withdrawn

@@ -117,6 +117,9 @@ fn step_alone(entry: Entry, is_on_first_check: Bool) -> Step {
   claim result.amount() == entry.net()
 
   figures = entry.figures
+
+  // Taxes and deductions alone are no first payment. But a line that comes to 0.00 takes and
+  // returns nothing, so on the first check it only says that the month paid nothing.
   is_charge = figures.has_only_charges() and figures.net() != 0
   match entry.kind {
     :reversal => :adjustment(Adjustment { before: figures.mirrored(), after: figures.emptied() })

@@ -229,14 +229,18 @@ pub fn find(lines: [Line]) -> List<Replacement> {
     }
   }
 
-  repeated = Set.of(unmatched.find(lines).filter(each => each.why.is_repeat()).map(each => each.at))
-  var found = List<Replacement>(), earlier = Waiting {}, repeats = Waiting {}, start: Size = 0
+  all_repeats =
+    Set.of(unmatched.find(lines).filter(each => each.why.is_repeat()).map(each => each.at))
+  var found = List<Replacement>()
+  var earlier = Waiting {}
+  var waiting_repeats = Waiting {}
+  var start: Size = 0
   while start < lines.size {
     // The claims above follow from this, once `start` has reached the end.
-    invariant is_settled(lines, start, earlier.reversals, repeats.reversals, found)
+    invariant is_settled(lines, start, earlier.reversals, waiting_repeats.reversals, found)
 
     end = end_of_round(lines, start)
-    settle_round(lines, repeated, start, end, edit earlier, edit repeats, edit found)
+    settle_round(lines, all_repeats, start, end, edit earlier, edit waiting_repeats, edit found)
     start = end
   }
 
@@ -248,16 +252,16 @@ pub fn find(lines: [Line]) -> List<Replacement> {
 // But no booking goes to another share while a reversal with its own is waiting.
 fn settle_round(
   lines: [Line],
-  repeated: Set<Size>,
+  all_repeats: Set<Size>,
   start: Size,
   end: Size,
   edit earlier: Waiting,
-  edit repeats: Waiting,
+  edit waiting_repeats: Waiting,
   edit found: List<Replacement>,
 ) {
   proved require pairing.is_paired_rightly(lines), is_round(lines, start, end)
-  proved require is_settled(lines, start, earlier.reversals, repeats.reversals, found)
-  claim is_settled(lines, end, earlier.reversals, repeats.reversals, found)
+  proved require is_settled(lines, start, earlier.reversals, waiting_repeats.reversals, found)
+  claim is_settled(lines, end, earlier.reversals, waiting_repeats.reversals, found)
 
   var unused = positions(lines, start, end, :booking)
   var reversals = positions(lines, start, end, :reversal)
@@ -266,8 +270,8 @@ fn settle_round(
   reversals.sort_by(at => lines[at].is_unmatched())
 
   var own = Waiting {}
-  own.add_all(lines, reversals.filter(at => not repeated.has(at)))
-  repeats.add_all(lines, reversals.filter(at => repeated.has(at)))
+  own.add_all(lines, reversals.filter(at => not all_repeats.has(at)))
+  waiting_repeats.add_all(lines, reversals.filter(at => all_repeats.has(at)))
   for done, reach in Reach.all {
     invariant every pair in found { can_replace(lines, pair.reversal, pair.booking) }
 
@@ -276,7 +280,7 @@ fn settle_round(
       times_replaced(found, at)
           + one_if(own.reversals.has(at))
           + one_if(earlier.reversals.has(at))
-          + one_if(repeats.reversals.has(at))
+          + one_if(waiting_repeats.reversals.has(at))
         == one_if(at < end and lines[at].entry.kind == :reversal)
     }
 
@@ -289,18 +293,20 @@ fn settle_round(
     invariant every at in unused { start <= at < end and lines[at].entry.kind == :booking }
     invariant every at in own.reversals { start <= at and reversals.has(at) }
     invariant every at in earlier.reversals { (old earlier.reversals).has(at) }
-    invariant every at in repeats.reversals { start <= at or (old repeats.reversals).has(at) }
+    invariant every at in waiting_repeats.reversals {
+      start <= at or (old waiting_repeats.reversals).has(at)
+    }
 
     // If any reversal still waits at the end, the round has no booking left.
     invariant done < Reach.all.size
       or unused.is_empty()
       or (own.reversals.is_empty()
         and earlier.reversals.is_empty()
-        and repeats.reversals.is_empty())
+        and waiting_repeats.reversals.is_empty())
 
     unused = own.offer(lines, reach, unused, edit found)
     unused = earlier.offer(lines, reach, unused, edit found)
-    unused = repeats.offer(lines, reach, unused, edit found)
+    unused = waiting_repeats.offer(lines, reach, unused, edit found)
   }
 
   prove every at in start..end {
@@ -324,20 +330,20 @@ fn Waiting.add_all(edit self, lines: [Line], reversals: [Size]) {
 spec fn is_settled(
   lines: [Line],
   end: Size,
-  waiting: Set<Size>,
-  repeats: Set<Size>,
+  earlier: Set<Size>,
+  waiting_repeats: Set<Size>,
   found: [Replacement],
 ) -> Bool {
   end <= lines.size
     and (every pair in found { can_replace(lines, pair.reversal, pair.booking) })
     and (every at: Size {
-      times_replaced(found, at) + one_if(waiting.has(at)) + one_if(repeats.has(at))
+      times_replaced(found, at) + one_if(earlier.has(at)) + one_if(waiting_repeats.has(at))
         == one_if(at < end and lines[at].entry.kind == :reversal)
     })
     and (every at: Size { times_replacing(found, at) <= one_if(at < end) })
     and (every later in 0..end {
       every at in 0..=later {
-        if (waiting.has(at) or repeats.has(at)) and lines[later].entry.kind == :booking {
+        if (earlier.has(at) or waiting_repeats.has(at)) and lines[later].entry.kind == :booking {
           times_replacing(found, later) == 1
         }
       }

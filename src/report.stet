@@ -55,7 +55,7 @@ fn of_unmatched(listing: Listing) -> Text {
   history = listing.history
   entry = listing.entry()
   why = match listing.found.why {
-    :repeats(first) => "Its booking was already reversed on {place(history.lines[first].entry)}."
+    :repeats(latest) => "Its booking was already reversed on {place(history.lines[latest].entry)}."
     :repeats_unmatched(first) =>
       "It has the same figures as the unmatched reversal on {place(history.lines[first].entry)}."
     :differs =>
