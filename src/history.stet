@@ -27,7 +27,7 @@ pub type History {
   pub readonly steps: List<Step>,  // one for each line
   pub readonly standing: Usd,
 }
-  claim pairing.is_paired_rightly(@lines) and pairing.misses_no_pair(@lines)
+  claim pairing.is_paired_rightly(@lines)
   claim pairing.cancels_in_turn(@lines)
   claim is_told_rightly(@lines, @steps)
   claim uses_replacements_once(@steps)

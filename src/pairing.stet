@@ -16,7 +16,6 @@ pub fn Line.is_unmatched(self) -> Bool { @entry.kind == :reversal and @partner i
 pub fn pair(entries: [Entry]) -> List<Line> {
   claim result.map(line => line.entry) == entries
   claim is_paired_rightly(result)
-  claim misses_no_pair(result)
   claim cancels_in_turn(result)
   claim result.sum(line => line.standing()) == entries.sum(entry => entry.net())
 
@@ -53,13 +52,12 @@ fn add_booking(edit lines: List<Line>, edit open: Open, entry: Entry) {
 fn add_reversal(edit lines: List<Line>, edit open: Open, entry: Entry) {
   proved require entry.kind == :reversal
   proved require holds_only_standing(open, lines), holds_all_standing(open, lines)
-  proved require is_paired_rightly(lines), misses_no_pair(lines), cancels_in_turn(lines)
+  proved require is_paired_rightly(lines), cancels_in_turn(lines)
   claim lines.size == old lines.size + 1 and lines[old lines.size].entry == entry
   claim every at, line in old lines { lines[at].entry == line.entry }
   claim holds_only_standing(open, lines)
   claim holds_all_standing(open, lines)
   claim is_paired_rightly(lines)
-  claim misses_no_pair(lines)
   claim cancels_in_turn(lines)
   claim lines.sum(line => line.standing()) == (old lines).sum(line => line.standing()) + entry.net()
 
@@ -135,17 +133,6 @@ pub spec fn is_paired_rightly(lines: [Line]) -> Bool {
   }
 }
 
-// No reversal is left unmatched while an earlier booking that it would undo still stands.
-pub spec fn misses_no_pair(lines: [Line]) -> Bool {
-  every later in 0..lines.size {
-    every earlier in 0..later {
-      if lines[later].partner is none and lines[earlier].partner is none {
-        not undoes(lines[later].entry, lines[earlier].entry)
-      }
-    }
-  }
-}
-
 // A reversal passes over a booking that it would undo only if that one is canceled already, or it
 // cancels an older one. So it never leaves its booking for a later reversal to take.
 pub spec fn cancels_in_turn(lines: [Line]) -> Bool {
@@ -156,5 +143,13 @@ pub spec fn cancels_in_turn(lines: [Line]) -> Bool {
           or (lines[later].partner is some(canceled) and canceled < earlier)
       }
     }
+  }
+}
+
+// So no reversal is left unmatched while an earlier booking that it would undo still stands.
+pub proof fn misses_no_pair(lines: [Line], earlier: Size, later: Size) {
+  require cancels_in_turn(lines), earlier < later < lines.size
+  claim if lines[later].partner is none and lines[earlier].partner is none {
+    not undoes(lines[later].entry, lines[earlier].entry)
   }
 }
