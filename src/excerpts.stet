@@ -4,7 +4,8 @@ import time
 import ./checks { Check, Entry }
 import ./figures { Usd }
 import ./history { History }
-import ./ledger { Ledger, Listing, Month, histories_have_each_line, lists_unmatched }
+import ./ledger { Ledger, Month, histories_have_each_line }
+import ./unmatched_list { Listing, lists_unmatched }
 import ./wells { Wells }
 
 // What the kept wells have of a production month, and of a check.
@@ -65,7 +66,7 @@ pub fn Excerpt.new(ledger: Ledger, wells: Wells) -> Excerpt {
   claim every part in result.checks { part.amount.units == paid_for(part.check, wells) }
 
   proof months_equal_checks(ledger, wells)
-  var unmatched = ledger.unmatched()
+  var unmatched = unmatched_list.of_ledger(ledger)
   unmatched.retain(listing => wells.has(listing.history.subject))
   months = months_of(ledger, wells)
   Excerpt { owner: ledger.owner, wells, unmatched, months, checks: checks_of(ledger, wells) }

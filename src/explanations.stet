@@ -1,9 +1,10 @@
 // Gathers what each of an owner's checks has of the ledger.
 import ./checks { Check, CheckId, Entry }
 import ./history { History }
-import ./ledger { Ledger, Listing, histories_have_each_line, is_listed }
+import ./ledger { Ledger, histories_have_each_line }
 import ./portions { Portion, amount_on, net_on }
 import ./summary { Total }
+import ./unmatched_list { Listing, is_listed }
 import ./wells { Wells }
 
 // Both lists are in the report's order.
@@ -41,7 +42,7 @@ pub fn of_ledger(ledger: Ledger, is_chosen: fn(Check) -> Bool) -> List<Explanati
     lists_own_unmatched(explanation.unmatched, ledger, explanation.check.id)
   }
 
-  listings = ledger.unmatched()
+  listings = unmatched_list.of_ledger(ledger)
   listed = listings.group_by(listing => check_of(listing.entry()))
   all = all_portions(ledger)
   paid = all.group_by(portion => check_of(portion.entry()))

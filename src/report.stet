@@ -5,8 +5,8 @@ import ./excerpts { CheckPart, Excerpt, MonthPart }
 import ./explanations { Explanation }
 import ./figures { Usd }
 import ./layout { heading, number, row, section, signed }
-import ./ledger { Listing }
 import ./portions { Portion }
+import ./unmatched_list { Listing }
 import ./wells { Wells }
 import ./wording { place }
 
