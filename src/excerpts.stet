@@ -190,19 +190,11 @@ proof fn month_equals_its_lines(ledger: Ledger, month: Month, wells: Wells) {
       history => history.lines.sum(line => net_in(line.entry, month.month, wells))
     ) == if other.month == month.month { stands_for(other, wells) } else { 0 }
   } by {
-    prove every history in other.histories {
-      every line in history.lines { line.entry.subject == history.subject }
-    }
-
     is_in_one_month(other, month.month, wells)
   }
 }
 
 proof fn is_in_one_month(month: Month, produced: time.YearMonth, wells: Wells) {
-  require every history in month.histories {
-    every line in history.lines { line.entry.subject == history.subject }
-  }
-
   claim month.histories.sum(
     history => history.lines.sum(line => net_in(line.entry, produced, wells))
   ) == if month.month == produced { stands_for(month, wells) } else { 0 }
@@ -226,19 +218,11 @@ proof fn months_equal_checks(ledger: Ledger, wells: Wells) {
     stands_for(month, wells)
       == month.histories.sum(history => history.lines.sum(line => net_for(line.entry, wells)))
   } by {
-    prove every history in month.histories {
-      every line in history.lines { line.entry.subject == history.subject }
-    }
-
     is_kept_whole(month, wells)
   }
 }
 
 proof fn is_kept_whole(month: Month, wells: Wells) {
-  require every history in month.histories {
-    every line in history.lines { line.entry.subject == history.subject }
-  }
-
   claim stands_for(month, wells)
     == month.histories.sum(history => history.lines.sum(line => net_for(line.entry, wells)))
 

@@ -95,7 +95,6 @@ fn all_portions(ledger: Ledger) -> List<Portion> {
       }
 
       own = portions.of_history(history)
-      prove every line in history.lines { line.entry.subject == history.subject }
       prove every id: CheckId { paid_on(own, id) == lines_on(history, id) } by {
         has_one_payor(history, own, id)
       }
@@ -135,7 +134,6 @@ spec fn entry_on(entry: Entry, id: CheckId) -> Int {
 }
 
 proof fn has_one_payor(history: History, own: [Portion], id: CheckId) {
-  require every line in history.lines { line.entry.subject == history.subject }
   require every portion in own { identical(portion.history, history) }
   require own.sum(portion => amount_on(portion, id.number))
     == history.lines.sum(line => net_on(line, id.number))

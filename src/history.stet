@@ -27,6 +27,7 @@ pub type History {
   pub readonly steps: List<Step>,  // one for each line
   pub readonly standing: Usd,
 }
+  claim every line in @lines { line.entry.subject == @subject }
   claim pairing.is_paired_rightly(@lines)
   claim pairing.cancels_in_turn(@lines)
   claim is_told_rightly(@lines, @steps)
@@ -44,6 +45,7 @@ pub type History {
 
 // Takes the subject's entries, oldest first.
 pub fn History.new(subject: Subject, entries: [Entry], well_name: Str) -> History {
+  proved require every entry in entries { entry.subject == subject }
   claim result.subject == subject and result.well_name == well_name
   claim result.lines.map(line => line.entry) == entries
   claim result.standing == entries.sum(entry => entry.net())
