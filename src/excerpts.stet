@@ -65,6 +65,11 @@ pub fn Excerpt.new(ledger: Ledger, wells: Wells) -> Excerpt {
     == ledger.checks.filter(check => wells.keeps(check)).map(check => check.id)
   claim every part in result.checks { part.amount.units == paid_for(part.check, wells) }
 
+  // With every well kept, the months come to the amounts that are written on the checks.
+  claim if wells is :every_well {
+    result.months.sum(part => part.total) == ledger.checks.sum(check => check.amount)
+  }
+
   proof months_equal_checks(ledger, wells)
   var unmatched = unmatched_list.of_ledger(ledger)
   unmatched.retain(listing => wells.has(listing.history.subject))

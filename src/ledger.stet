@@ -1,18 +1,13 @@
 // Sorts an owner's checks into production months.
 import time
 import ./checks { Check, Entry, Subject, is_on_check }
-import ./figures { Usd }
 import ./history { History }
 import ./names { WellNames, latest_name }
 
 part ledger_proofs
 
-pub type Month {
-  pub readonly month: time.YearMonth,
-  pub readonly histories: List<History>,
-  pub readonly total: Usd,
-}
-  claim @total == @histories.sum(history => history.standing)
+// A month's total depends on which wells are kept, so it's in excerpts.stet.
+pub type Month { pub readonly month: time.YearMonth, pub readonly histories: List<History> }
   claim every history in @histories { history.subject.month == @month }
 
   // The order is strict, so no well is listed twice.
@@ -26,9 +21,6 @@ pub type Ledger {
   claim every check in @checks { check.id.owner == @owner }
   claim @checks.all_distinct(check => check.id)
   claim is_oldest_first(@checks)
-
-  // The totals by production month equal the totals by check.
-  claim @months.sum(month => month.total) == @checks.sum(check => check.amount)
 
   // No month is listed twice.
   claim @months.strictly_sorted((a, b) => a.month < b.month)
@@ -84,14 +76,6 @@ pub fn Ledger.new(owner: Str, take checks: List<Check>) -> Ledger {
   proved require checks.all_distinct(check => check.id)
   claim result.owner == owner and is_permutation(result.checks, old checks)
 
-  // No money ends up under another production month.
-  claim every month in result.months {
-    month.total
-      == entries_of(result.checks)
-        .filter(entry => entry.subject.month == month.month)
-        .sum(entry => entry.net())
-  }
-
   // Comparing sizes first puts check 999 before check 1000.
   checks.sort_by(
     check => (check.date, check.id.payor[..], check.id.number.size, check.id.number[..])
@@ -101,15 +85,9 @@ pub fn Ledger.new(owner: Str, take checks: List<Check>) -> Ledger {
 }
 
 fn months_of(entries: [Entry]) -> List<Month> {
-  claim result.sum(month => month.total) == entries.sum(entry => entry.net())
   claim result.strictly_sorted((a, b) => a.month < b.month)
   claim every entry in entries {
     any month in result { has_history(month, entry.subject) }
-  }
-
-  claim every month in result {
-    month.total
-      == entries.filter(entry => entry.subject.month == month.month).sum(entry => entry.net())
   }
 
   claim every month in result {
@@ -123,7 +101,6 @@ fn months_of(entries: [Entry]) -> List<Month> {
 
   names = WellNames.new(entries)
   groups = entries.group_by(entry => entry.subject.month)
-  proof sum_by_groups(entries, entry => entry.subject.month, groups, entry => entry.net().units)
   var months = List<Month>()
   for produced, group in take groups {  // Taking them frees each group once it has been used.
     invariant every month in months {
@@ -153,14 +130,13 @@ proof fn month_has_whole_subject(entries: [Entry], subject: Subject) {
 
 fn entries_of(checks: [Check]) -> List<Entry> {
   claim result == all_entries(checks)
-  claim result.sum(entry => entry.net()) == checks.sum(check => check.amount)
 
   checks.flat_map(check => check.entries)
 }
 
 fn Month.new(month: time.YearMonth, entries: [Entry], names: WellNames) -> Month {
   proved require every entry in entries { entry.subject.month == month }
-  claim result.month == month and result.total == entries.sum(entry => entry.net())
+  claim result.month == month
   claim every entry in entries { has_history(result, entry.subject) }
   claim every history in result.histories { history.well_name == names.of(history.subject) }
 
@@ -168,7 +144,6 @@ fn Month.new(month: time.YearMonth, entries: [Entry], names: WellNames) -> Month
   claim every history in result.histories { has_own_lines(history, entries) }
 
   groups = entries.group_by(entry => entry.subject)
-  proof sum_by_groups(entries, entry => entry.subject, groups, entry => entry.net().units)
 
   // With a `map` in place of this loop, History's own claims are no longer proved.
   var histories = List<History>()
@@ -177,5 +152,5 @@ fn Month.new(month: time.YearMonth, entries: [Entry], names: WellNames) -> Month
   }
 
   histories.sort_by(history => history.subject)
-  Month { month, total: histories.sum(history => history.standing), histories }
+  Month { month, histories }
 }

@@ -6,8 +6,9 @@ test "a check's entries go to their own production months" {
     check_of([booking(1, paid(10))]),
   ])
   expect ledger.checks.map(check => check.amount) == [7, 14.70]
-  expect ledger.months.map(month => "{month.month} {month.total}")
-    == ["2026-01 7.70", "2026-02 14.00"]
+  expect ledger.months.map(
+    month => "{month.month} {month.histories.map(history => history.standing)}"
+  ) == ["2026-01 [7.70]", "2026-02 [14.00]"]
   expect ledger.months[0].histories[0].lines[0].partner == 1
 }
 
@@ -30,7 +31,8 @@ test "a reversal doesn't cancel a booking for anything else" {
 test "a month that comes to nothing is still listed, with its unmatched reversal" {
   ledger = Ledger.new("ANN", [check_of([reversal(1, paid(10)), booking(1, paid(10))])])
   [month] = ledger.months else panic("there's one month")
-  expect month.total == 0 and month.histories[0].lines[0].is_unmatched()
+  expect month.histories.map(history => history.standing) == [0]
+    and month.histories[0].lines[0].is_unmatched()
 }
 
 test "checks go by date, and on one day by number" {
