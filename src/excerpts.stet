@@ -4,7 +4,7 @@ import time
 import ./checks { Check, Entry }
 import ./figures { Usd }
 import ./history { History }
-import ./ledger { Ledger, Month, histories_have_each_line }
+import ./ledger { Ledger, Month, net_of, standing_of, standings_equal_lines }
 import ./unmatched_list { Listing, lists_unmatched }
 import ./wells { Wells }
 
@@ -68,9 +68,11 @@ pub fn Excerpt.new(ledger: Ledger, wells: Wells) -> Excerpt {
   // With every well kept, the months come to the amounts that are written on the checks.
   claim if wells is :every_well {
     result.months.sum(part => part.total) == ledger.checks.sum(check => check.amount)
+  } by {
+    every_well_is_all(ledger.checks, wells)
   }
 
-  proof months_equal_checks(ledger, wells)
+  proof standings_equal_lines(ledger, subject => wells.has(subject))
   var unmatched = unmatched_list.of_ledger(ledger)
   unmatched.retain(listing => wells.has(listing.history.subject))
   months = months_of(ledger, wells)
@@ -155,27 +157,13 @@ spec fn has_month(parts: [MonthPart], produced: time.YearMonth) -> Bool {
 
 // These amounts are in cents, and count only the kept wells' lines.
 spec fn stands_for(month: Month, wells: Wells) -> Int {
-  month.histories.sum(history => if wells.has(history.subject) {
-    history.standing.units
-  } else {
-    0
-  })
+  standing_of(month, subject => wells.has(subject))
 }
 
-spec fn paid_for(check: Check, wells: Wells) -> Int {
-  check.entries.sum(entry => net_for(entry, wells))
-}
-
-spec fn net_for(entry: Entry, wells: Wells) -> Int {
-  if wells.has(entry.subject) { entry.net().units } else { 0 }
-}
+spec fn paid_for(check: Check, wells: Wells) -> Int { net_of(check, subject => wells.has(subject)) }
 
 spec fn paid_in(checks: [Check], produced: time.YearMonth, wells: Wells) -> Int {
-  checks.sum(check => check.entries.sum(entry => net_in(entry, produced, wells)))
-}
-
-spec fn net_in(entry: Entry, produced: time.YearMonth, wells: Wells) -> Int {
-  if entry.subject.month == produced { net_for(entry, wells) } else { 0 }
+  checks.sum(check => net_of(check, subject => subject.month == produced and wells.has(subject)))
 }
 
 proof fn line_is_in_its_month(ledger: Ledger, check: Check, entry: Entry, wells: Wells) {
@@ -189,50 +177,16 @@ proof fn month_equals_its_lines(ledger: Ledger, month: Month, wells: Wells) {
   require ledger.months.has(month)
   claim stands_for(month, wells) == paid_in(ledger.checks, month.month, wells)
 
-  histories_have_each_line(ledger, entry => net_in(entry, month.month, wells))
+  standings_equal_lines(ledger, subject => subject.month == month.month and wells.has(subject))
   prove every other in ledger.months {
-    other.histories.sum(
-      history => history.lines.sum(line => net_in(line.entry, month.month, wells))
-    ) == if other.month == month.month { stands_for(other, wells) } else { 0 }
-  } by {
-    is_in_one_month(other, month.month, wells)
+    standing_of(other, subject => subject.month == month.month and wells.has(subject))
+      == if other.month == month.month { stands_for(other, wells) } else { 0 }
   }
 }
 
-proof fn is_in_one_month(month: Month, produced: time.YearMonth, wells: Wells) {
-  claim month.histories.sum(
-    history => history.lines.sum(line => net_in(line.entry, produced, wells))
-  ) == if month.month == produced { stands_for(month, wells) } else { 0 }
+proof fn every_well_is_all(checks: [Check], wells: Wells) {
+  require wells is :every_well
+  claim checks.sum(check => paid_for(check, wells)) == checks.sum(check => check.amount.units)
 
-  prove every history in month.histories {
-    history.lines.sum(line => net_in(line.entry, produced, wells))
-      == if month.month == produced and wells.has(history.subject) {
-        history.standing.units
-      } else {
-        0
-      }
-  }
-}
-
-proof fn months_equal_checks(ledger: Ledger, wells: Wells) {
-  claim ledger.months.sum(month => stands_for(month, wells))
-    == ledger.checks.sum(check => paid_for(check, wells))
-
-  histories_have_each_line(ledger, entry => net_for(entry, wells))
-  prove every month in ledger.months {
-    stands_for(month, wells)
-      == month.histories.sum(history => history.lines.sum(line => net_for(line.entry, wells)))
-  } by {
-    is_kept_whole(month, wells)
-  }
-}
-
-proof fn is_kept_whole(month: Month, wells: Wells) {
-  claim stands_for(month, wells)
-    == month.histories.sum(history => history.lines.sum(line => net_for(line.entry, wells)))
-
-  prove every history in month.histories {
-    history.lines.sum(line => net_for(line.entry, wells))
-      == if wells.has(history.subject) { history.standing.units } else { 0 }
-  }
+  prove every check in checks { paid_for(check, wells) == check.amount.units }
 }

@@ -40,6 +40,36 @@ proof fn entries_follow_dates(checks: [Check]) {
   if checks.size > 0 { entries_follow_dates(checks[..checks.size - 1]) }
 }
 
+// These two amounts are in cents, and count only the kept subjects.
+pub spec fn standing_of(month: Month, is_kept: fn(Subject) -> Bool) -> Int {
+  month.histories.sum(history => if is_kept(history.subject) { history.standing.units } else { 0 })
+}
+
+pub spec fn net_of(check: Check, is_kept: fn(Subject) -> Bool) -> Int {
+  check.entries.sum(entry => kept_net(entry, is_kept))
+}
+
+spec fn kept_net(entry: Entry, is_kept: fn(Subject) -> Bool) -> Int {
+  if is_kept(entry.subject) { entry.net().units } else { 0 }
+}
+
+// Whichever subjects are kept, their histories stand at what the checks paid for them.
+pub proof fn standings_equal_lines(ledger: Ledger, is_kept: fn(Subject) -> Bool) {
+  claim ledger.months.sum(month => standing_of(month, is_kept))
+    == ledger.checks.sum(check => net_of(check, is_kept))
+
+  histories_have_each_line(ledger, entry => kept_net(entry, is_kept))
+  prove every month in ledger.months {
+    standing_of(month, is_kept)
+      == month.histories.sum(history => history.lines.sum(line => kept_net(line.entry, is_kept)))
+  } by {
+    prove every history in month.histories {
+      history.lines.sum(line => kept_net(line.entry, is_kept))
+        == if is_kept(history.subject) { history.standing.units } else { 0 }
+    }
+  }
+}
+
 // The histories have each line of each check once, so any total comes out the same either way.
 pub proof fn histories_have_each_line(ledger: Ledger, worth: fn(Entry) -> Int) {
   claim ledger.months.sum(
