@@ -1,15 +1,20 @@
 // Gathers what each of an owner's checks has of the ledger.
+import time
 import ./checks { Check, CheckId, Entry }
+import ./figures { Usd }
 import ./history { History }
 import ./ledger { Ledger, histories_have_each_line }
 import ./portions { Portion, amount_on, net_on }
+import ./splits { Split }
 import ./summary { Total }
 import ./unmatched_list { Listing, is_listed }
 import ./wells { Wells }
 
-// Both lists are in the report's order.
+// Only the kept wells' accounts are told. But the lists are of the whole check, so that it still
+// adds up and hides no unmatched reversal. Both are in the report's order.
 pub type Explanation {
   pub readonly check: read Check,
+  pub readonly wells: read Wells,
   pub readonly unmatched: List<Listing>,
   pub readonly portions: List<Portion>,
 }
@@ -17,23 +22,41 @@ pub type Explanation {
   claim every portion in @portions { is_on(portion.entry(), @check.id) }
   claim every listing in @unmatched { is_on(listing.entry(), @check.id) }
 
-pub fn Explanation.summary(self, wells: Wells) -> List<Total> {
+pub fn Explanation.summary(self) -> List<Total> {
   claim result.sum(total => total.amount) == @check.amount
 
-  summary.of_portions(@portions, wells)
+  summary.of_split(Split.new(@portions, @wells))
 }
 
-// Returns the portions of each production month.
-pub fn Explanation.months(self) -> List<[Portion]> {
-  claim result.sum(month => month.sum(portion => portion.amount())) == @check.amount
+// What a check has for one production month.
+pub type MonthOnCheck {
+  pub readonly month: time.YearMonth,
+  pub readonly total: Usd,
+  pub readonly split: Split,
+}
+  claim @total.units == @split.cents()
+
+// Takes the month's portions, of which there's at least one.
+fn MonthOnCheck.new(portions: [Portion], wells: Wells) -> MonthOnCheck {
+  claim result.total == portions.sum(portion => portion.amount())
+
+  MonthOnCheck {
+    month: portions[0].history.subject.month,
+    total: portions.sum(portion => portion.amount()),
+    split: Split.new(portions, wells),
+  }
+}
+
+pub fn Explanation.months(self) -> List<MonthOnCheck> {
+  claim result.sum(month => month.total) == @check.amount
 
   months = @portions.chunks_by(portion => portion.history.subject.month)
   proof sum_by_pieces(@portions, months, portion => portion.amount().units)
-  months
+  months.map(own => MonthOnCheck.new(own, @wells))
 }
 
 // Goes through the ledger once, however many checks are chosen, and returns them oldest first.
-pub fn of_ledger(ledger: Ledger, is_chosen: fn(Check) -> Bool) -> List<Explanation> {
+pub fn of_ledger(ledger: Ledger, wells: Wells, is_chosen: fn(Check) -> Bool) -> List<Explanation> {
   claim result.map(explanation => explanation.check.id)
     == ledger.checks.filter(is_chosen).map(check => check.id)
 
@@ -65,7 +88,7 @@ pub fn of_ledger(ledger: Ledger, is_chosen: fn(Check) -> Bool) -> List<Explanati
       portion => portion.amount().units,
     )
     proof histories_have_check(ledger, check)
-    explanations.push(Explanation { check, unmatched, portions: own })
+    explanations.push(Explanation { check, wells, unmatched, portions: own })
   }
 
   explanations

@@ -81,24 +81,24 @@ fn print_owners(take owners: List<(Text, List<Check>)>, options: Options) {
     checks.all_distinct(check => check.id) and every check in checks { check.id.owner == owner }
   }
 
+  wells = options.wells()
   for at, (owner, checks) in take owners {
     if at > 0 { io.write_stdout("\n\n") }
     ledger = Ledger.new(owner, checks)
     if options.check is none and options.date is none {
-      io.write_stdout(report.of_excerpt(Excerpt.new(ledger, options.wells())))
+      io.write_stdout(report.of_excerpt(Excerpt.new(ledger, wells)))
     } else {
-      chosen = explanations.of_ledger(ledger, check => options.matches(check))
-      print_explanations(chosen, options.wells())
+      print_explanations(explanations.of_ledger(ledger, wells, check => options.matches(check)))
     }
   }
 }
 
 // Many small checks come to several times the report's text, so it isn't all held at once.
-fn print_explanations(chosen: [Explanation], wells: Wells) {
+fn print_explanations(chosen: [Explanation]) {
   var out = ""
   for at, explanation in chosen {
     if at > 0 { out.add("\n\n") }
-    out.add(report.of_explanation(explanation, wells))
+    out.add(report.of_explanation(explanation))
     if out.size >= batch_bytes or at == chosen.size - 1 {
       io.write_stdout(out)
       out.clear()

@@ -2,10 +2,8 @@
 import unicode
 import ./account
 import ./excerpts { CheckPart, Excerpt, MonthPart }
-import ./explanations { Explanation }
-import ./figures { Usd }
+import ./explanations { Explanation, MonthOnCheck }
 import ./layout { heading, number, row, section, signed }
-import ./portions { Portion }
 import ./unmatched_list { Listing }
 import ./wells { Wells }
 import ./wording { place }
@@ -20,20 +18,18 @@ pub fn of_excerpt(excerpt: Excerpt) -> Text {
   out
 }
 
-// Only these wells' accounts are told. The rest of the check's money is shown in lump sums, so that
-// it still adds up, and all of its unmatched reversals are listed.
-pub fn of_explanation(explanation: Explanation, wells: Wells) -> Text {
+pub fn of_explanation(explanation: Explanation) -> Text {
   check = explanation.check
   title = "Check {check.id.number} ({check.date}) from {check.id.payor} to owner {check.id.owner}"
   var out = heading(title, "=")
-  for total in explanation.summary(wells) {
+  for total in explanation.summary() {
     amount = if total.kind.is_change() { signed(total.amount) } else { number(total.amount) }
     out.add(row(amount, wording.of_kind(total.kind)))
   }
 
   out.add(row(number(check.amount), "Amount of the check"))
   out.add(unmatched_reversals(explanation.unmatched, :every_well))
-  for month in explanation.months() { out.add(of_month_on_check(month, wells)) }
+  for month in explanation.months() { out.add(of_month_on_check(month)) }
 
   out
 }
@@ -74,20 +70,13 @@ fn of_month(month: MonthPart) -> Text {
     + month.histories.map(history => account.of_history(history)).join("\n")
 }
 
-fn of_month_on_check(portions: [Portion], wells: Wells) -> Text {
-  month = portions[0].history.subject.month
-  total = portions.sum(portion => portion.amount())
-  var told = List<Text>(), others = List<Usd>()
-  for own in portions.chunks_by(portion => portion.history.subject) {
-    if wells.has(own[0].history.subject) {
-      told.push(account.of_portions(own))
-    } else {
-      others.push(own.sum(portion => portion.amount()))
-    }
-  }
-
-  if not others.is_empty() { told.push(row(number(others.sum()), "Other wells.")) }
-  section("Production month {month} has {number(total)} on this check") + told.join("\n")
+fn of_month_on_check(month: MonthOnCheck) -> Text {
+  var told = month.split.kept
+    .chunks_by(portion => portion.history.subject)
+    .map(own => account.of_portions(own))
+  if month.split.other_wells is some(amount) { told.push(row(number(amount), "Other wells.")) }
+  section("Production month {month.month} has {number(month.total)} on this check")
+    + told.join("\n")
 }
 
 fn totals_by_month(months: [MonthPart]) -> Text {

@@ -2,7 +2,7 @@
 import ./causes { Cause }
 import ./figures { Usd }
 import ./portions { Portion }
-import ./wells { Wells }
+import ./splits { Split }
 
 pub type Kind = first_payments | cause(Cause) | other_wells
 
@@ -20,14 +20,15 @@ fn Kind.order(self) -> (Int, Int) {
 pub data Total { kind: Kind, amount: Usd }
 
 // Has a total for each kind that occurs, even if it comes to 0.00.
-pub fn of_portions(portions: [Portion], wells: Wells) -> List<Total> {
-  claim result.sum(total => total.amount) == portions.sum(portion => portion.amount())
+pub fn of_split(split: Split) -> List<Total> {
+  claim result.sum(total => total.amount.units) == split.cents()
 
   var totals = List<Total>()
-  for portion in portions {
-    for part in parts_of(portion, wells) { add(edit totals, part) }
+  for portion in split.kept {
+    for part in parts_of(portion) { add(edit totals, part) }
   }
 
+  if split.other_wells is some(amount) { totals.push(Total { kind: :other_wells, amount }) }
   totals.sort_by(total => total.kind.order())
   totals
 }
@@ -40,12 +41,8 @@ fn add(edit totals: List<Total>, part: Total) {
   }
 }
 
-fn parts_of(portion: Portion, wells: Wells) -> List<Total> {
+fn parts_of(portion: Portion) -> List<Total> {
   claim result.sum(part => part.amount) == portion.amount()
-
-  if not wells.has(portion.history.subject) {
-    return [Total { kind: :other_wells, amount: portion.amount() }]
-  }
 
   if portion.is_first_payment() {
     return [Total { kind: :first_payments, amount: portion.amount() }]

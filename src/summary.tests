@@ -5,7 +5,8 @@ import ./wording
 fn summary_of(number: Str, entries: [Entry]) -> List<Text> {
   history = history_of(entries)
   on_check = portions.of_history(history).filter(portion => portion.entry().check == number)
-  of_portions(on_check, :every_well).map(total => "{total.amount} {wording.of_kind(total.kind)}")
+  of_split(Split.new(on_check, :every_well))
+    .map(total => "{total.amount} {wording.of_kind(total.kind)}")
 }
 
 test "a kind that occurs is shown, even if it comes to nothing" {
@@ -33,4 +34,4 @@ test "the kinds keep their own order" {
     == ["0.10 Price changes", "7.00 Added bookings", "7.00 Returned from an earlier check"]
 }
 
-expect of_portions([], :every_well).is_empty()
+expect of_split(Split.new([], :every_well)).is_empty()
