@@ -5,13 +5,18 @@ import ./excerpts { CheckPart, Excerpt, MonthPart }
 import ./explanations { Explanation, MonthOnCheck }
 import ./layout { heading, number, row, section, signed }
 import ./unmatched_list { Listing }
-import ./wells { Wells }
 import ./wording { place }
 
+const none_unmatched = "There are no unmatched reversals."
+
 pub fn of_excerpt(excerpt: Excerpt) -> Text {
-  scope = if excerpt.wells is :only(well) { " from well {well} only" } else { "" }
-  var out = heading("Royalties of owner {excerpt.owner}{scope}", "=")
-  out.add(unmatched_reversals(excerpt.unmatched, excerpt.wells))
+  var out = match excerpt.wells {
+    :every_well => heading("Royalties of owner {excerpt.owner}", "=")
+      + unmatched_reversals(excerpt.unmatched, none_unmatched)
+    :only(well) => heading("Royalties of owner {excerpt.owner} from well {well} only", "=")
+      + unmatched_reversals(excerpt.unmatched, "There are no unmatched reversals for this well.")
+  }
+
   for month in excerpt.months { out.add(of_month(month)) }
   out.add(totals_by_month(excerpt.months))
   out.add(totals_by_check(excerpt.checks))
@@ -28,21 +33,15 @@ pub fn of_explanation(explanation: Explanation) -> Text {
   }
 
   out.add(row(number(check.amount), "Amount of the check"))
-  out.add(unmatched_reversals(explanation.unmatched, :every_well))
+  out.add(unmatched_reversals(explanation.unmatched, none_unmatched))
   for month in explanation.months() { out.add(of_month_on_check(month)) }
 
   out
 }
 
 // These come first, since they're what somebody has to take up with the payor.
-fn unmatched_reversals(listings: [Listing], searched: Wells) -> Text {
-  if listings.is_empty() {
-    return match searched {
-      :every_well => "\nThere are no unmatched reversals.\n"
-      :only(_) => "\nThere are no unmatched reversals for this well.\n"
-    }
-  }
-
+fn unmatched_reversals(listings: [Listing], if_none: Str) -> Text {
+  if listings.is_empty() { return "\n{if_none}\n" }
   section(listings.size.with_noun("unmatched reversal", "unmatched reversals"))
     + listings.map(listing => of_unmatched(listing)).join("")
 }
@@ -87,21 +86,38 @@ fn totals_by_month(months: [MonthPart]) -> Text {
 }
 
 fn totals_by_check(parts: [CheckPart]) -> Text {
+  // A check's amount is always its own, so a well's part of it needs another column.
+  rows = if parts.any(part => part.has_other_wells) {
+    rows_with_parts(parts)
+  } else {
+    rows_of_whole_checks(parts)
+  }
+
+  section("Totals by check") + unicode.format_table(rows, [:left, :left, :left, :right, :right])
+}
+
+fn rows_of_whole_checks(parts: [CheckPart]) -> List<List<Text>> {
   var rows: List<List<Text>> = [["Date", "Payor", "Check", "Amount"]]
   for CheckPart { check, .. } in parts {
     rows.push(["{check.date}", check.id.payor, check.id.number, number(check.amount)])
   }
 
-  var total: List<Text> = ["Total", "", ""]
+  rows.push(["Total", "", "", number(parts.sum(part => part.amount))])
+  rows
+}
 
-  // A check's amount is always its own, so a well's part of it needs another column.
-  if parts.any(part => part.has_other_wells) {
-    rows[0].push("This well")
-    for at, part in parts { rows[at + 1].push(number(part.amount)) }
-    total.push("")
+fn rows_with_parts(parts: [CheckPart]) -> List<List<Text>> {
+  var rows: List<List<Text>> = [["Date", "Payor", "Check", "Amount", "This well"]]
+  for CheckPart { check, amount, .. } in parts {
+    rows.push([
+      "{check.date}",
+      check.id.payor,
+      check.id.number,
+      number(check.amount),
+      number(amount),
+    ])
   }
 
-  total.push(number(parts.sum(part => part.amount)))
-  rows.push(total)
-  section("Totals by check") + unicode.format_table(rows, [:left, :left, :left, :right, :right])
+  rows.push(["Total", "", "", "", number(parts.sum(part => part.amount))])
+  rows
 }

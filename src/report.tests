@@ -18,7 +18,7 @@ test "the reason for an unmatched reversal is true of a booking in another accou
   if has_own_booking { entries.push(booking(2, paid(11))) }
 
   ledger = ledger_of(entries)
-  printed = unmatched_reversals(unmatched_list.of_ledger(ledger), :every_well)
+  printed = unmatched_reversals(unmatched_list.of_ledger(ledger), none_unmatched)
   reason = printed.lines().last() else panic("the reversal is listed")
   expect reason.contains("earlier booking") and reason.contains(difference)
 }
