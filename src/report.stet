@@ -1,6 +1,6 @@
 // Writes an excerpt of an owner's ledger, or the explanation of a check, for people to read.
 import unicode
-import ./account
+import ./account_text
 import ./excerpts { CheckPart, Excerpt, MonthPart }
 import ./explanations { Explanation, MonthOnCheck }
 import ./layout { heading, number, row, section, signed }
@@ -60,19 +60,19 @@ fn of_unmatched(listing: Listing) -> Text {
   }
 
   row(number(entry.net()), "Production month {entry.subject.month}, on {place(entry)}.")
-    + row("", "{account.title(history)}.")
+    + row("", "{account_text.title(history)}.")
     + row("", why)
 }
 
 fn of_month(month: MonthPart) -> Text {
   section("Production month {month.month} stands at {number(month.total)}")
-    + month.histories.map(history => account.of_history(history)).join("\n")
+    + month.histories.map(history => account_text.of_history(history)).join("\n")
 }
 
 fn of_month_on_check(month: MonthOnCheck) -> Text {
   var told = month.split.kept
     .chunks_by(portion => portion.history.subject)
-    .map(own => account.of_portions(own))
+    .map(own => account_text.of_portions(own))
   if month.split.other_wells is some(amount) { told.push(row(number(amount), "Other wells.")) }
   section("Production month {month.month} has {number(month.total)} on this check")
     + told.join("\n")
