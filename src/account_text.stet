@@ -1,56 +1,56 @@
-// Writes the account of one history. The amounts at the left add up to its standing, and the
+// Writes an account for people to read. The amounts at the left add up to its standing, and the
 // indented ones to the amount above them.
 import ./causes { Reason }
 import ./checks { Entry }
 import ./figures { Figures, Usd }
-import ./history { Adjustment, History }
+import ./accounts { Adjustment, Account }
 import ./layout { inner_row, number, row, signed }
 import ./pairing { Line }
 import ./portions { Portion }
 import ./wording { place, workings }
 
-pub fn of_history(history: History) -> Text {
-  var out = "{title(history)}\n"
-  for at, step in history.steps {
+pub fn of_account(account: Account) -> Text {
+  var out = "{title(account)}\n"
+  for at, step in account.steps {
     match step {
-      :first_payment(_) => out.add(of_first_payment(history.lines[at].entry))
+      :first_payment(_) => out.add(of_first_payment(account.lines[at].entry))
       :adjustment(_) =>
-        out.add(of_adjustment(history, at, step.amount(), causes.reasons_at(history, at)))
+        out.add(of_adjustment(account, at, step.amount(), causes.reasons_at(account, at)))
       :replacement => {}  // It's told with its reversal.
     }
   }
 
-  out + standing(history)
+  out + standing(account)
 }
 
-// Writes just what one check has of a history, which is at least one portion.
+// Writes just what one check has of an account, which is at least one portion.
 pub fn of_portions(portions: [Portion]) -> Text {
-  history = portions[0].history
-  var out = "{title(history)}\n"
+  account = portions[0].account
+  var out = "{title(account)}\n"
   for portion in portions {
     if portion.is_first_payment() {
       out.add(of_first_payment(portion.entry()))
     } else {
-      out.add(of_adjustment(history, portion.at, portion.amount(), portion.reasons()))
+      out.add(of_adjustment(account, portion.at, portion.amount(), portion.reasons()))
     }
   }
 
   out + row(number(portions[0].standing), "Standing after this check.")
 }
 
-pub fn title(history: History) -> Text {
-  subject = history.subject
-  name = if history.well_name.is_empty() { "" } else { " ({history.well_name})" }
-  "Well {subject.well}{name}, {subject.product}, {subject.interest} interest, from {subject.payor}"
+pub fn title(account: Account) -> Text {
+  account_id = account.id
+  name = if account.well_name.is_empty() { "" } else { " ({account.well_name})" }
+  "Well {account_id.well}{name}, {account_id.product}, {account_id.interest} interest, from {account_id.payor}"
 }
 
 fn of_first_payment(entry: Entry) -> Text {
   row(number(entry.net()), "First paid on {place(entry)}.") + checked_workings(entry.figures)
 }
 
-fn of_adjustment(history: History, at: Size, amount: Usd, reasons: [Reason]) -> Text {
-  :adjustment(adjustment) = history.steps[at] else panic("only an adjustment has reasons")
-  entry = history.lines[at].entry
+fn of_adjustment(account: Account, at: Size, amount: Usd, reasons: [Reason]) -> Text {
+  :adjustment(adjustment) = account.steps[at] else panic("only an adjustment has reasons")
+  entry = account.lines[at].entry
   var out = row(signed(amount), "Adjusted on {place(entry)}.")
   match entry.kind {
     :booking => {
@@ -58,8 +58,8 @@ fn of_adjustment(history: History, at: Size, amount: Usd, reasons: [Reason]) -> 
       out.add(checked_workings(entry.figures))
     }
     :reversal => {
-      out.add(row("", what_was_reversed(history.lines, at)))
-      out.add(of_rebooking(history.lines, adjustment))
+      out.add(row("", what_was_reversed(account.lines, at)))
+      out.add(of_rebooking(account.lines, adjustment))
     }
   }
 
@@ -99,13 +99,13 @@ fn of_rebooking(lines: [Line], adjustment: Adjustment) -> Text {
   checked_row("Rebooked as {number(entry.net())} on {place(entry)}.", entry.figures)
 }
 
-fn standing(history: History) -> Text {
-  total = number(history.standing)
-  if history.steps.all(step => step is :first_payment(_)) {
+fn standing(account: Account) -> Text {
+  total = number(account.standing)
+  if account.steps.all(step => step is :first_payment(_)) {
     return row(total, "Current standing, never adjusted.")
   }
 
-  parts = history.lines.filter(line => line.partner is none)
+  parts = account.lines.filter(line => line.partner is none)
   if parts.is_empty() {
     return row(total, "Current standing: every booking has been reversed.")
   }

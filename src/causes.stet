@@ -2,7 +2,7 @@
 import ./changes { Change }
 import ./effects
 import ./figures { Figures, Usd }
-import ./history { History }
+import ./accounts { Account }
 import ./pairing { Line }
 
 // In the order that a check's summary lists them.
@@ -25,20 +25,20 @@ pub data Reason { cause: Cause, amount: Usd, details: List<Change> = [] }
 fn is_rounding(difference: Usd) -> Bool { difference.abs() <= 0.02 }
 
 // Gives the reasons for the adjustment that's made on this line.
-pub fn reasons_at(history: History, at: Size) -> List<Reason> {
-  require at < history.steps.size and history.steps[at] is :adjustment(_)
-  claim result.sum(reason => reason.amount) == history.steps[at].amount()
+pub fn reasons_at(account: Account, at: Size) -> List<Reason> {
+  require at < account.steps.size and account.steps[at] is :adjustment(_)
+  claim result.sum(reason => reason.amount) == account.steps[at].amount()
 
   // With no replacement to compare, nothing shows that the volume, price or share changed.
-  claim if history.steps[at].replaced_by() is none {
+  claim if account.steps[at].replaced_by() is none {
     every reason in result { reason.cause is not :volume | :price | :share }
   }
 
   // A withdrawn or added booking has that one reason, for its whole net. A rebooking, or a line
   // with only taxes and deductions, has a reason for each figure that changed.
-  spec entry = history.lines[at].entry
-  claim if history.steps[at] is :adjustment(made) {
-    if made.replacement is none and history.lines[at].is_unmatched() {
+  spec entry = account.lines[at].entry
+  claim if account.steps[at] is :adjustment(made) {
+    if made.replacement is none and account.lines[at].is_unmatched() {
       result == [Reason { cause: :unmatched, amount: entry.net() }]
     } else if made.replacement is none and (entry.figures.volume != 0 or entry.figures.value != 0) {
       result.size == 1
@@ -49,8 +49,8 @@ pub fn reasons_at(history: History, at: Size) -> List<Reason> {
     }
   }
 
-  :adjustment(adjustment) = history.steps[at] else never
-  if adjustment.replacement is none and sole_cause(history.lines[at]) is some(cause) {
+  :adjustment(adjustment) = account.steps[at] else never
+  if adjustment.replacement is none and sole_cause(account.lines[at]) is some(cause) {
     return [Reason { cause, amount: adjustment.amount() }]
   }
 

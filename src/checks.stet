@@ -3,7 +3,7 @@ import time
 import ./figures { Figures, Usd }
 
 // What an entry pays for. Entries can only correct each other if all of this is the same.
-pub data Subject {
+pub data AccountId {
   owner: Text,
   month: time.YearMonth,  // of production
   well: Text,
@@ -12,7 +12,7 @@ pub data Subject {
   payor: Text,
 }
 
-Subject is Ordered
+AccountId is Ordered
 
 pub type Kind = booking | reversal
 
@@ -36,7 +36,7 @@ pub fn unpadded(written: Str) -> CheckNumber {
 
 // A well's line with its taxes and deductions. A reversal's figures have their signs turned.
 pub data Entry {
-  subject: Subject,
+  account_id: AccountId,
   well_name: Text,
   date: time.Date,  // of the check
   check: CheckNumber,
@@ -59,8 +59,8 @@ pub type Check {
   claim every entry in @entries { is_on_check(entry, @id, @date) }
 
 pub spec fn is_on_check(entry: Entry, id: CheckId, date: time.Date) -> Bool {
-  entry.subject.owner == id.owner
-    and entry.subject.payor == id.payor
+  entry.account_id.owner == id.owner
+    and entry.account_id.payor == id.payor
     and entry.check == id.number
     and entry.date == date
 }

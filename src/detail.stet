@@ -1,6 +1,6 @@
 // Reads a detail file, whose layout is in README.md.
 import time
-import ./checks { Check, CheckId, Entry, Kind, Subject, is_on_check }
+import ./checks { Check, CheckId, Entry, Kind, AccountId, is_on_check }
 import ./columns { BadField, Columns }
 import ./figures { Amount, ChargeKind, Figures, Fraction, Hundredths, Label, Price, Share }
 import ./figures { TenThousandths, Usd, Volume }
@@ -143,7 +143,7 @@ fn Reader.start_entry(edit self, edit columns: Columns) {
   figures = read_figures(edit columns)
   stated_net = read_amount(edit columns, "the net")
   entry = Entry {
-    subject: Subject {
+    account_id: AccountId {
       owner: check.id.owner,
       month,
       well,

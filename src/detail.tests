@@ -30,7 +30,7 @@ test "every field is read" {
   expect "{first.date}" == "2026-03-25" and first.amount == 824.75
 
   entry = first.entries[0]
-  expect entry.subject == Subject {
+  expect entry.account_id == AccountId {
     owner: "ANN",
     month: time.YearMonth { year: 2026, month: 1 },
     well: "42-301-00001",
@@ -58,7 +58,7 @@ test "only a check number loses its leading zeros" {
   text = sample.replace("ACME       ANN        1001", "0ACME      007        {written}")
   check = read(text.replace("42-301", "00-301"))[0]
   expect check.id == CheckId { payor: "0ACME", owner: "007", number }
-  expect check.entries[0].check == number and check.entries[0].subject.well == "00-301-00001"
+  expect check.entries[0].check == number and check.entries[0].account_id.well == "00-301-00001"
 }
 
 test "amounts that don't add up are refused" {
@@ -124,10 +124,10 @@ test "losing any line is noticed" {
 }
 
 fn expect_as_written(entry: Entry, item: Item) {
-  (subject, stated) = (entry.subject, entry.figures)
+  (account_id, stated) = (entry.account_id, entry.figures)
   expect (entry.kind == :reversal) == item.is_reversal and entry.well_name == item.well_name
-  expect "{subject.month}" == item.month and subject.well == item.well
-  expect subject.product == item.product and subject.interest == item.interest
+  expect "{account_id.month}" == item.month and account_id.well == item.well
+  expect account_id.product == item.product and account_id.interest == item.interest
   expect stated.volume.units == item.volume.units and stated.price.units == item.price.units
   expect stated.share.units == item.share.units and stated.value.units == item.value.units
   for kind in ChargeKind.all {

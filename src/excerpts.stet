@@ -1,15 +1,15 @@
-// Picks out what a report tells of a ledger. The histories are the ledger's own, so an account
+// Picks out what a report tells of a ledger. The accounts are the ledger's own, so an account
 // reads the same whichever wells are kept.
 import time
 import ./checks { Check, Entry }
 import ./figures { Usd }
-import ./history { History }
+import ./accounts { Account }
 import ./ledger { Ledger, Month, net_of, standing_of, standings_equal_lines }
 import ./unmatched_list { Listing, lists_unmatched }
 import ./wells { Wells }
 
 // What the kept wells have of a production month, and of a check.
-pub data MonthPart { month: time.YearMonth, histories: List<read History>, total: Usd }
+pub data MonthPart { month: time.YearMonth, accounts: List<read Account>, total: Usd }
 pub data CheckPart { check: read Check, amount: Usd, has_other_wells: Bool }
 
 // The lists are in the ledger's order.
@@ -30,21 +30,21 @@ pub type Excerpt {
   claim every part in @months { is_totaled(part) }
 
 spec fn is_totaled(part: MonthPart) -> Bool {
-  not part.histories.is_empty()
-    and part.total == part.histories.sum(history => history.standing)
-    and every history in part.histories { history.subject.month == part.month }
+  not part.accounts.is_empty()
+    and part.total == part.accounts.sum(account => account.standing)
+    and every account in part.accounts { account.id.month == part.month }
 }
 
 pub fn Excerpt.new(ledger: Ledger, wells: Wells) -> Excerpt {
   claim result.owner == ledger.owner and result.wells == wells
 
   // It has each of the kept wells' accounts once, just as it is in the ledger, and no others.
-  claim identical(result.months.flat_map(part => part.histories), kept_in(ledger.months, wells))
+  claim identical(result.months.flat_map(part => part.accounts), kept_in(ledger.months, wells))
 
   // Each month that a kept line pays for is there, with the total of all such lines on the checks.
   claim every check in ledger.checks {
     every entry in check.entries {
-      if wells.has(entry.subject) { has_month(result.months, entry.subject.month) }
+      if wells.has(entry.account_id) { has_month(result.months, entry.account_id.month) }
     }
   } by {
     line_is_in_its_month(ledger, check, entry, wells)
@@ -54,10 +54,10 @@ pub fn Excerpt.new(ledger: Ledger, wells: Wells) -> Excerpt {
     part.total.units == paid_in(ledger.checks, part.month, wells)
   }
 
-  claim every listing in result.unmatched { wells.has(listing.history.subject) }
+  claim every listing in result.unmatched { wells.has(listing.account.id) }
   claim every month in ledger.months {
-    every history in month.histories {
-      if wells.has(history.subject) { lists_unmatched(result.unmatched, history) }
+    every account in month.accounts {
+      if wells.has(account.id) { lists_unmatched(result.unmatched, account) }
     }
   }
 
@@ -72,15 +72,15 @@ pub fn Excerpt.new(ledger: Ledger, wells: Wells) -> Excerpt {
     every_well_is_all(ledger.checks, wells)
   }
 
-  proof standings_equal_lines(ledger, subject => wells.has(subject))
+  proof standings_equal_lines(ledger, id => wells.has(id))
   var unmatched = unmatched_list.of_ledger(ledger)
-  unmatched.retain(listing => wells.has(listing.history.subject))
+  unmatched.retain(listing => wells.has(listing.account.id))
   months = months_of(ledger, wells)
   Excerpt { owner: ledger.owner, wells, unmatched, months, checks: checks_of(ledger, wells) }
 }
 
 fn months_of(ledger: Ledger, wells: Wells) -> List<MonthPart> {
-  claim identical(result.flat_map(part => part.histories), kept_in(ledger.months, wells))
+  claim identical(result.flat_map(part => part.accounts), kept_in(ledger.months, wells))
   claim every part in result { is_totaled(part) }
   claim result.strictly_sorted((a, b) => a.month < b.month)
   claim every part in result {
@@ -102,23 +102,23 @@ fn months_of(ledger: Ledger, wells: Wells) -> List<MonthPart> {
 
     proof month_equals_its_lines(ledger, month, wells)
     part = part_of_month(month, wells)
-    if not part.histories.is_empty() { parts.push(part) }
+    if not part.accounts.is_empty() { parts.push(part) }
   }
 
   parts
 }
 
 fn part_of_month(month: Month, wells: Wells) -> MonthPart {
-  claim identical(result.histories, month.histories.filter(history => wells.has(history.subject)))
+  claim identical(result.accounts, month.accounts.filter(account => wells.has(account.id)))
   claim result.month == month.month and result.total.units == stands_for(month, wells)
-  claim if result.histories.is_empty() { result.total == 0 } else { is_totaled(result) }
+  claim if result.accounts.is_empty() { result.total == 0 } else { is_totaled(result) }
 
-  var histories = List<read History>()
-  for history in month.histories {
-    if wells.has(history.subject) { histories.push(history) }
+  var accounts = List<read Account>()
+  for account in month.accounts {
+    if wells.has(account.id) { accounts.push(account) }
   }
 
-  MonthPart { month: month.month, total: histories.sum(history => history.standing), histories }
+  MonthPart { month: month.month, total: accounts.sum(account => account.standing), accounts }
 }
 
 fn checks_of(ledger: Ledger, wells: Wells) -> List<CheckPart> {
@@ -138,17 +138,17 @@ fn checks_of(ledger: Ledger, wells: Wells) -> List<CheckPart> {
 fn part_of_check(check: Check, wells: Wells) -> CheckPart {
   CheckPart {
     check,
-    amount: check.entries.sum(entry => if wells.has(entry.subject) { entry.net() } else { 0 }),
-    has_other_wells: check.entries.any(entry => not wells.has(entry.subject)),
+    amount: check.entries.sum(entry => if wells.has(entry.account_id) { entry.net() } else { 0 }),
+    has_other_wells: check.entries.any(entry => not wells.has(entry.account_id)),
   }
 }
 
-spec fn kept_in(months: [Month], wells: Wells) -> [History] {
-  months.flat_map(month => month.histories.filter(history => wells.has(history.subject)))
+spec fn kept_in(months: [Month], wells: Wells) -> [Account] {
+  months.flat_map(month => month.accounts.filter(account => wells.has(account.id)))
 }
 
 spec fn is_kept(month: Month, wells: Wells) -> Bool {
-  any history in month.histories { wells.has(history.subject) }
+  any account in month.accounts { wells.has(account.id) }
 }
 
 spec fn has_month(parts: [MonthPart], produced: time.YearMonth) -> Bool {
@@ -156,20 +156,20 @@ spec fn has_month(parts: [MonthPart], produced: time.YearMonth) -> Bool {
 }
 
 // These amounts are in cents, and count only the kept wells' lines.
-spec fn stands_for(month: Month, wells: Wells) -> Int {
-  standing_of(month, subject => wells.has(subject))
-}
+spec fn stands_for(month: Month, wells: Wells) -> Int { standing_of(month, id => wells.has(id)) }
 
-spec fn paid_for(check: Check, wells: Wells) -> Int { net_of(check, subject => wells.has(subject)) }
+spec fn paid_for(check: Check, wells: Wells) -> Int { net_of(check, id => wells.has(id)) }
 
 spec fn paid_in(checks: [Check], produced: time.YearMonth, wells: Wells) -> Int {
-  checks.sum(check => net_of(check, subject => subject.month == produced and wells.has(subject)))
+  checks.sum(check => net_of(check, id => id.month == produced and wells.has(id)))
 }
 
 proof fn line_is_in_its_month(ledger: Ledger, check: Check, entry: Entry, wells: Wells) {
   require ledger.checks.has(check), check.entries.has(entry)
-  claim if wells.has(entry.subject) {
-    any month in ledger.months { month.month == entry.subject.month and is_kept(month, wells) }
+  claim if wells.has(entry.account_id) {
+    any month in ledger.months {
+      month.month == entry.account_id.month and is_kept(month, wells)
+    }
   }
 }
 
@@ -177,9 +177,9 @@ proof fn month_equals_its_lines(ledger: Ledger, month: Month, wells: Wells) {
   require ledger.months.has(month)
   claim stands_for(month, wells) == paid_in(ledger.checks, month.month, wells)
 
-  standings_equal_lines(ledger, subject => subject.month == month.month and wells.has(subject))
+  standings_equal_lines(ledger, id => id.month == month.month and wells.has(id))
   prove every other in ledger.months {
-    standing_of(other, subject => subject.month == month.month and wells.has(subject))
+    standing_of(other, id => id.month == month.month and wells.has(id))
       == if other.month == month.month { stands_for(other, wells) } else { 0 }
   }
 }

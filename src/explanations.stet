@@ -2,8 +2,8 @@
 import time
 import ./checks { Check, CheckId, Entry }
 import ./figures { Usd }
-import ./history { History }
-import ./ledger { Ledger, histories_have_each_line }
+import ./accounts { Account }
+import ./ledger { Ledger, accounts_have_each_line }
 import ./portions { Portion, amount_on, net_on }
 import ./splits { Split }
 import ./summary { Total }
@@ -41,7 +41,7 @@ fn MonthOnCheck.new(portions: [Portion], wells: Wells) -> MonthOnCheck {
   claim result.total == portions.sum(portion => portion.amount())
 
   MonthOnCheck {
-    month: portions[0].history.subject.month,
+    month: portions[0].account.id.month,
     total: portions.sum(portion => portion.amount()),
     split: Split.new(portions, wells),
   }
@@ -50,7 +50,7 @@ fn MonthOnCheck.new(portions: [Portion], wells: Wells) -> MonthOnCheck {
 pub fn Explanation.months(self) -> List<MonthOnCheck> {
   claim result.sum(month => month.total) == @check.amount
 
-  months = @portions.chunks_by(portion => portion.history.subject.month)
+  months = @portions.chunks_by(portion => portion.account.id.month)
   proof sum_by_pieces(@portions, months, portion => portion.amount().units)
   months.map(own => MonthOnCheck.new(own, @wells))
 }
@@ -87,7 +87,7 @@ pub fn of_ledger(ledger: Ledger, wells: Wells, is_chosen: fn(Check) -> Bool) -> 
       portion => is_on(portion.entry(), check.id),
       portion => portion.amount().units,
     )
-    proof histories_have_check(ledger, check)
+    proof accounts_have_check(ledger, check)
     explanations.push(Explanation { check, wells, unmatched, portions: own })
   }
 
@@ -95,31 +95,31 @@ pub fn of_ledger(ledger: Ledger, wells: Wells, is_chosen: fn(Check) -> Bool) -> 
 }
 
 // Two payors may use the same number.
-fn check_of(entry: Entry) -> (Str, Str) { (entry.subject.payor, entry.check) }
+fn check_of(entry: Entry) -> (Str, Str) { (entry.account_id.payor, entry.check) }
 
 fn all_portions(ledger: Ledger) -> List<Portion> {
   claim every id: CheckId {
     paid_on(result, id)
-      == ledger.months.sum(month => month.histories.sum(history => lines_on(history, id)))
+      == ledger.months.sum(month => month.accounts.sum(account => lines_on(account, id)))
   }
 
   var all = List<Portion>()
   for done, month in ledger.months {
     invariant every id: CheckId {
       paid_on(all, id)
-        == ledger.months[..done].sum(each => each.histories.sum(history => lines_on(history, id)))
+        == ledger.months[..done].sum(each => each.accounts.sum(account => lines_on(account, id)))
     }
 
     spec before = all
-    for at, history in month.histories {
+    for at, account in month.accounts {
       invariant every id: CheckId {
         paid_on(all, id)
-          == paid_on(before, id) + month.histories[..at].sum(each => lines_on(each, id))
+          == paid_on(before, id) + month.accounts[..at].sum(each => lines_on(each, id))
       }
 
-      own = portions.of_history(history)
-      prove every id: CheckId { paid_on(own, id) == lines_on(history, id) } by {
-        has_one_payor(history, own, id)
+      own = portions.of_account(account)
+      prove every id: CheckId { paid_on(own, id) == lines_on(account, id) } by {
+        has_one_payor(account, own, id)
       }
 
       all.append(own)
@@ -130,14 +130,14 @@ fn all_portions(ledger: Ledger) -> List<Portion> {
 }
 
 spec fn is_on(entry: Entry, id: CheckId) -> Bool {
-  entry.subject.payor == id.payor and entry.check == id.number
+  entry.account_id.payor == id.payor and entry.check == id.number
 }
 
 spec fn lists_own_unmatched(listings: [Listing], ledger: Ledger, id: CheckId) -> Bool {
   every month in ledger.months {
-    every history in month.histories {
-      every at, line in history.lines {
-        if line.is_unmatched() and is_on(line.entry, id) { is_listed(listings, history, at) }
+    every account in month.accounts {
+      every at, line in account.lines {
+        if line.is_unmatched() and is_on(line.entry, id) { is_listed(listings, account, at) }
       }
     }
   }
@@ -148,29 +148,29 @@ spec fn paid_on(all: [Portion], id: CheckId) -> Int {
   all.sum(portion => if is_on(portion.entry(), id) { portion.amount().units } else { 0 })
 }
 
-spec fn lines_on(history: History, id: CheckId) -> Int {
-  history.lines.sum(line => entry_on(line.entry, id))
+spec fn lines_on(account: Account, id: CheckId) -> Int {
+  account.lines.sum(line => entry_on(line.entry, id))
 }
 
 spec fn entry_on(entry: Entry, id: CheckId) -> Int {
   if is_on(entry, id) { entry.net().units } else { 0 }
 }
 
-proof fn has_one_payor(history: History, own: [Portion], id: CheckId) {
-  require every portion in own { identical(portion.history, history) }
+proof fn has_one_payor(account: Account, own: [Portion], id: CheckId) {
+  require every portion in own { identical(portion.account, account) }
   require own.sum(portion => amount_on(portion, id.number))
-    == history.lines.sum(line => net_on(line, id.number))
-  claim paid_on(own, id) == lines_on(history, id)
+    == account.lines.sum(line => net_on(line, id.number))
+  claim paid_on(own, id) == lines_on(account, id)
 
-  prove paid_on(own, id) == lines_on(history, id) by { cases history.subject.payor == id.payor }
+  prove paid_on(own, id) == lines_on(account, id) by { cases account.id.payor == id.payor }
 }
 
-proof fn histories_have_check(ledger: Ledger, check: Check) {
+proof fn accounts_have_check(ledger: Ledger, check: Check) {
   require ledger.checks.has(check)
-  claim ledger.months.sum(month => month.histories.sum(history => lines_on(history, check.id)))
+  claim ledger.months.sum(month => month.accounts.sum(account => lines_on(account, check.id)))
     == check.amount.units
 
-  histories_have_each_line(ledger, entry => entry_on(entry, check.id))
+  accounts_have_each_line(ledger, entry => entry_on(entry, check.id))
   prove every other in ledger.checks {
     other.entries.sum(entry => entry_on(entry, check.id))
       == if other.id == check.id { other.amount.units } else { 0 }

@@ -13,7 +13,7 @@ test "a chosen check is paired with later ones that aren't chosen" {
 
 test "two payors' checks with one number are kept apart" {
   var other = reversal(1, paid(20))
-  other.subject.payor = "ZENITH"
+  other.account_id.payor = "ZENITH"
   ledger = ledger_of([other, booking(1, paid(10))])
   explained = of_ledger(ledger, :every_well, _ => true)
   expect explained.map(each => amounts(each)) == ["1: [7.00]", "1: [-14.00]"]

@@ -1,17 +1,17 @@
 // Sorts an owner's checks into production months.
 import time
-import ./checks { Check, Entry, Subject, is_on_check }
-import ./history { History }
+import ./checks { Check, Entry, AccountId, is_on_check }
+import ./accounts { Account }
 import ./names { WellNames, latest_name }
 
 part ledger_proofs
 
 // A month's total depends on which wells are kept, so it's in excerpts.stet.
-pub type Month { pub readonly month: time.YearMonth, pub readonly histories: List<History> }
-  claim every history in @histories { history.subject.month == @month }
+pub type Month { pub readonly month: time.YearMonth, pub readonly accounts: List<Account> }
+  claim every account in @accounts { account.id.month == @month }
 
   // The order is strict, so no well is listed twice.
-  claim @histories.strictly_sorted((a, b) => a.subject < b.subject)
+  claim @accounts.strictly_sorted((a, b) => a.id < b.id)
 
 pub type Ledger {
   pub readonly owner: Text,
@@ -25,22 +25,22 @@ pub type Ledger {
   // No month is listed twice.
   claim @months.strictly_sorted((a, b) => a.month < b.month)
 
-  // Every line reaches a history, even where a month or a well comes to 0.00.
+  // Every line reaches an account, even where a month or a well comes to 0.00.
   claim every entry in all_entries(@checks) {
-    any month in @months { has_history(month, entry.subject) }
+    any month in @months { has_account(month, entry.account_id) }
   }
 
-  // A history has all of its subject's lines and no others, in the order of the checks. So the
-  // rules of pairing, which History claims of its lines, hold of all the owner's checks.
+  // An account has all of its own lines and no others, in the order of the checks. So the
+  // rules of pairing, which Account claims of its lines, hold of all the owner's checks.
   claim every month in @months {
-    not month.histories.is_empty()
-      and every history in month.histories { has_own_lines(history, all_entries(@checks)) }
+    not month.accounts.is_empty()
+      and every account in month.accounts { has_own_lines(account, all_entries(@checks)) }
   }
 
   // A payor's well has one name, its latest, in every month and for every product and interest.
   claim every month in @months {
-    every history in month.histories {
-      history.well_name == latest_name(all_entries(@checks), history.subject)
+    every account in month.accounts {
+      account.well_name == latest_name(all_entries(@checks), account.id)
     }
   }
 
@@ -60,14 +60,14 @@ spec fn is_earlier(a: Check, b: Check) -> Bool {
 
 spec fn all_entries(checks: [Check]) -> [Entry] { checks.flat_map(check => check.entries) }
 
-spec fn has_history(month: Month, subject: Subject) -> Bool {
-  any history in month.histories { history.subject == subject }
+spec fn has_account(month: Month, account_id: AccountId) -> Bool {
+  any account in month.accounts { account.id == account_id }
 }
 
-spec fn has_own_lines(history: History, entries: [Entry]) -> Bool {
-  not history.lines.is_empty()
-    and history.lines.map(line => line.entry)
-      == entries.filter(entry => entry.subject == history.subject)
+spec fn has_own_lines(account: Account, entries: [Entry]) -> Bool {
+  not account.lines.is_empty()
+    and account.lines.map(line => line.entry)
+      == entries.filter(entry => entry.account_id == account.id)
 }
 
 // Takes the owner's checks in any order.
@@ -87,31 +87,31 @@ pub fn Ledger.new(owner: Str, take checks: List<Check>) -> Ledger {
 fn months_of(entries: [Entry]) -> List<Month> {
   claim result.strictly_sorted((a, b) => a.month < b.month)
   claim every entry in entries {
-    any month in result { has_history(month, entry.subject) }
+    any month in result { has_account(month, entry.account_id) }
   }
 
   claim every month in result {
-    not month.histories.is_empty()
-      and every history in month.histories { has_own_lines(history, entries) }
+    not month.accounts.is_empty()
+      and every account in month.accounts { has_own_lines(account, entries) }
   }
 
   claim every month in result {
-    every history in month.histories { history.well_name == latest_name(entries, history.subject) }
+    every account in month.accounts { account.well_name == latest_name(entries, account.id) }
   }
 
   names = WellNames.new(entries)
-  groups = entries.group_by(entry => entry.subject.month)
+  groups = entries.group_by(entry => entry.account_id.month)
   var months = List<Month>()
   for produced, group in take groups {  // Taking them frees each group once it has been used.
     invariant every month in months {
-      not month.histories.is_empty()
-        and every history in month.histories { has_own_lines(history, entries) }
+      not month.accounts.is_empty()
+        and every account in month.accounts { has_own_lines(account, entries) }
     }
 
     month = Month.new(produced, group, names)
-    prove has_history(month, group[0].subject)
-    prove every history in month.histories { has_own_lines(history, entries) } by {
-      month_has_whole_subject(entries, history.subject)
+    prove has_account(month, group[0].account_id)
+    prove every account in month.accounts { has_own_lines(account, entries) } by {
+      month_has_whole_account(entries, account.id)
     }
 
     months.push(month)
@@ -121,11 +121,11 @@ fn months_of(entries: [Entry]) -> List<Month> {
   months
 }
 
-proof fn month_has_whole_subject(entries: [Entry], subject: Subject) {
+proof fn month_has_whole_account(entries: [Entry], account_id: AccountId) {
   claim entries
-      .filter(entry => entry.subject.month == subject.month)
-      .filter(entry => entry.subject == subject)
-    == entries.filter(entry => entry.subject == subject)
+      .filter(entry => entry.account_id.month == account_id.month)
+      .filter(entry => entry.account_id == account_id)
+    == entries.filter(entry => entry.account_id == account_id)
 }
 
 fn entries_of(checks: [Check]) -> List<Entry> {
@@ -135,22 +135,22 @@ fn entries_of(checks: [Check]) -> List<Entry> {
 }
 
 fn Month.new(month: time.YearMonth, entries: [Entry], names: WellNames) -> Month {
-  proved require every entry in entries { entry.subject.month == month }
+  proved require every entry in entries { entry.account_id.month == month }
   claim result.month == month
-  claim every entry in entries { has_history(result, entry.subject) }
-  claim every history in result.histories { history.well_name == names.of(history.subject) }
+  claim every entry in entries { has_account(result, entry.account_id) }
+  claim every account in result.accounts { account.well_name == names.of(account.id) }
 
   // A reversal never meets a booking for another well, product, interest or payor.
-  claim every history in result.histories { has_own_lines(history, entries) }
+  claim every account in result.accounts { has_own_lines(account, entries) }
 
-  groups = entries.group_by(entry => entry.subject)
+  groups = entries.group_by(entry => entry.account_id)
 
-  // With a `map` in place of this loop, History's own claims are no longer proved.
-  var histories = List<History>()
-  for subject, group in groups {
-    histories.push(History.new(subject, group, names.of(subject)))
+  // With a `map` in place of this loop, Account's own claims are no longer proved.
+  var accounts = List<Account>()
+  for account_id, group in groups {
+    accounts.push(Account.new(account_id, group, names.of(account_id)))
   }
 
-  histories.sort_by(history => history.subject)
-  Month { month, histories }
+  accounts.sort_by(account => account.id)
+  Month { month, accounts }
 }

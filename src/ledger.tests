@@ -7,32 +7,34 @@ test "a check's entries go to their own production months" {
   ])
   expect ledger.checks.map(check => check.amount) == [7, 14.70]
   expect ledger.months.map(
-    month => "{month.month} {month.histories.map(history => history.standing)}"
+    month => "{month.month} {month.accounts.map(account => account.standing)}"
   ) == ["2026-01 [7.70]", "2026-02 [14.00]"]
-  expect ledger.months[0].histories[0].lines[0].partner == 1
+  expect ledger.months[0].accounts[0].lines[0].partner == 1
 }
 
 test "a reversal doesn't cancel a booking for anything else" {
   first = booking(1, paid(10))
-  subject = each(
-    Subject { ..first.subject, well: "W2" },
-    Subject { ..first.subject, product: "PROP" },
-    Subject { ..first.subject, interest: "WI" },
-    Subject { ..first.subject, payor: "ZENITH" },
-    in_february(first).subject,
+  account_id = each(
+    AccountId { ..first.account_id, well: "W2" },
+    AccountId { ..first.account_id, product: "PROP" },
+    AccountId { ..first.account_id, interest: "WI" },
+    AccountId { ..first.account_id, payor: "ZENITH" },
+    in_february(first).account_id,
   )
-  ledger =
-    Ledger.new("ANN", [check_of([first]), check_of([Entry { ..reversal(2, paid(10)), subject }])])
-  histories = ledger.months.flat_map(month => month.histories)
-  expect histories.map(history => history.standing) == [7, -7]
-  expect histories[1].lines[0].is_unmatched()
+  ledger = Ledger.new("ANN", [
+    check_of([first]),
+    check_of([Entry { ..reversal(2, paid(10)), account_id }]),
+  ])
+  accounts = ledger.months.flat_map(month => month.accounts)
+  expect accounts.map(account => account.standing) == [7, -7]
+  expect accounts[1].lines[0].is_unmatched()
 }
 
 test "a month that comes to nothing is still listed, with its unmatched reversal" {
   ledger = Ledger.new("ANN", [check_of([reversal(1, paid(10)), booking(1, paid(10))])])
   [month] = ledger.months else panic("there's one month")
-  expect month.histories.map(history => history.standing) == [0]
-    and month.histories[0].lines[0].is_unmatched()
+  expect month.accounts.map(account => account.standing) == [0]
+    and month.accounts[0].lines[0].is_unmatched()
 }
 
 test "checks go by date, and on one day by number" {
@@ -46,7 +48,7 @@ test "checks go by date, and on one day by number" {
 
 // Returns the names of the accounts, if each entry is a check of its own.
 fn names_in(entries: [Entry]) -> List<Text> {
-  ledger_of(entries).months.flat_map(month => month.histories.map(history => history.well_name))
+  ledger_of(entries).months.flat_map(month => month.accounts.map(account => account.well_name))
 }
 
 fn named(well_name: Str, entry: Entry) -> Entry { Entry { ..entry, well_name } }

@@ -3,24 +3,24 @@ part of ledger
 
 // Nothing is ever canceled by an older reversal, or replaced by a booking that's older than its
 // reversal, going by the dates on the checks.
-pub proof fn corrections_follow_dates(ledger: Ledger, month: Month, history: History) {
-  require ledger.months.has(month) and month.histories.has(history)
-  claim every line in history.lines {
+pub proof fn corrections_follow_dates(ledger: Ledger, month: Month, account: Account) {
+  require ledger.months.has(month) and month.accounts.has(account)
+  claim every line in account.lines {
     if line.entry.kind == :reversal and line.partner is some(booking) {
-      history.lines[booking].entry.date <= line.entry.date
+      account.lines[booking].entry.date <= line.entry.date
     }
   }
 
-  claim every at, step in history.steps {
+  claim every at, step in account.steps {
     if step is :adjustment(adjustment) and adjustment.replacement is some(booking) {
-      history.lines[at].entry.date <= history.lines[booking].entry.date
+      account.lines[at].entry.date <= account.lines[booking].entry.date
     }
   }
 
   spec entries = all_entries(ledger.checks)
-  spec own = history.lines.map(line => line.entry)
+  spec own = account.lines.map(line => line.entry)
   entries_follow_dates(ledger.checks)
-  prove has_own_lines(history, entries)
+  prove has_own_lines(account, entries)
   prove goes_by_date(own)
 }
 
@@ -40,64 +40,64 @@ proof fn entries_follow_dates(checks: [Check]) {
   if checks.size > 0 { entries_follow_dates(checks[..checks.size - 1]) }
 }
 
-// These two amounts are in cents, and count only the kept subjects.
-pub spec fn standing_of(month: Month, is_kept: fn(Subject) -> Bool) -> Int {
-  month.histories.sum(history => if is_kept(history.subject) { history.standing.units } else { 0 })
+// These two amounts are in cents, and count only the kept accounts.
+pub spec fn standing_of(month: Month, is_kept: fn(AccountId) -> Bool) -> Int {
+  month.accounts.sum(account => if is_kept(account.id) { account.standing.units } else { 0 })
 }
 
-pub spec fn net_of(check: Check, is_kept: fn(Subject) -> Bool) -> Int {
+pub spec fn net_of(check: Check, is_kept: fn(AccountId) -> Bool) -> Int {
   check.entries.sum(entry => kept_net(entry, is_kept))
 }
 
-spec fn kept_net(entry: Entry, is_kept: fn(Subject) -> Bool) -> Int {
-  if is_kept(entry.subject) { entry.net().units } else { 0 }
+spec fn kept_net(entry: Entry, is_kept: fn(AccountId) -> Bool) -> Int {
+  if is_kept(entry.account_id) { entry.net().units } else { 0 }
 }
 
-// Whichever subjects are kept, their histories stand at what the checks paid for them.
-pub proof fn standings_equal_lines(ledger: Ledger, is_kept: fn(Subject) -> Bool) {
+// Whichever accounts are kept, they stand at what the checks paid for them.
+pub proof fn standings_equal_lines(ledger: Ledger, is_kept: fn(AccountId) -> Bool) {
   claim ledger.months.sum(month => standing_of(month, is_kept))
     == ledger.checks.sum(check => net_of(check, is_kept))
 
-  histories_have_each_line(ledger, entry => kept_net(entry, is_kept))
+  accounts_have_each_line(ledger, entry => kept_net(entry, is_kept))
   prove every month in ledger.months {
     standing_of(month, is_kept)
-      == month.histories.sum(history => history.lines.sum(line => kept_net(line.entry, is_kept)))
+      == month.accounts.sum(account => account.lines.sum(line => kept_net(line.entry, is_kept)))
   } by {
-    prove every history in month.histories {
-      history.lines.sum(line => kept_net(line.entry, is_kept))
-        == if is_kept(history.subject) { history.standing.units } else { 0 }
+    prove every account in month.accounts {
+      account.lines.sum(line => kept_net(line.entry, is_kept))
+        == if is_kept(account.id) { account.standing.units } else { 0 }
     }
   }
 }
 
-// The histories have each line of each check once, so any total comes out the same either way.
-pub proof fn histories_have_each_line(ledger: Ledger, worth: fn(Entry) -> Int) {
+// The accounts have each line of each check once, so any total comes out the same either way.
+pub proof fn accounts_have_each_line(ledger: Ledger, worth: fn(Entry) -> Int) {
   claim ledger.months.sum(
-    month => month.histories.sum(history => history.lines.sum(line => worth(line.entry)))
+    month => month.accounts.sum(account => account.lines.sum(line => worth(line.entry)))
   ) == ledger.checks.sum(check => check.entries.sum(worth))
 
   spec entries = all_entries(ledger.checks)
-  spec histories = ledger.months.flat_map(month => month.histories)
-  subjects_are_distinct(ledger.months)
-  subjects_cover_total(entries, histories, worth)
+  spec accounts = ledger.months.flat_map(month => month.accounts)
+  accounts_are_distinct(ledger.months)
+  accounts_cover_total(entries, accounts, worth)
   sum_of_flat_map(ledger.checks, check => check.entries, worth)
   sum_of_flat_map(
     ledger.months,
-    month => month.histories,
-    history => history.lines.sum(line => worth(line.entry)),
+    month => month.accounts,
+    account => account.lines.sum(line => worth(line.entry)),
   )
 }
 
-proof fn subjects_are_distinct(months: [Month]) {
+proof fn accounts_are_distinct(months: [Month]) {
   require months.strictly_sorted((a, b) => a.month < b.month)
-  claim months.flat_map(month => month.histories).all_distinct(history => history.subject)
+  claim months.flat_map(month => month.accounts).all_distinct(account => account.id)
 
   if months.last() is some(last) {
     spec earlier = months[..months.size - 1]
-    subjects_are_distinct(earlier)
-    spec had = earlier.flat_map(month => month.histories)
-    prove every history in had { history.subject.month < last.month }
-    prove last.histories.all_distinct(history => history.subject)
+    accounts_are_distinct(earlier)
+    spec had = earlier.flat_map(month => month.accounts)
+    prove every account in had { account.id.month < last.month }
+    prove last.accounts.all_distinct(account => account.id)
   }
 }
 
@@ -109,37 +109,37 @@ proof fn sum_of_flat_map<T: Exact, U: Exact>(
   claim items.flat_map(parts).sum(worth) == items.sum(item => parts(item).sum(worth))
 }
 
-proof fn own_lines_total(history: History, entries: [Entry], worth: fn(Entry) -> Int) {
-  require has_own_lines(history, entries)
-  claim history.lines.sum(line => worth(line.entry))
-    == entries.sum(entry => if entry.subject == history.subject { worth(entry) } else { 0 })
+proof fn own_lines_total(account: Account, entries: [Entry], worth: fn(Entry) -> Int) {
+  require has_own_lines(account, entries)
+  claim account.lines.sum(line => worth(line.entry))
+    == entries.sum(entry => if entry.account_id == account.id { worth(entry) } else { 0 })
 
-  filter_sum(entries, entry => entry.subject == history.subject, worth)
-  prove history.lines.map(line => line.entry).sum(worth)
-    == history.lines.sum(line => worth(line.entry))
+  filter_sum(entries, entry => entry.account_id == account.id, worth)
+  prove account.lines.map(line => line.entry).sum(worth)
+    == account.lines.sum(line => worth(line.entry))
 }
 
-proof fn subjects_cover_total(entries: [Entry], histories: [History], worth: fn(Entry) -> Int) {
-  require histories.all_distinct(history => history.subject)
+proof fn accounts_cover_total(entries: [Entry], accounts: [Account], worth: fn(Entry) -> Int) {
+  require accounts.all_distinct(account => account.id)
   require every entry in entries {
-    any history in histories { history.subject == entry.subject }
+    any account in accounts { account.id == entry.account_id }
   }
 
-  require every history in histories { has_own_lines(history, entries) }
-  claim histories.sum(history => history.lines.sum(line => worth(line.entry))) == entries.sum(worth)
+  require every account in accounts { has_own_lines(account, entries) }
+  claim accounts.sum(account => account.lines.sum(line => worth(line.entry))) == entries.sum(worth)
 
-  prove every history in histories {
-    history.lines.sum(line => worth(line.entry))
-      == entries.sum(entry => if entry.subject == history.subject { worth(entry) } else { 0 })
+  prove every account in accounts {
+    account.lines.sum(line => worth(line.entry))
+      == entries.sum(entry => if entry.account_id == account.id { worth(entry) } else { 0 })
   } by {
-    own_lines_total(history, entries, worth)
+    own_lines_total(account, entries, worth)
   }
 
   sum_by_rows_or_columns(
-    histories,
+    accounts,
     entries,
-    (history, entry) => if entry.subject == history.subject { worth(entry) } else { 0 },
-    history => history.lines.sum(line => worth(line.entry)),
+    (account, entry) => if entry.account_id == account.id { worth(entry) } else { 0 },
+    account => account.lines.sum(line => worth(line.entry)),
     worth,
   )
 }

@@ -12,7 +12,7 @@ pub fn Line.standing(self) -> Usd {
 
 pub fn Line.is_unmatched(self) -> Bool { @entry.kind == :reversal and @partner is none }
 
-// Takes one subject's entries, oldest first. Of equal bookings, the oldest is canceled first.
+// Takes one account's entries, oldest first. Of equal bookings, the oldest is canceled first.
 pub fn pair(entries: [Entry]) -> List<Line> {
   claim result.map(line => line.entry) == entries
   claim is_paired_rightly(result)

@@ -1,10 +1,10 @@
-import ./testing/samples { booking, history_of, paid, reversal }
+import ./testing/samples { booking, account_of, paid, reversal }
 import ./wording
 
 // Gives each portion's check, amount and standing, and then its reasons.
 fn told(entries: [Entry]) -> List<Text> {
-  history = history_of(entries)
-  of_history(history).flat_map(
+  account = account_of(entries)
+  of_account(account).flat_map(
     portion => ["check {portion.entry().check}: {portion.amount()} to {portion.standing}"]
       + reasons_for(portion)
   )
@@ -12,7 +12,7 @@ fn told(entries: [Entry]) -> List<Text> {
 
 fn reasons_for(portion: Portion) -> List<Text> {
   portion.reasons().map(reason => {
-    :adjustment(made) = portion.history.steps[portion.at] else panic("a payment has no reasons")
+    :adjustment(made) = portion.account.steps[portion.at] else panic("a payment has no reasons")
     "{reason.amount} {wording.of_cause(reason.cause, made.before, made.after)}"
   })
 }

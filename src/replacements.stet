@@ -5,7 +5,7 @@ import ./figures { Amount, Price, Share, Volume }
 import ./pairing { Line }
 import ./unmatched
 
-// Positions in a subject's lines.
+// Positions in an account's lines.
 pub data Replacement { reversal: Size, booking: Size }
 
 // Which reversals a booking may go to, best first. The share counts for most, since it's what tells

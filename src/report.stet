@@ -47,31 +47,31 @@ fn unmatched_reversals(listings: [Listing], if_none: Str) -> Text {
 }
 
 fn of_unmatched(listing: Listing) -> Text {
-  history = listing.history
+  account = listing.account
   entry = listing.entry()
   why = match listing.found.why {
-    :repeats(latest) => "Its booking was already reversed on {place(history.lines[latest].entry)}."
+    :repeats(latest) => "Its booking was already reversed on {place(account.lines[latest].entry)}."
     :repeats_unmatched(first) =>
-      "It has the same figures as the unmatched reversal on {place(history.lines[first].entry)}."
+      "It has the same figures as the unmatched reversal on {place(account.lines[first].entry)}."
     :differs =>
       "No earlier booking for that month, well, product, interest and payor has the same figures."
     :no_booking =>
       "The files have no earlier booking for that month, well, product, interest and payor."
   }
 
-  row(number(entry.net()), "Production month {entry.subject.month}, on {place(entry)}.")
-    + row("", "{account_text.title(history)}.")
+  row(number(entry.net()), "Production month {entry.account_id.month}, on {place(entry)}.")
+    + row("", "{account_text.title(account)}.")
     + row("", why)
 }
 
 fn of_month(month: MonthPart) -> Text {
   section("Production month {month.month} stands at {number(month.total)}")
-    + month.histories.map(history => account_text.of_history(history)).join("\n")
+    + month.accounts.map(account => account_text.of_account(account)).join("\n")
 }
 
 fn of_month_on_check(month: MonthOnCheck) -> Text {
   var told = month.split.kept
-    .chunks_by(portion => portion.history.subject)
+    .chunks_by(portion => portion.account.id)
     .map(own => account_text.of_portions(own))
   if month.split.other_wells is some(amount) { told.push(row(number(amount), "Other wells.")) }
   section("Production month {month.month} has {number(month.total)} on this check")

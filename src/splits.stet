@@ -13,7 +13,7 @@ pub fn Split.new(portions: [Portion], wells: Wells) -> Split {
 
   var kept = List<Portion>(), other_wells: Usd? = none
   for portion in portions {
-    if wells.has(portion.history.subject) {
+    if wells.has(portion.account.id) {
       kept.push(portion)
     } else {
       other_wells = (other_wells else 0) + portion.amount()

@@ -1,10 +1,10 @@
 import ./checks { Entry }
-import ./testing/samples { booking, history_of, paid, reversal }
+import ./testing/samples { booking, account_of, paid, reversal }
 import ./wording
 
 fn summary_of(number: Str, entries: [Entry]) -> List<Text> {
-  history = history_of(entries)
-  on_check = portions.of_history(history).filter(portion => portion.entry().check == number)
+  account = account_of(entries)
+  on_check = portions.of_account(account).filter(portion => portion.entry().check == number)
   of_split(Split.new(on_check, :every_well))
     .map(total => "{total.amount} {wording.of_kind(total.kind)}")
 }

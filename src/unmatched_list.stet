@@ -1,38 +1,38 @@
 // Gathers the unmatched reversals of a whole ledger.
 import ./checks { Entry }
-import ./history { History }
+import ./accounts { Account }
 import ./ledger { Ledger }
 import ./unmatched { Unmatched }
 
-// An unmatched reversal, with the history that it's in.
-pub type Listing { pub readonly history: read History, pub readonly found: Unmatched }
-  claim @found.at < @history.lines.size and @history.lines[@found.at].is_unmatched()
+// An unmatched reversal, with the account that it's in.
+pub type Listing { pub readonly account: read Account, pub readonly found: Unmatched }
+  claim @found.at < @account.lines.size and @account.lines[@found.at].is_unmatched()
 
-pub fn Listing.entry(self) -> read Entry { @history.lines[@found.at].entry }
+pub fn Listing.entry(self) -> read Entry { @account.lines[@found.at].entry }
 
-// Returns them by month and history.
+// Returns them by month and account.
 pub fn of_ledger(ledger: Ledger) -> List<Listing> {
   claim every month in ledger.months {
-    every history in month.histories { lists_unmatched(result, history) }
+    every account in month.accounts { lists_unmatched(result, account) }
   }
 
-  ledger.months.flat_map(month => month.histories.flat_map(history => listings_of(history)))
+  ledger.months.flat_map(month => month.accounts.flat_map(account => listings_of(account)))
 }
 
-pub spec fn lists_unmatched(listings: [Listing], history: History) -> Bool {
-  every at, line in history.lines {
-    if line.is_unmatched() { is_listed(listings, history, at) }
+pub spec fn lists_unmatched(listings: [Listing], account: Account) -> Bool {
+  every at, line in account.lines {
+    if line.is_unmatched() { is_listed(listings, account, at) }
   }
 }
 
-pub spec fn is_listed(listings: [Listing], history: History, at: Size) -> Bool {
+pub spec fn is_listed(listings: [Listing], account: Account, at: Size) -> Bool {
   any listing in listings {
-    identical(listing.history, history) and listing.found.at == at
+    identical(listing.account, account) and listing.found.at == at
   }
 }
 
-fn listings_of(history: History) -> List<Listing> {
-  claim lists_unmatched(result, history)
+fn listings_of(account: Account) -> List<Listing> {
+  claim lists_unmatched(result, account)
 
-  unmatched.find(history.lines).map(found => Listing { history, found })
+  unmatched.find(account.lines).map(found => Listing { account, found })
 }

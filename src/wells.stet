@@ -1,17 +1,17 @@
 // Which wells' accounts are told.
-import ./checks { Check, Subject }
+import ./checks { Check, AccountId }
 
 pub type Wells = every_well | only(Text)
 
 // The whole number is compared as written, whatever the product, interest and payor.
-pub fn Wells.has(self, subject: Subject) -> Bool {
+pub fn Wells.has(self, account_id: AccountId) -> Bool {
   match self {
     :every_well => true
-    :only(number) => subject.well == number
+    :only(number) => account_id.well == number
   }
 }
 
 // A check with no lines at all is only left out for a single well.
 pub fn Wells.keeps(self, check: Check) -> Bool {
-  self is :every_well or check.entries.any(entry => @has(entry.subject))
+  self is :every_well or check.entries.any(entry => @has(entry.account_id))
 }

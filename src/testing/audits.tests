@@ -17,12 +17,12 @@ pub fn expect_report(printed: Str, checks: [Statement]) {
 
   // The clerk follows the same rules as the program, so also add up what was printed.
   for paragraph in printed.split_text("\n\n") {
-    if paragraph.contains("Current standing") { _ = audit_history(paragraph.lines()) }
+    if paragraph.contains("Current standing") { _ = audit_account(paragraph.lines()) }
   }
 }
 
-// Returns a history's standing, having checked that its amounts add up.
-fn audit_history(lines: [Str]) -> Money {
+// Returns an account's standing, having checked that its amounts add up.
+fn audit_account(lines: [Str]) -> Money {
   var rows = List<(Money, List<Money>)>()
   for line in lines {
     word = line.words().first() else continue
@@ -38,7 +38,7 @@ fn audit_history(lines: [Str]) -> Money {
   }
 
   for (amount, parts) in rows { expect parts.is_empty() or parts.sum() == amount }
-  (standing, _) = rows.pop() else panic("a history ends with its standing")
+  (standing, _) = rows.pop() else panic("an account ends with its standing")
   expect rows.sum(row => row.0) == standing
   standing
 }
@@ -77,7 +77,7 @@ pub fn audit_report(report: Str, drafts: [Draft]) {
     if lines[0].strip_prefix("Production month 2026-0") is some(rest) { month = rest[0] - '0' }
     title = lines.first_where(line => line.starts_with("Well WELL")) else continue
     well = title[9] - '0'
-    standing = audit_history(lines)
+    standing = audit_account(lines)
     expect standing == drafts
       .filter(draft => draft.month == month and draft.well == well)
       .sum(draft => draft.net())

@@ -1,9 +1,9 @@
 // Short ways to write entries, and what's made of them, in tests.
 import time
 import ../effects
-import ../checks { Check, CheckId, Entry, Subject }
+import ../checks { Check, CheckId, Entry, AccountId }
 import ../figures { Amount, Figures, Label, Price, Share, Volume }
-import ../history { History }
+import ../accounts { Account }
 import ../ledger { Ledger }
 
 pub fn paid(volume: Volume, price: Price = 70, share: Share = 0.01) -> Figures {
@@ -19,7 +19,7 @@ pub fn less(take figures: Figures, amount: Amount) -> Figures {
 // Check N is dated the Nth of March.
 pub fn booking(check: Int, figures: Figures) -> Entry {
   Entry {
-    subject: Subject {
+    account_id: AccountId {
       owner: "ANN",
       month: time.YearMonth { year: 2026, month: 1 },
       well: "W1",
@@ -42,24 +42,24 @@ pub fn reversal(check: Int, figures: Figures) -> Entry {
 }
 
 pub fn for_well(number: Str, take entry: Entry) -> Entry {
-  entry.subject.well = number
+  entry.account_id.well = number
   entry
 }
 
 pub fn in_february(take entry: Entry) -> Entry {
-  entry.subject.month.month = 2
+  entry.account_id.month.month = 2
   entry
 }
 
 // Makes a check of these entries, with the first one's number and date.
 pub fn check_of(entries: [Entry]) -> Check {
   first = entries[0]
-  id = CheckId { payor: first.subject.payor, owner: first.subject.owner, number: first.check }
+  id = CheckId { payor: first.account_id.payor, owner: first.account_id.owner, number: first.check }
   Check.new(id, first.date, entries.sum(entry => entry.net()), entries)
 }
 
-// Takes the entries of one subject, oldest first. Its well has no name.
-pub fn history_of(entries: [Entry]) -> History { History.new(entries[0].subject, entries, "") }
+// Takes the entries of one account, oldest first. Its well has no name.
+pub fn account_of(entries: [Entry]) -> Account { Account.new(entries[0].account_id, entries, "") }
 
 // Makes each entry a check of its own.
 pub fn ledger_of(entries: [Entry]) -> Ledger {

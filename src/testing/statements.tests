@@ -79,7 +79,7 @@ pub const charge_names: List<Text> = ["FUEL", "GATHERING AND SALES.", "SEVERANCE
 const dates: List<Text> = ["2025-12-31", "2026-01-25", "2026-02-03", "2026-11-02", "9999-12-31"]
 
 // Each run has its own mix. With a low variety most lines are for one well and month, so that its
-// history is long, and with a high one there are several owners, payors and products.
+// account is long, and with a high one there are several owners, payors and products.
 type Maker { rng: Rng, variety: Int, booked: List<Item> = [] }
 
 fn Maker.any_of<T: Copy>(edit self, choices: [T]) -> T { choices[@rng.below(choices.size)] }

@@ -1,5 +1,6 @@
-// The story of one subject: what was first paid, how that was adjusted, and where it stands.
-import ./checks { Entry, Subject }
+// An account is an owner's lines for one production month, well, product, interest and payor. It
+// tells what was first paid, how that was adjusted, and where it stands.
+import ./checks { Entry, AccountId }
 import ./figures { Figures, Usd }
 import ./pairing { Line }
 import ./replacements { Replacement, can_replace, times_replaced, times_replacing }
@@ -20,14 +21,14 @@ pub fn Step.amount(self) -> Usd {
   }
 }
 
-pub type History {
-  pub readonly subject: Subject,
+pub type Account {
+  pub readonly id: AccountId,
   pub readonly well_name: Text,  // empty if it has none
   pub readonly lines: List<Line>,
   pub readonly steps: List<Step>,  // one for each line
   pub readonly standing: Usd,
 }
-  claim every line in @lines { line.entry.subject == @subject }
+  claim every line in @lines { line.entry.account_id == @id }
   claim pairing.is_paired_rightly(@lines)
   claim pairing.cancels_in_turn(@lines)
   claim is_told_rightly(@lines, @steps)
@@ -43,16 +44,16 @@ pub type History {
   // The first payment and the adjustments add up to it.
   claim @standing == @steps.sum(step => step.amount())
 
-// Takes the subject's entries, oldest first.
-pub fn History.new(subject: Subject, entries: [Entry], well_name: Str) -> History {
-  proved require every entry in entries { entry.subject == subject }
-  claim result.subject == subject and result.well_name == well_name
+// Takes the account's entries, oldest first.
+pub fn Account.new(id: AccountId, entries: [Entry], well_name: Str) -> Account {
+  proved require every entry in entries { entry.account_id == id }
+  claim result.id == id and result.well_name == well_name
   claim result.lines.map(line => line.entry) == entries
   claim result.standing == entries.sum(entry => entry.net())
 
   lines = pairing.pair(entries)
   steps = steps_of(lines)
-  History { subject, well_name, standing: lines.sum(line => line.standing()), lines, steps }
+  Account { id, well_name, standing: lines.sum(line => line.standing()), lines, steps }
 }
 
 fn steps_of(lines: [Line]) -> List<Step> {
@@ -181,10 +182,10 @@ spec fn misses_no_replacement(lines: [Line], steps: [Step]) -> Bool {
 }
 
 // So an adjustment starts from the very figures of the booking that it says it reverses.
-pub proof fn adjusts_what_was_booked(history: History, at: Size) {
-  require at < history.lines.size and history.lines[at].entry.kind == :reversal
-  claim history.steps[at] is :adjustment(adjustment)
-    and if history.lines[at].partner is some(booking) {
-      adjustment.before == history.lines[booking].entry.figures
+pub proof fn adjusts_what_was_booked(account: Account, at: Size) {
+  require at < account.lines.size and account.lines[at].entry.kind == :reversal
+  claim account.steps[at] is :adjustment(adjustment)
+    and if account.lines[at].partner is some(booking) {
+      adjustment.before == account.lines[booking].entry.figures
     }
 }
