@@ -4,17 +4,21 @@ import ./account_text
 import ./excerpts { CheckPart, Excerpt, MonthPart }
 import ./explanations { Explanation, MonthOnCheck }
 import ./layout { heading, number, row, section, signed }
+import ./splits { Split }
 import ./unmatched_list { Listing }
 import ./wording { place }
 
-const none_unmatched = "There are no unmatched reversals."
+const none_unmatched = "\nThere are no unmatched reversals.\n"
 
 pub fn of_excerpt(excerpt: Excerpt) -> Text {
   var out = match excerpt.wells {
     :every_well => heading("Royalties of owner {excerpt.owner}", "=")
       + unmatched_reversals(excerpt.unmatched, none_unmatched)
     :only(well) => heading("Royalties of owner {excerpt.owner} from well {well} only", "=")
-      + unmatched_reversals(excerpt.unmatched, "There are no unmatched reversals for this well.")
+      + unmatched_reversals(
+        excerpt.unmatched,
+        "\nThere are no unmatched reversals for this well.\n",
+      )
   }
 
   for month in excerpt.months { out.add(of_month(month)) }
@@ -41,7 +45,7 @@ pub fn of_explanation(explanation: Explanation) -> Text {
 
 // These come first, since they're what somebody has to take up with the payor.
 fn unmatched_reversals(listings: [Listing], if_none: Str) -> Text {
-  if listings.is_empty() { return "\n{if_none}\n" }
+  if listings.is_empty() { return if_none }
   section(listings.size.with_noun("unmatched reversal", "unmatched reversals"))
     + listings.map(listing => of_unmatched(listing)).join("")
 }
@@ -70,12 +74,19 @@ fn of_month(month: MonthPart) -> Text {
 }
 
 fn of_month_on_check(month: MonthOnCheck) -> Text {
-  var told = month.split.kept
-    .chunks_by(portion => portion.account.id)
-    .map(own => account_text.of_portions(own))
-  if month.split.other_wells is some(amount) { told.push(row(number(amount), "Other wells.")) }
-  section("Production month {month.month} has {number(month.total)} on this check")
-    + told.join("\n")
+  Split { kept, other_wells } = month.split
+  var out = section("Production month {month.month} has {number(month.total)} on this check")
+  for at, own in kept.chunks_by(portion => portion.account.id) {
+    if at > 0 { out.add("\n") }
+    out.add(account_text.of_portions(own))
+  }
+
+  if other_wells is some(amount) {
+    if not kept.is_empty() { out.add("\n") }
+    out.add(row(number(amount), "Other wells."))
+  }
+
+  out
 }
 
 fn totals_by_month(months: [MonthPart]) -> Text {

@@ -24,29 +24,27 @@ pub fn of_split(split: Split) -> List<Total> {
   claim result.sum(total => total.amount.units) == split.cents()
 
   var totals = List<Total>()
-  for portion in split.kept {
-    for part in parts_of(portion) { add(edit totals, part) }
-  }
-
+  for portion in split.kept { add_portion(edit totals, portion) }
   if split.other_wells is some(amount) { totals.push(Total { kind: :other_wells, amount }) }
   totals.sort_by(total => total.kind.order())
   totals
 }
 
-fn add(edit totals: List<Total>, part: Total) {
-  if totals.find_where(total => total.kind == part.kind) is some(at) {
-    totals[at].amount += part.amount
+fn add_portion(edit totals: List<Total>, portion: Portion) {
+  claim totals.sum(total => total.amount)
+    == (old totals).sum(total => total.amount) + portion.amount()
+
+  if portion.is_first_payment() {
+    add(edit totals, :first_payments, portion.amount())
   } else {
-    totals.push(part)
+    for reason in portion.reasons() { add(edit totals, :cause(reason.cause), reason.amount) }
   }
 }
 
-fn parts_of(portion: Portion) -> List<Total> {
-  claim result.sum(part => part.amount) == portion.amount()
-
-  if portion.is_first_payment() {
-    return [Total { kind: :first_payments, amount: portion.amount() }]
+fn add(edit totals: List<Total>, kind: Kind, amount: Usd) {
+  if totals.find_where(total => total.kind == kind) is some(at) {
+    totals[at].amount += amount
+  } else {
+    totals.push(Total { kind, amount })
   }
-
-  portion.reasons().map(reason => Total { kind: :cause(reason.cause), amount: reason.amount })
 }
