@@ -1,9 +1,9 @@
 // Writes an account for people to read. The amounts at the left add up to its standing, and the
 // indented ones to the amount above them.
+import ./accounts { Adjustment, Account }
 import ./causes { Reason }
 import ./checks { Entry }
 import ./figures { Figures, Usd }
-import ./accounts { Adjustment, Account }
 import ./layout { inner_row, number, row, signed }
 import ./pairing { Line }
 import ./portions { Portion }

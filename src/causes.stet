@@ -1,8 +1,8 @@
 // Chooses the causes that an adjustment is put down to, and what each of them comes to.
+import ./accounts { Account }
 import ./changes { Change }
 import ./effects
 import ./figures { Figures, Usd }
-import ./accounts { Account }
 import ./pairing { Line }
 
 // In the order that a check's summary lists them.

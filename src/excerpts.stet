@@ -1,9 +1,9 @@
 // Picks out what a report tells of a ledger. The accounts are the ledger's own, so an account
 // reads the same whichever wells are kept.
 import time
+import ./accounts { Account }
 import ./checks { Check, Entry }
 import ./figures { Usd }
-import ./accounts { Account }
 import ./ledger { Ledger, Month, net_of, standing_of, standings_equal_lines }
 import ./unmatched_list { Listing, lists_unmatched }
 import ./wells { Wells }

@@ -1,8 +1,8 @@
 // Gathers what each of an owner's checks has of the ledger.
 import time
+import ./accounts { Account }
 import ./checks { Check, CheckId, Entry }
 import ./figures { Usd }
-import ./accounts { Account }
 import ./ledger { Ledger, accounts_have_each_line }
 import ./portions { Portion, amount_on, net_on }
 import ./splits { Split }

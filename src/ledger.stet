@@ -1,7 +1,7 @@
 // Sorts an owner's checks into production months.
 import time
-import ./checks { Check, Entry, AccountId, is_on_check }
 import ./accounts { Account }
+import ./checks { Check, Entry, AccountId, is_on_check }
 import ./names { WellNames, latest_name }
 
 part ledger_proofs

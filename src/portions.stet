@@ -1,8 +1,8 @@
 // Divides an account's first payments and adjustments among the checks that carried their money.
+import ./accounts { Account, Step }
 import ./causes { Reason }
 import ./checks { CheckNumber, Entry }
 import ./figures { Usd }
-import ./accounts { Account, Step }
 import ./pairing { Line }
 
 // An adjustment whose replacement is on a later check has a portion on each of the two.

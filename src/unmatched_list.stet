@@ -1,6 +1,6 @@
 // Gathers the unmatched reversals of a whole ledger.
-import ./checks { Entry }
 import ./accounts { Account }
+import ./checks { Entry }
 import ./ledger { Ledger }
 import ./unmatched { Unmatched }
 

@@ -1,9 +1,9 @@
 // Short ways to write entries, and what's made of them, in tests.
 import time
-import ../effects
-import ../checks { Check, CheckId, Entry, AccountId }
-import ../figures { Amount, Figures, Label, Price, Share, Volume }
 import ../accounts { Account }
+import ../checks { Check, CheckId, Entry, AccountId }
+import ../effects
+import ../figures { Amount, Figures, Label, Price, Share, Volume }
 import ../ledger { Ledger }
 
 pub fn paid(volume: Volume, price: Price = 70, share: Share = 0.01) -> Figures {
