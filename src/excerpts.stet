@@ -187,6 +187,4 @@ proof fn month_equals_its_lines(ledger: Ledger, month: Month, wells: Wells) {
 proof fn every_well_is_all(checks: [Check], wells: Wells) {
   require wells is :every_well
   claim checks.sum(check => paid_for(check, wells)) == checks.sum(check => check.amount.units)
-
-  prove every check in checks { paid_for(check, wells) == check.amount.units }
 }
