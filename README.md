@@ -1,43 +1,92 @@
 # Royalty Check Detail Untangler
 
-`untangle` reads the detail files of oil and gas royalty checks, and sorts their lines by production
-month. It pairs each reversal with the booking that it cancels, finds the replacement, and says how
-much of the difference came from volume, price, share and deductions. A booking that's reversed and not
-rebooked is told as withdrawn, and a later one that replaces nothing as added.
+An oil or gas royalty check often mixes this month's payment with corrections that reach back years. This
+command, `untangle`, is for owners of mineral rights and the payment offices that serve them. It reads the
+checks' detail files, and sorts their lines by the month in which the oil or gas was produced. It then says
+where each month stands, and how much of each correction came from volume, price, share and deductions.
 
-A booking whose volume and value are both 0.00, and whose net isn't, is never a first payment. If it
-replaces nothing, it's told as an added booking that changes the taxes and deductions. It's usually a late
-deduction, but a fee for an idle month reads the same.
+## The words that it uses
 
-    stet build
-    tmp/main sample/*.txt
+- The *payor* is the company that writes a check, and the *owner* is who it pays.
+- A *booking* is a line of a check that pays for one well's production in one month. Its *value* is the
+  well's volume × the price × the owner's share, and its *net* is that value less taxes and deductions.
+- A *reversal* is a line that takes a booking back, by repeating it with the signs turned. It's *unmatched*
+  if the files have no such booking left for it to cancel.
+- A *replacement*, or *rebooking*, is the corrected booking that takes the place of a reversed one.
+- An *account* is all of an owner's lines for one production month, well, product, type of interest and
+  payor. Its *standing* is what those lines come to.
+- An *adjustment* is a change to what an account was first paid. It's usually a reversal with its
+  replacement. A booking that's reversed and not rebooked was *withdrawn*, and a later booking that
+  replaces nothing was *added*.
 
-Give it all the files that you have, in any order, since it keeps nothing between runs. For each
-owner it prints the unmatched reversals, each month's account and current standing, and the totals by
-month and by check. [sample/report.out](sample/report.out) is the whole of that report. Here's a part:
+## Running it
 
-    Well 42-301-00002 (Jones 2), GAS, RI interest, from ACME
-           102.70  First paid on check 1001 (2026-03-25) item 2.
-                   Volume 8,000.00, price 3.1000, share 0.00500000: 124.00 less 21.30 withheld.
-           +19.27  Adjusted on check 1002 (2026-04-25) item 6.
-                   Reverses the 102.70 booked on check 1001 (2026-03-25) item 2.
-                   Rebooked as 121.97 on check 1003 (2026-05-25) item 1.
-                       +31.00  Share rose from 0.00500000 to 0.00625000.
-                       -11.73  Taxes and deductions rose from 21.30 to 33.03.
-                                 SEVERANCE tax rose from 9.30 to 11.63.
-                                 COMPRESSION deduction rose from 0.00 to 6.40.
-                                 GATHERING deduction rose from 12.00 to 15.00.
-           121.97  Current standing, made up of:
+Run these commands in the project's top folder. They build the program as `tmp/main`, write a
+[detail file](#the-detail-file) and print its report. In the file, check 1001 books 700.00 for January's oil.
+Check 1002 reverses that, and rebooks it with a higher volume and a lower price.
 
-"Item 6" is the check's sixth well line. The exit code is 0 for a report, even one with unmatched
-reversals, 1 for a file that's damaged or contradicts another, 2 for a bad command line, a file that
-can't be read or options that match no check, and 3 if output was lost. A million well lines for one
-owner take about 6 seconds and 2 GB.
+```sh
+stet build
+cat > tmp/checks.txt <<'END'
+C ACME       ANN        1001       2026-03-25        700.00
+W B W1             2026-01 OIL  RI        1000.00    70.0000 0.01000000        700.00        700.00 Smith 1H
+E       1
+C ACME       ANN        1002       2026-04-25         48.00
+W R W1             2026-01 OIL  RI       -1000.00    70.0000 0.01000000       -700.00       -700.00 Smith 1H
+W B W1             2026-01 OIL  RI        1100.00    68.0000 0.01000000        748.00        748.00 Smith 1H
+E       2
+END
+tmp/main tmp/checks.txt
+```
+
+The last command prints this, in which "item 2" means the check's second well line:
+
+```
+Royalties of owner ANN
+======================
+
+There are no unmatched reversals.
+
+Production month 2026-01 stands at 748.00
+-----------------------------------------
+Well W1 (Smith 1H), OIL, RI interest, from ACME
+       700.00  First paid on check 1001 (2026-03-25) item 1.
+               Volume 1,000.00, price 70.0000, share 0.01000000: 700.00 less 0.00 withheld.
+       +48.00  Adjusted on check 1002 (2026-04-25) item 1.
+               Reverses the 700.00 booked on check 1001 (2026-03-25) item 1.
+               Rebooked as 748.00 on check 1002 (2026-04-25) item 2.
+                   +70.00  Volume rose from 1,000.00 to 1,100.00.
+                   -22.00  Price fell from 70.0000 to 68.0000.
+       748.00  Current standing, made up of:
+                   748.00  Booking on check 1002 (2026-04-25) item 2.
+                           Volume 1,100.00, price 68.0000, share 0.01000000: 748.00 less 0.00 withheld.
+
+Totals by production month
+--------------------------
+Month    Standing
+2026-01    748.00
+Total      748.00
+
+Totals by check
+---------------
+Date        Payor  Check  Amount
+2026-03-25  ACME   1001   700.00
+2026-04-25  ACME   1002    48.00
+Total                     748.00
+```
+
+In real use, name all the files that you have, in any order, since the program keeps nothing between runs.
+Each owner gets a report like the one above. For a longer example, `tmp/main sample/*.txt` prints
+[sample/report.out](sample/report.out), which has taxes, deductions and unmatched reversals.
 
 If a booking states a value that's over two cents from volume × price × share, a line under its figures
 says so, or for a replacement, under its `Rebooked as` line. It changes no amount and no exit code.
 
     WARNING: volume x price x share is 700.00, not 70.00.
+
+The exit code is 0 for a report, even one with unmatched reversals. It's 1 for a file that's damaged or
+contradicts another. It's 2 for a bad command line, a file that can't be read or options that match no
+check, and 3 if output was lost.
 
 ## One owner, well, check or day
 
@@ -92,9 +141,6 @@ to each account. For `tmp/main --owner 70412 --check 1003 sample/*.txt`, that's:
 
 Where a reversal and its replacement are on different checks, each has only part of the money. Above,
 check 1003 returns the 102.70 that check 1002's explanation gives as `Taken back until a later check`.
-
-Explaining takes about as long as the full report. A million one-line checks, all chosen at once, take
-about a quarter longer, since they come to three times the text.
 
 A well's report has only that well's accounts and unmatched reversals, and the months, checks and owners
 with a line for it. So it's headed `Royalties of owner 70412 from well 42-301-00002 only`, and may say
@@ -170,10 +216,9 @@ Its price and share stay as they were.
 ## What's proved, and what isn't
 
 Most of the proofs start from the checks once they've been read, and stop before the report is put into
-text. They cover the runs that finish, and don't rule out a crash, as when memory runs out. An *account*
-is an owner's lines for one production month, well, product, interest and payor.
+text. They cover the runs that finish, and don't rule out a crash, as when memory runs out.
 
-Proved:
+These are proved:
 - **Checks.** A check's lines add up to its amount, and have its owner, payor, number and date. A check
   that comes again is kept once if it's the same, and refused if it isn't. Its number loses the zeros and
   blanks in front, and nothing else. (That no padding is left is checked as each check is read.)
@@ -205,9 +250,9 @@ Proved:
   unless its volume and value are both 0.00. But a wrong guess at a replacement can make a withdrawn or
   added booking look like a change of volume, price or share (see Limits).
 - **Warnings.** A value is found to need a warning just when it's over two cents from volume × price ×
-  share. That every booking is looked at, and no reversal, is only tested.
+  share. Every booking is looked at, and no reversal is, but that's only tested.
 - **Names.** Each account has the name on the owner's latest booking for its well and payor that has one,
-  or failing that, on the latest such reversal.
+  in any month and even if it was reversed. Failing that, it has the name on the latest such reversal.
 - **Totals.** In what a report is printed from, each month that has a line comes once, in order, with the
   total of all its lines on the owner's checks. That's also the total of the accounts under it, and no
   other month's account is among them. The totals by month equal the totals by check. All of this goes
@@ -222,33 +267,35 @@ Proved:
   on another check than its reversal. The report's causes go with the replacement, and what's returned
   cancels what was taken back.
 
-Only tested:
-- Reading the fields, an `H` line's count among them, noticing other damage, accepting a sound file, and
-  handing on every check that was read.
-- Which booking is the replacement, which of several reversals gets it, that repeats come last, and finding
-  one that's listed above its reversal. The files don't say, so it's a guess (see Limits).
-- Which owners, wells and checks the options choose, and that none is left out when there's no option.
-  The proofs take that choice as given.
-- Printing: that every owner, month, account, adjustment and unmatched reversal comes just once in a
-  report or explanation that should have it, with the right figures, dates, words and warnings.
-- In an explanation, which summary line an amount goes to, each month's own total, the standing after the
-  check, the amounts for other wells and the order.
-- That the summaries of all of an owner's checks come to the report's total for each cause.
+These are only tested:
+- The fields are read rightly, an `H` line's count among them. Other damage is noticed, a sound file is
+  accepted, and every check that was read is handed on.
+- The replacement is chosen as NOTES.md says, so repeats come last, and it may be listed above its reversal.
+  The files don't say which booking it is, so it's a guess (see Limits).
+- The options choose the right owners, wells and checks, and none is left out when there's no option. The
+  proofs take that choice as given.
+- Every owner, month, account, adjustment and unmatched reversal is printed just once in a report or
+  explanation that should have it, with the right figures, dates, words and warnings.
+- In an explanation, each amount goes to the right summary line. Each month's own total, the standing after
+  the check, the amounts for other wells and the order are right.
+- The summaries of all of an owner's checks come to the report's total for each cause.
 
-For those, one test makes up checks for several owners, payors, products, taxes and deductions, and
-compares every line of the report with a slow, separate version of the rules (src/testing/clerk.tests). It also
-adds up the printed amounts again. Two more do the same for explanations, and compare an owner's
-summaries with the full report. Four do it for single wells, and compare their accounts and headings
-with and without `--well`. One expects a warning for just the bookings that are due one. Others make up
-corrections whose true replacements are known, and expect just those, with or without the first payments
-(src/testing/stories.tests). The spacing is compared with sample/report.out, and with explanations that are
-written out in src/main.tests. Counts are tried on every file of up to five checks and `H` lines that
-count 0 to 2, and the other damaged files are examples written by hand.
+For those, the tests in src/end_to_end make up checks for several owners, payors, products, taxes and
+deductions. They compare every line of the reports and explanations, with and without `--well`, with a slow,
+separate version of the rules (src/testing/clerk.tests). They also add up the printed amounts again, and
+compare an owner's summaries with the full report (src/testing/audits.tests). Other tests make up corrections
+whose true replacements are known, and expect just those (src/testing/stories.tests). The spacing is
+compared with sample/report.out, and with printouts that are written out in the tests. Counts are tried on
+every file of up to five checks and `H` lines that count 0 to 2, and the other damaged files are written by
+hand.
+
+To check all of this, run `stet prove --thorough` and then `stet test --thorough --scripts`.
 
 ## Limits
 
-Payors give no tract, and no reference to the line that a rebooking replaces, so the replacement is a
-guess. A wrong guess blames something that didn't really change, though the totals stay right. It's
+An owner may hold several tracts of land under one well, each with a line of its own. Payors give no
+tract, and no reference to the line that a rebooking replaces, so the replacement is a guess.
+A wrong guess blames something that didn't really change, though the totals stay right. It's
 known to be wrong where:
 - another booking, such as a late deduction, comes on a check before the true rebooking
 - a check lists a rebooking, then reverses one of its own bookings, and only then the rebooking's
@@ -269,6 +316,10 @@ known to be wrong where:
 A reversal that's ordered before its booking is unmatched. That happens if the booking is lower on the same
 check, or on a higher-numbered check of the same day.
 
+A booking whose volume and value are both 0.00, and whose net isn't, is never a first payment. If it
+replaces nothing, it's told as an added booking that changes the taxes and deductions. It's usually a late
+deduction, but a fee for an idle month reads the same.
+
 A production month after its check's date gets no warning.
 
 A check that's repeated under another spelling of the payor, such as `Acme` for `ACME`, counts twice.
@@ -281,3 +332,8 @@ Some damage can't be noticed:
 - the loss of a whole file, or of a whole counted group along with its count. That includes a file
   that's cut off among the leading zeros of an `H` line, since `H 000` counts no checks
 - a changed code, name, date, volume, price or share that's still well formed.
+
+All the files are held in memory. A million well lines for one owner take up to about 6 seconds. They need
+about 2.4 GB as 100 checks for 10,000 wells, and 3.6 GB as a million one-line checks, each for its own well.
+Explaining takes about as long as the full report. A million one-line checks, all chosen at once, take
+about a quarter longer, since they come to much more text.
